@@ -1,0 +1,139 @@
+// What has become of each tuft, and which strokes the wool allows. Letters don't come into it.
+import ./grid { Grid, Tuft }
+import ./pieces
+
+// A stroke that met the fleece with just one tuft would be poking at it, not running alongside.
+pub const tufts_alongside = 2
+
+pub type Wool = uncut | fleece | scrap
+
+// The tufts of one stroke, in the order that they're traced.
+pub type Stroke = List<Tuft>
+
+pub type Coat {
+  pub readonly grid: Grid,
+  pub readonly wool: List<Wool>,
+  pub readonly strokes: List<Stroke>,
+}
+  claim @wool.size == @grid.size()
+  // The fleece is exactly the tufts of the strokes.
+  claim every stroke in @strokes {
+    every tuft in stroke { @wool.get(tuft) == :fleece }
+  }
+  claim every tuft in 0..@wool.size {
+    if @wool[tuft] == :fleece {
+      any stroke in @strokes { stroke.has(tuft) }
+    }
+  }
+  // No tuft is cut twice, whether by one stroke or by two.
+  claim every stroke in @strokes { has_no_repeats(stroke) }
+  claim every later in 0..@strokes.size {
+    every earlier in 0..later {
+      every tuft in @strokes[later] { not @strokes[earlier].has(tuft) }
+    }
+  }
+  // The fleece is one piece, since each stroke is unbroken and touches an earlier one.
+  claim every stroke in @strokes { is_unbroken(@grid, stroke) }
+  claim every later in 1..@strokes.size {
+    any earlier in 0..later { are_joined(@grid, @strokes[later], @strokes[earlier]) }
+  }
+
+spec fn are_joined(grid: Grid, one: [Tuft], other: [Tuft]) -> Bool {
+  any a in one {
+    any b in other { grid.touches(a, b) }
+  }
+}
+
+fn has_no_repeats(stroke: [Tuft]) -> Bool {
+  every later in 0..stroke.size {
+    every earlier in 0..later { stroke[earlier] != stroke[later] }
+  }
+}
+
+fn is_unbroken(grid: Grid, stroke: [Tuft]) -> Bool {
+  every step in 1..stroke.size { grid.touches(stroke[step - 1], stroke[step]) }
+}
+
+pub fn Coat.new(grid: Grid) -> Coat {
+  claim result.grid == grid and result.strokes.is_empty()
+  claim result.count(:uncut) == grid.size()
+
+  Coat { grid, wool: List.filled(grid.size(), Wool.uncut), strokes: [] }
+}
+
+pub fn Coat.count(self, kind: Wool) -> Int { @wool.count(wool => wool == kind) }
+
+pub proof fn no_wool_is_lost(coat: Coat) {
+  claim coat.count(:fleece) + coat.count(:scrap) + coat.count(:uncut) == coat.grid.size()
+}
+
+pub fn Coat.tufts(self, kind: Wool) -> List<Tuft> {
+  @grid.tufts().filter(tuft => @wool[tuft] == kind)
+}
+
+pub fn Coat.is_uncut(self, tuft: Tuft) -> Bool { @wool.get(tuft) == :uncut }
+
+// The edge is the wool beside the fleece. Until there's a fleece, it's the wool at the neck.
+pub fn Coat.is_on_edge(self, tuft: Tuft) -> Bool {
+  if not @is_uncut(tuft) { return false }
+  if @strokes.is_empty() { return @grid.is_at_neck(tuft) }
+  any other in 0..@wool.size { @wool[other] == :fleece and @grid.touches(tuft, other) }
+}
+
+// Whether a stroke goes from neighbor to neighbor through uncut wool, and never doubles back.
+pub fn Coat.is_path(self, stroke: [Tuft]) -> Bool {
+  stroke.all(tuft => @is_uncut(tuft)) and has_no_repeats(stroke) and is_unbroken(@grid, stroke)
+}
+
+pub fn Coat.runs_along_edge(self, stroke: [Tuft]) -> Bool {
+  stroke.count(tuft => @is_on_edge(tuft)) >= tufts_alongside
+}
+
+// The coat after a stroke. If that splits the uncut wool, its largest piece stays on the sheep and
+// the rest falls as scraps.
+pub fn Coat.after(self, stroke: [Tuft]) -> Coat {
+  require @is_path(stroke) and @runs_along_edge(stroke)
+  claim result.grid == @grid and result.strokes == @strokes + [stroke]
+
+  // Wool that has come off stays as it is.
+  claim every tuft in 0..@wool.size {
+    if not @is_uncut(tuft) { result.wool[tuft] == @wool[tuft] }
+  }
+
+  // No tuft is scrapped while it still touches the remaining coat.
+  claim every lost in 0..@wool.size {
+    every kept in 0..@wool.size {
+      if @is_uncut(lost) and result.wool[lost] == :scrap and result.is_uncut(kept) {
+        not @grid.touches(kept, lost)
+      }
+    }
+  }
+
+  spared = List.filled_by(@wool.size, tuft => @is_uncut(tuft) and not stroke.has(tuft))
+  remaining = pieces.largest(@grid, spared)
+  wool = List.filled_by(@wool.size, tuft => fate(@wool[tuft], stroke.has(tuft), remaining[tuft]))
+  var strokes = @strokes
+  strokes.push(stroke)
+  proof joins_the_fleece(self, stroke)
+  Coat { grid: @grid, wool, strokes }
+}
+
+proof fn joins_the_fleece(coat: Coat, stroke: [Tuft]) {
+  require coat.runs_along_edge(stroke)
+  claim coat.strokes.is_empty()
+    or any earlier in 0..coat.strokes.size { are_joined(coat.grid, stroke, coat.strokes[earlier]) }
+
+  prove any tuft in stroke { coat.is_on_edge(tuft) }
+}
+
+table fate(before: Wool, is_in_stroke: Bool, remains: Bool) -> Wool {
+  :uncut | true  | _     => :fleece
+  :uncut | false | true  => :uncut
+  :uncut | false | false => :scrap
+  _      | _     | _     => before
+}
+
+// The tufts that a stroke would turn into scraps.
+pub fn Coat.stranded_by(self, stroke: [Tuft]) -> List<Tuft> {
+  @after(stroke).tufts(:scrap).filter(tuft => @is_uncut(tuft))
+}
