@@ -112,7 +112,7 @@ pub fn Coat.after(self, stroke: [Tuft]) -> Coat {
   spared = List.filled_by(@wool.size, tuft => @is_uncut(tuft) and not stroke.has(tuft))
   remaining = pieces.largest(@grid, spared)
   wool = List.filled_by(@wool.size, tuft => fate(@wool[tuft], stroke.has(tuft), remaining[tuft]))
-  var strokes = @strokes
+  var strokes = copy @strokes
   strokes.push(stroke)
   proof joins_the_fleece(self, stroke)
   Coat { grid: @grid, wool, strokes }

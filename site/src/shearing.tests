@@ -1,0 +1,40 @@
+import ./samples { sample }
+
+const wool: Stroke = [4, 8, 5, 6]
+const cat: Stroke = [12, 16, 17]
+const lambs: Stroke = [6, 10, 11, 14, 15]
+const pens: Stroke = [20, 21, 22, 0]
+const hen: Stroke = [1, 21, 22]
+
+test "a stroke is refused for each rule that it can break" {
+  expect sample().refusal(wool) == :not_a_path
+  expect sample().refusal(pens) == :not_a_path
+  expect sample().refusal(hen) == :out_of_view
+  expect sample().refusal([16, 17]) == :too_short
+  expect sample().refusal([]) == :too_short
+  expect sample().refusal([17, 16, 12]) == :not_a_word
+  expect sample().refusal(lambs) == :away_from_edge
+  expect sample().refusal(cat) is none
+}
+
+test "a word can't be cut twice" {
+  var shearing = sample()
+  expect shearing.play(:cut(cat))
+  expect not shearing.play(:cut(cat))
+  expect shearing.coat.tufts(:fleece) == cat
+}
+
+test "a word can run across the seam once the sheep has been rolled" {
+  hep: Stroke = [1, 21, 20]
+  expect sample().after([:cut(cat), :cut(hep)]) is none
+  expect sample().after([:cut(cat), :roll(:down), :cut(hep)]) is none
+  expect sample().after([:cut(cat), :roll(:up), :cut(hep)])?.coat.count(:fleece) == 6
+}
+
+test "a sheep with no patience won't roll, but can still be shorn" {
+  var shearing = sample(patience: 2)
+  expect shearing.play(:roll(:up))
+  expect shearing.play(:roll(:down))
+  expect not shearing.play(:roll(each(Direction.up, Direction.down)))
+  expect shearing.play(:cut(cat))
+}
