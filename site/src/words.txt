@@ -7515,6 +7515,7 @@ costume
 costumed
 costumer
 costumes
+cosy
 cot
 cote
 coterie
@@ -18826,6 +18827,8 @@ kepi
 kepis
 kept
 keratin
+kerb
+kerbs
 kerbside
 kerchief
 kernel
@@ -21417,6 +21420,8 @@ meeker
 meekest
 meekly
 meekness
+meerkat
+meerkats
 meet
 meeting
 meetings
@@ -26065,6 +26070,9 @@ plotted
 plotter
 plotters
 plotting
+plough
+ploughed
+ploughs
 plover
 plovers
 plow
@@ -37533,6 +37541,8 @@ tyrannic
 tyranny
 tyrant
 tyrants
+tyre
+tyres
 tyro
 tyros
 ubiquity

@@ -1,0 +1,71 @@
+// The whole picture of a sheep being shorn.
+import browser
+import ../grid { Tuft }
+import ../shearing { Shearing }
+import ./animal
+import ./pasture
+import ./point { Point }
+import ./shapes { Pen, curve, puff }
+import ./stage { Stage }
+import ./tufts { Dye }
+
+pub data Scene { shearing: Shearing, edge: List<Tuft> }
+
+pub fn Scene.draw(self, pen: Pen, stage: Stage, seconds: F64) {
+  pasture.draw(pen, stage, seconds)
+  pen.translate(stage.origin().x, stage.origin().y)
+  pen.scale(stage.scale(), stage.scale())
+
+  temper = 1.0 - F64(@shearing.patience) / F64(@shearing.full_patience)
+  animal.draw_body(pen, stage, seconds)
+  animal.draw_head(pen, stage, temper, Point(0.3, 0.1), seconds)
+  @draw_coat(pen, stage)
+}
+
+fn Scene.draw_coat(self, pen: Pen, stage: Stage) {
+  // The farthest rows come first, so that nearer ones overlap them.
+  near_side = stage.grid.tufts()
+    .filter(tuft => stage.facing(tuft) > 0.15)
+    .sorted_by(tuft => stage.facing(tuft))
+  woolly = near_side.filter(tuft => @shearing.coat.is_uncut(tuft))
+
+  for tuft in near_side { draw_stubble(pen, stage.center(tuft)) }
+
+  // An undercoat fills the gaps between the tufts.
+  for tuft in woolly {
+    radii = Point(62.0, 62.0 * height_of(stage, tuft))
+    puff(pen, stage.center(tuft), radii, "#e6d9bf", seed: tuft + 1)
+  }
+
+  for tuft in woolly {
+    tufts.draw_wool(pen, stage.center(tuft), @dye_of(tuft), tuft, height: height_of(stage, tuft))
+  }
+
+  for tuft in woolly {
+    // A letter fades as it rolls out of the five rows in view.
+    pen.global_alpha = (5.5 - 2.0 * stage.rows_from_middle(tuft).abs()).clamp(0.0, 1.0)
+    tufts.draw_letter(
+      pen,
+      stage.center(tuft),
+      @shearing.letters[tuft],
+      height: height_of(stage, tuft),
+    )
+  }
+
+  pen.global_alpha = 1
+}
+
+fn height_of(stage: Stage, tuft: Tuft) -> F64 { 0.3 + 0.66 * stage.facing(tuft) }
+
+fn Scene.dye_of(self, tuft: Tuft) -> Dye {
+  if not @shearing.is_in_view(tuft) { return :shaded }
+  if @edge.has(tuft) { :edge } else { :natural }
+}
+
+fn draw_stubble(pen: Pen, center: Point) {
+  for offset in [Point(-18.0, -7.0), Point(18.0, 7.0)] {
+    middle = center + offset
+    (from, to) = (middle - Point(9.0, 0.0), middle + Point(9.0, 0.0))
+    curve(pen, from, middle + Point(0.0, 9.0), to, 3.5, "#fff3ec")
+  }
+}

@@ -1,0 +1,24 @@
+// One tuft of wool, with its letter.
+import browser
+import ./point { Point }
+import ./shapes { Pen, ink, label, outline, puff }
+
+pub table Dye | fill: Str | border: Str {
+  natural     | "#fffaf0" | "#d9cbb0"
+  shaded      | "#efe4cd" | "#d3c4a6"
+  edge        | "#cfe7fa" | "#5f9fd1"
+}
+
+// `height` is 1 for a tuft that's face on, and less for one that curves away.
+pub fn draw_wool(pen: Pen, center: Point, dye: Dye, seed: Int, height: F64 = 1.0) {
+  puff(pen, center, Point(50.0, 50.0 * height), dye.fill, seed: seed)
+  outline(pen, 3.5, dye.border)
+}
+
+pub fn draw_letter(pen: Pen, center: Point, letter: u8, height: F64 = 1.0) {
+  pen.save()
+  pen.translate(center.x, center.y)
+  pen.scale(1, height)
+  label(pen, "{Char(letter)}".upper_ascii(), Point {}, 50, ink)
+  pen.restore()
+}

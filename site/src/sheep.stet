@@ -1,0 +1,83 @@
+// Builds a sheep around a pattern of strokes, by writing a word along each of them.
+import random { Rng }
+import ./coat { Stroke }
+import ./grid { Grid, Tuft }
+import ./pattern
+import ./routes
+import ./shearing { Move, Shearing, count_rolls }
+import ./tag { Tag }
+import ./themes { Theme }
+
+const names: List<Text> = [
+  "Bramble", "Clover", "Pudding", "Nutmeg", "Thistle", "Bobbin", "Parsnip", "Muffin", "Tuppence",
+  "Barley", "Dumpling", "Juniper", "Pickle", "Marzipan", "Teasel", "Crumpet", "Sorrel", "Truffle",
+  "Pebble", "Toffee", "Burdock", "Pippin", "Biscuit",
+]
+
+pub type Sheep {
+  pub readonly tag: Tag,
+  pub readonly theme: Text,
+  pub readonly unshorn: Shearing,
+  pub readonly pattern: List<Move>,
+}
+  claim gives_whole_fleece(@unshorn, @pattern)
+
+fn gives_whole_fleece(unshorn: Shearing, moves: [Move]) -> Bool {
+  unshorn.after(moves) is some(shorn) and shorn.is_whole_fleece()
+}
+
+pub fn Sheep.new(tag: Tag) -> Sheep {
+  var rng = random.stream(tag.number, Int(tag.breed))
+
+  // The three breeds never share a theme on the same number, and nor do neighboring numbers.
+  theme = themes.all[(tag.number + 4 * Int(tag.breed)) % themes.all.size]
+  loop {
+    if attempt(tag, theme, edit rng) is some(sheep) { return sheep }
+  }
+}
+
+// The carving and the lettering only propose a sheep. Playing its pattern by the rules decides.
+fn attempt(tag: Tag, theme: Theme, edit rng: Rng) -> Sheep? {
+  grid = tag.breed.grid()
+  moves = try pattern.carve(grid, edit rng)
+  letters = try lettering(grid, strokes_of(moves), theme, edit rng)
+  unshorn = Shearing(grid, letters, count_rolls(moves) + tag.breed.spare_patience)
+  if not gives_whole_fleece(unshorn, moves) { return none }
+  Sheep { tag, theme: theme.title, unshorn, pattern: moves }
+}
+
+// It would be unfair if the right word could be traced through the wrong tufts. So this works back
+// from the last stroke, and gives each a word that has no other route through the wool left by
+// then.
+fn lettering(grid: Grid, strokes: [Stroke], theme: Theme, edit rng: Rng) -> List<u8>? {
+  var unused = theme.words.words().list()
+  rng.shuffle(edit unused)
+
+  var letters = List.filled(grid.size(), u8(0)), lettered = List<Tuft>()
+  for stroke in reverse strokes {
+    lettered.extend(stroke)
+    choice = try unused.find_where(word => {
+      if word.size != stroke.size { return false }
+      found = routes.spelling(word, grid, written(letters, stroke, word), lettered)
+      found.all(route => routes.have_same_tufts(route, stroke))
+    })
+
+    letters = written(letters, stroke, unused.remove(choice))
+  }
+
+  letters
+}
+
+fn written(before: [u8], stroke: [Tuft], word: Str) -> List<u8> {
+  var letters: List<u8> = copy before
+  for step, tuft in stroke { letters[tuft] = word[step] }
+  letters
+}
+
+fn strokes_of(moves: [Move]) -> List<Stroke> {
+  moves.filter_map(move => if move is :cut(stroke) { stroke } else { none })
+}
+
+pub fn Sheep.strokes(self) -> List<Stroke> { strokes_of(@pattern) }
+
+pub fn Sheep.name(self) -> Text { names[(@tag.number + 7 * Int(@tag.breed)) % names.size] }
