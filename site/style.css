@@ -38,10 +38,24 @@ h1 { font-size: clamp(1.25rem, 4vw, 1.9rem) }
 }
 
 .board > canvas { flex: 1 1 0; width: 100%; min-height: 0 }
+#sheep { touch-action: none; cursor: pointer; user-select: none; outline-offset: -3px }
+
+/* The bar under the sheep */
+
+.controls { display: flex; align-items: center; gap: 0.5rem 1rem; min-height: 6rem; padding: 0.5rem 1rem }
+.controls button { min-height: 2.75rem }
+.reading { display: grid; flex: 1; align-content: center; text-align: center }
+.reading strong { font-size: 1.6rem; line-height: 1.2; letter-spacing: 0.14em }
+.reading p { margin: 0; font-size: 1rem; line-height: 1.3; text-wrap: balance }
+.shears { display: flex; gap: 0.4rem }
+
+/* A phone */
 
 @media (max-width: 56rem) {
   .game { grid-template: none / minmax(0, 1fr); height: auto; padding: 0.5rem 0 1rem }
   .game > header { padding: 0 0.75rem }
   .board { border-inline: none; border-radius: 0 }
   .board > canvas { flex: none; height: min(84vw, 72dvh) }
+  .controls { flex-wrap: wrap; justify-content: space-between; align-items: start; gap: 0.25rem; padding: 0 0.75rem 0.75rem }
+  .reading { flex-basis: 100%; order: -1; min-height: 4.75rem }
 }

@@ -1,3 +1,4 @@
+import ./controls { Controls }
 import ./game
 import ./paddock { Paddock }
 
@@ -9,6 +10,6 @@ view Page() {
         <p>"{game.sheep.name()} the {game.sheep.tag.breed.name}, no. {game.sheep.tag.number}"</p>
       </hgroup>
     </header>
-    <section class="board"><Paddock/></section>
+    <section class="board"><Paddock/><Controls/></section>
   </main>
 }

@@ -1,15 +1,73 @@
-import test_tabs { TestColor, css, open_tab, wait }
-import ./drawing/stage { Stage }
-import ./tag { Breed }
+import test_tabs { css }
+import ./playing { drag, dyed, had, hold, open_lamb, pixel_of, reading, tap_each, thread }
 
-test "a new sheep has blue wool at its neck, and white wool elsewhere" with test_tabs {
-  tab = open_tab("/")
-  wait(100ms)
-  box = tab.bounding_box(css("#sheep"))
-  stage = Stage { width: box.width, height: box.height, grid: Breed.lamb.grid(), top_row: 3.0 }
-  (neck, flank) = (stage.pixel(25), stage.pixel(27))
-  expect tab.color_at(css("#sheep"), neck.x + 23.0, neck.y)
-    == TestColor { r: 207, g: 231, b: 250, a: 255 }
-  expect tab.color_at(css("#sheep"), flank.x + 23.0, flank.y)
-    == TestColor { r: 255, g: 250, b: 240, a: 255 }
+with test_tabs
+
+test "a word on the card turns gold, is cut on release, and moves the blue edge" {
+  tab = open_lamb()
+  expect dyed(tab, :edge) == [15, 20, 25, 30, 35]
+  hold(tab, thread)
+  expect reading(tab) == ["THREAD", "That's on the card!"]
+  expect dyed(tab, :planned) == thread.sorted()
+  tab.pointer_up()
+  expect reading(tab) == ["THREAD came away cleanly."]
+  expect dyed(tab, :edge) == [17, 23, 26, 27, 30, 31]
+  expect dyed(tab, :natural).size == 13
+}
+
+test "any other word waits for Cut, and shows its scraps first" {
+  tab = open_lamb()
+  drag(tab, had)
+  expect reading(tab) == ["HAD", "Careful: this would leave 1 scrap."]
+  expect dyed(tab, :word) == had and dyed(tab, :scrap) == [20]
+  tab.click("Cut")
+  expect reading(tab) == ["HAD left 1 scrap."] and tab.is_disabled("Cut")
+  expect dyed(tab, :scrap).is_empty()
+}
+
+test "a drag that can't be cut is dropped, with the reason" {
+  tab = open_lamb()
+  drag(tab, [20, 15])
+  expect reading(tab) == ["A word needs at least three letters."]
+  drag(tab, [20, 15, 16])
+  expect reading(tab) == ["That isn't in the word list."]
+  drag(tab, [27, 23, 24])
+  expect reading(tab) == ["A word has to use at least two blue tufts."]
+  drag(tab, [24, 23, 28, 29])
+  expect reading(tab) == ["That's on the card, but the edge hasn't reached it yet."]
+}
+
+test "taps add a letter, take one back, go back and start afresh" {
+  tab = open_lamb()
+  tap_each(tab, [20, 15, 16, 22, 22])
+  expect reading(tab)[0] == "THR"
+  tap_each(tab, [15])
+  expect reading(tab)[0] == "TH"
+  tap_each(tab, [35, 31, 30])
+  expect reading(tab) == ["LAW", "A word, but not a stroke on the card. Cut it anyway?"]
+  tab.click("Clear")
+  expect tab.is_disabled("Clear") and tab.is_disabled("Cut")
+}
+
+test "a quick drag picks up the tufts that it passes over, but no bare skin" {
+  tab = open_lamb()
+  drag(tab, thread)
+  hold(tab, [29, 25])
+  expect reading(tab)[0] == "NRSH"
+}
+
+test "a second finger is ignored, and an interrupted touch cuts nothing" {
+  tab = open_lamb()
+  (start, stray) = (pixel_of(tab, 20), pixel_of(tab, 39))
+  tab.finger_down(css("#sheep"), start.x, start.y)
+  for tuft in thread[1..] {
+    pixel = pixel_of(tab, tuft)
+    tab.finger_move(css("#sheep"), pixel.x, pixel.y)
+  }
+
+  tab.finger_down(css("#sheep"), stray.x, stray.y, finger: 2)
+  tab.finger_up(finger: 2)
+  expect reading(tab)[0] == "THREAD"
+  tab.cancel_touch()
+  expect dyed(tab, :edge) == [15, 20, 25, 30, 35]
 }

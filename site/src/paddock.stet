@@ -1,28 +1,79 @@
-// The canvas with the sheep on it.
+// The canvas with the sheep on it, and the pointer that traces there.
 import browser
+import ./drawing/point { Point }
 import ./drawing/scene { Scene }
 import ./drawing/stage { Stage }
 import ./drawing/surface
 import ./game
 
-live scene = Scene { shearing: game.shearing, edge: game.edge }
+// How near a tuft's center the pointer has to be. A drag needs to come closer than a press, or it
+// would pick up each tuft whose corner it clipped.
+const press_reach = 62.0
+const drag_reach = 40.0
+
+const pixels_per_sample = 6.0
+
+// The pointer that's tracing. Any other finger is ignored until it lifts.
+data Grip { id: Int, position: Point }
+
+var grip: Grip? = none
+
+live scene = Scene {
+  shearing: game.shearing,
+  edge: game.edge,
+  traced: game.trace.tufts,
+  prospect: game.prospect,
+}
+
+fn stage_of(size: Point) -> Stage {
+  Stage { width: size.x, height: size.y, grid: game.grid, top_row: F64(game.shearing.top_row) }
+}
+
+fn press(event: PointerEvent) {
+  if event.button != 0 or (@grip is some(held) and held.id != event.id) { return }
+  position = Point(event.x, event.y)
+  @grip = Grip { id: event.id, position }
+  game.press(stage_of(Point(event.width, event.height)).tuft_at(position, press_reach))
+}
+
+// A quick drag can jump a tuft between two events, so this visits the points in between.
+fn drag(event: PointerEvent) {
+  held = copy @grip else return
+  if held.id != event.id { return }
+
+  (position, stage) = (Point(event.x, event.y), stage_of(Point(event.width, event.height)))
+  samples = (position.distance_to(held.position) / pixels_per_sample).to_int_clamped(1, 200)
+  for sample in 1..=samples {
+    passed = held.position.toward(position, F64(sample) / F64(samples))
+    if stage.tuft_at(passed, drag_reach) is some(tuft) { game.slide(tuft) }
+  }
+
+  @grip = Grip { id: event.id, position }
+}
+
+fn lift(event: PointerEvent, is_interrupted: Bool) {
+  if @grip?.id != event.id { return }
+  @grip = none
+  if is_interrupted { game.clear() } else { game.release() }
+}
 
 fn animate(canvas: HTMLCanvasElement) {
   loop {
     now = await Window.next_frame()
     pen = surface.fresh_pen(canvas) else return
-    size = surface.size_of(canvas)
-    stage = Stage {
-      width: size.x,
-      height: size.y,
-      grid: game.shearing.coat.grid,
-      top_row: F64(game.shearing.top_row),
-    }
-
-    @scene.draw(pen, stage, now / 1000.0)
+    @scene.draw(pen, stage_of(surface.size_of(canvas)), now / 1000.0)
   }
 }
 
 pub view Paddock() {
-  <canvas id="sheep" role="img" aria-label="The sheep" on.mount={await animate(element)}></canvas>
+  <canvas
+    id="sheep"
+    role="img"
+    aria-label="The sheep"
+    on.pointerdown={press(event)}
+    on.pointermove={drag(event)}
+    on.pointerup={lift(event, false)}
+    on.pointercancel={lift(event, true)}
+    on.mount={await animate(element)}
+  ></canvas>
 }

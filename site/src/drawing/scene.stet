@@ -1,15 +1,16 @@
 // The whole picture of a sheep being shorn.
 import browser
 import ../grid { Tuft }
+import ../prospect { Prospect }
 import ../shearing { Shearing }
 import ./animal
 import ./pasture
 import ./point { Point }
-import ./shapes { Pen, curve, puff }
+import ./shapes { Pen, curve, line, puff }
 import ./stage { Stage }
 import ./tufts { Dye }
 
-pub data Scene { shearing: Shearing, edge: List<Tuft> }
+pub data Scene { shearing: Shearing, edge: List<Tuft>, traced: List<Tuft>, prospect: Prospect }
 
 pub fn Scene.draw(self, pen: Pen, stage: Stage, seconds: F64) {
   pasture.draw(pen, stage, seconds)
@@ -23,43 +24,57 @@ pub fn Scene.draw(self, pen: Pen, stage: Stage, seconds: F64) {
 }
 
 fn Scene.draw_coat(self, pen: Pen, stage: Stage) {
+  var near_side = stage.grid.tufts().filter(tuft => stage.facing(tuft) > 0.15)
+
   // The farthest rows come first, so that nearer ones overlap them.
-  near_side = stage.grid.tufts()
-    .filter(tuft => stage.facing(tuft) > 0.15)
-    .sorted_by(tuft => stage.facing(tuft))
+  near_side.sort_by(tuft => stage.facing(tuft))
   woolly = near_side.filter(tuft => @shearing.coat.is_uncut(tuft))
 
-  for tuft in near_side { draw_stubble(pen, stage.center(tuft)) }
-
-  // An undercoat fills the gaps between the tufts.
-  for tuft in woolly {
-    radii = Point(62.0, 62.0 * height_of(stage, tuft))
-    puff(pen, stage.center(tuft), radii, "#e6d9bf", seed: tuft + 1)
-  }
-
+  for tuft in near_side { draw_stubble(pen, stage.center(tuft) * 0.9) }
+  for tuft in woolly { draw_undercoat(pen, stage, tuft) }
   for tuft in woolly {
     tufts.draw_wool(pen, stage.center(tuft), @dye_of(tuft), tuft, height: height_of(stage, tuft))
   }
 
-  for tuft in woolly {
-    // A letter fades as it rolls out of the five rows in view.
-    pen.global_alpha = (5.5 - 2.0 * stage.rows_from_middle(tuft).abs()).clamp(0.0, 1.0)
-    tufts.draw_letter(
-      pen,
-      stage.center(tuft),
-      @shearing.letters[tuft],
-      height: height_of(stage, tuft),
-    )
+  pen.global_alpha = 0.4
+  line(pen, @traced.map(tuft => stage.center(tuft)), 13.0, @trace_dye().border)
+  for tuft in woolly { @draw_letter(pen, stage, tuft) }
+  pen.global_alpha = 1
+}
+
+// A letter fades as it rolls out of the five rows in view.
+fn Scene.draw_letter(self, pen: Pen, stage: Stage, tuft: Tuft) {
+  pen.global_alpha = (5.5 - 2.0 * stage.rows_from_middle(tuft).abs()).clamp(0.0, 1.0)
+  letter = @shearing.letters[tuft]
+  tufts.draw_letter(pen, stage.center(tuft), letter, height: height_of(stage, tuft))
+}
+
+// The undercoat fills the gaps between tufts, and the notch at the end of each row.
+fn draw_undercoat(pen: Pen, stage: Stage, tuft: Tuft) {
+  half_steps = stage.grid.spot(tuft).half_steps()
+  notch = if half_steps == 1 {
+    -22.0
+  } else if half_steps == 2 * stage.grid.columns - 2 {
+    22.0
+  } else {
+    0.0
   }
 
-  pen.global_alpha = 1
+  radii = Point(64.0 + notch.abs(), 66.0 * height_of(stage, tuft))
+  puff(pen, stage.center(tuft) + Point(notch, 0.0), radii, "#e6d9bf", seed: tuft + 1)
 }
 
 fn height_of(stage: Stage, tuft: Tuft) -> F64 { 0.3 + 0.66 * stage.facing(tuft) }
 
 fn Scene.dye_of(self, tuft: Tuft) -> Dye {
+  if @traced.has(tuft) { return @trace_dye() }
+  if @prospect.stranded.has(tuft) { return :scrap }
   if not @shearing.is_in_view(tuft) { return :shaded }
   if @edge.has(tuft) { :edge } else { :natural }
+}
+
+fn Scene.trace_dye(self) -> Dye {
+  if not @prospect.can_cut() { :traced } else if @prospect.is_planned { :planned } else { :word }
 }
 
 fn draw_stubble(pen: Pen, center: Point) {

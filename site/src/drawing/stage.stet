@@ -56,7 +56,7 @@ pub fn Stage.center(self, tuft: Tuft) -> Point {
   y = barrel_radius * (@rows_from_middle(tuft) * radians_per_row).sin()
 
   // The barrel narrows toward its ends, which are rounded.
-  Point(x * (0.84 + 0.16 * @facing(tuft)), y * (1.0 - 0.16 * (x / @half_length()).powi(2)))
+  Point(x * (0.76 + 0.24 * @facing(tuft)), y * (1.0 - 0.11 * (x / @half_length()).powi(2)))
 }
 
 pub fn Stage.pixel(self, tuft: Tuft) -> Point { @origin() + @center(tuft) * @scale() }

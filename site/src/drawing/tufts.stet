@@ -7,6 +7,10 @@ pub table Dye | fill: Str | border: Str {
   natural     | "#fffaf0" | "#d9cbb0"
   shaded      | "#efe4cd" | "#d3c4a6"
   edge        | "#cfe7fa" | "#5f9fd1"
+  traced      | "#e6d6f7" | "#9670c4"
+  word        | "#c5ebb4" | "#4f9a45"
+  planned     | "#ffdf75" | "#d39a12"
+  scrap       | "#b9aa9c" | "#b23b2a"
 }
 
 // `height` is 1 for a tuft that's face on, and less for one that curves away.

@@ -1,0 +1,74 @@
+// Helpers for the page tests. Most of those use lamb no. 1, whose first three rows start out of
+// view. Its words are thread, shawl, plaid, thimble, button, blanket and yarn.
+//
+// p   l   t   h   e         0   1   2   3   4
+//   l   a   b   u   t         5   6   7   8   9
+// b   n   k   e   t        10  11  12  13  14
+//   h   r   t   n   o        15  16  17  18  19
+// t   a   e   a   y        20  21  22  23  24
+//   d   h   s   r   n        25  26  27  28  29
+// w   a   i   m   b        30  31  32  33  34
+//   l   a   d   i   l        35  36  37  38  39
+import test_tabs { BrowserTab, css, open_tab, wait }
+import ./coat { Stroke }
+import ./drawing/point { Point }
+import ./drawing/stage { Stage }
+import ./drawing/tufts { Dye }
+import ./grid { Tuft }
+import ./tag { Breed }
+
+pub const thread: Stroke = [20, 15, 16, 22, 21, 25]
+pub const shawl: Stroke = [27, 26, 31, 30, 35]
+
+// This one isn't on the card, and as a first stroke it strands tuft 20.
+pub const had: Stroke = [15, 21, 25]
+
+pub fn open_lamb() -> BrowserTab {
+  tab = open_tab("/")
+  tab.set_frame_rate(10)
+  tab
+}
+
+fn stage_in(tab: BrowserTab, top_row: Int) -> Stage {
+  box = tab.bounding_box(css("#sheep"))
+  Stage { width: box.width, height: box.height, grid: Breed.lamb.grid(), top_row: F64(top_row) }
+}
+
+pub fn pixel_of(tab: BrowserTab, tuft: Tuft) -> Point { stage_in(tab, 3).pixel(tuft) }
+
+// Drags through some tufts, and keeps the button down.
+pub fn hold(tab: BrowserTab, tufts: [Tuft], top_row: Int = 3) {
+  stage = stage_in(tab, top_row)
+  for step, tuft in tufts {
+    tab.point_at(css("#sheep"), stage.pixel(tuft).x, stage.pixel(tuft).y)
+    if step == 0 { tab.pointer_down() }
+  }
+}
+
+pub fn drag(tab: BrowserTab, tufts: [Tuft], top_row: Int = 3) {
+  hold(tab, tufts, top_row: top_row)
+  tab.pointer_up()
+}
+
+pub fn tap_each(tab: BrowserTab, tufts: [Tuft]) {
+  for tuft in tufts { drag(tab, [tuft]) }
+}
+
+// The traced word, if there is one, and the message.
+pub fn reading(tab: BrowserTab) -> List<Text> { tab.texts(css(".reading > *")) }
+
+pub fn color_at(tab: BrowserTab, canvas: Str, pixel: Point) -> Text {
+  color = tab.color_at(css(canvas), pixel.x, pixel.y)
+  "#{color.r.hex(2)}{color.g.hex(2)}{color.b.hex(2)}"
+}
+
+// The tufts in view that are drawn in this dye, once the picture has settled.
+pub fn dyed(tab: BrowserTab, dye: Dye, top_row: Int = 3) -> List<Tuft> {
+  wait(2s)
+  stage = stage_in(tab, top_row)
+  beside_letter = Point(26.0, 15.0) * stage.scale()
+  stage.grid.tufts().filter(tuft => {
+    stage.grid.is_in_view(top_row, tuft)
+      and color_at(tab, "#sheep", stage.pixel(tuft) + beside_letter) == dye.fill
+  })
+}

@@ -1,0 +1,24 @@
+// What would come of cutting a stroke. There's no undo, so the player is told beforehand.
+import ./grid { Tuft }
+import ./routes { have_same_tufts }
+import ./shearing { Refusal, Shearing }
+import ./sheep { Sheep }
+
+// A stroke is planned if it takes the same tufts as one in the sheep's pattern.
+pub data Prospect {
+  word: Text,
+  refusal: Refusal? = none,
+  is_planned: Bool = false,
+  stranded: List<Tuft> = [],
+}
+
+pub fn Prospect.new(sheep: Sheep, shearing: Shearing, stroke: [Tuft]) -> Prospect {
+  word = shearing.spelling(stroke)
+  is_planned = sheep.strokes().any(planned => have_same_tufts(planned, stroke))
+  if shearing.refusal(stroke) is some(refusal) { return Prospect { word, is_planned, refusal } }
+  Prospect { word, is_planned, stranded: shearing.coat.stranded_by(stroke) }
+}
+
+pub fn Prospect.can_cut(self) -> Bool { @refusal is none }
+
+pub fn Prospect.is_sure(self) -> Bool { @can_cut() and @is_planned and @stranded.is_empty() }

@@ -1,0 +1,43 @@
+// What the page says about a stroke, before and after it's cut.
+import ./coat { Coat }
+import ./prospect { Prospect }
+import ./shearing { Refusal }
+
+pub fn before_cut(prospect: Prospect) -> Text {
+  if prospect.refusal == :away_from_edge and prospect.is_planned {
+    return "That's on the card, but the edge hasn't reached it yet."
+  }
+
+  if prospect.refusal is some(refusal) { return reason(refusal) }
+  if not prospect.stranded.is_empty() {
+    return "Careful: this would leave {prospect.stranded.size.with_noun("scrap", "scraps")}."
+  }
+
+  if prospect.is_planned {
+    "That's on the card!"
+  } else {
+    "A word, but not a stroke on the card. Cut it anyway?"
+  }
+}
+
+pub table reason(refusal: Refusal) -> Str {
+  :not_a_path     => "Go from tuft to neighboring tuft."
+  :out_of_view    => "Roll the sheep to reach that wool."
+  :too_short      => "A word needs at least three letters."
+  :not_a_word     => "That isn't in the word list."
+  :away_from_edge => "A word has to use at least two blue tufts."
+}
+
+pub fn after_cut(prospect: Prospect) -> Text {
+  word = prospect.word.upper_ascii()
+  if prospect.stranded.is_empty() { return "{word} came away cleanly." }
+  "{word} left {prospect.stranded.size.with_noun("scrap", "scraps")}."
+}
+
+pub fn invitation(coat: Coat) -> Str {
+  if coat.strokes.is_empty() {
+    "Start at the neck: drag through a word that uses two or more blue tufts."
+  } else {
+    "Trace a word that uses two or more blue tufts."
+  }
+}
