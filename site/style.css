@@ -48,6 +48,12 @@ h1 { font-size: clamp(1.25rem, 4vw, 1.9rem) }
 .reading strong { font-size: 1.6rem; line-height: 1.2; letter-spacing: 0.14em }
 .reading p { margin: 0; font-size: 1rem; line-height: 1.3; text-wrap: balance }
 .shears { display: flex; gap: 0.4rem }
+.rolling { display: grid; grid-template-columns: 1fr 1fr; gap: 0.3rem 0.4rem }
+.patience { display: flex; grid-column: 1 / -1; align-items: center; gap: 2px; margin: 0 }
+.patience > :first-child { min-width: 4.9rem; font-size: 0.8rem; white-space: nowrap }
+.pip { flex: 1; height: 0.65rem; border-radius: 2px; background: #5aa457; transition: background 0.3s }
+.low .pip { background: #d4553c }
+.patience .pip.spent { background: var(--rule) }
 
 /* A phone */
 

@@ -4,6 +4,7 @@ import ./game
 
 pub view Controls() {
   <div class="controls">
+    <Rolling/>
     <div class="reading" role="status">
       if not game.prospect.word.is_empty() { <strong>{game.prospect.word.upper_ascii()}</strong> }
       <p>{game.message}</p>
@@ -14,5 +15,24 @@ pub view Controls() {
         <Icon name={icons.scissors}/>"Cut"
       </button>
     </div>
+  </div>
+}
+
+view Rolling() {
+  live patience = game.shearing.patience
+
+  <div class="rolling">
+    <button aria-label="Roll up" disabled={@patience == 0} on.click={game.roll(:up)}>
+      <Icon name={icons.arrow_up}/>"Roll"
+    </button>
+    <button aria-label="Roll down" disabled={@patience == 0} on.click={game.roll(:down)}>
+      <Icon name={icons.arrow_down}/>"Roll"
+    </button>
+    <p class="patience" class.low={@patience <= 2}>
+      <span>"Patience {@patience}"</span>
+      for pip in 0..game.shearing.full_patience {
+        <span class="pip" class.spent={pip >= @patience}></span>
+      }
+    </p>
   </div>
 }

@@ -1,6 +1,7 @@
 // The game in progress.
 import ./grid { Tuft }
 import ./prospect { Prospect }
+import ./shearing { Direction }
 import ./sheep { Sheep }
 import ./tag { Tag }
 import ./trace { Trace }
@@ -9,6 +10,7 @@ import ./wording
 pub var sheep = Sheep(Tag { breed: :lamb, number: 1 })
 pub var shearing = @sheep.unshorn
 pub var trace = Trace()
+pub var fresh_scraps: List<Tuft> = []
 
 // What just happened. It's shown until the next trace begins.
 var news: Text? = none
@@ -58,8 +60,16 @@ pub fn release() {
 }
 
 pub fn cut() {
-  outcome = wording.after_cut(@prospect)
+  outcome = copy @prospect
   if not @shearing.play(:cut(@trace.tufts)) { return }
   clear()
-  @news = outcome
+  @news = wording.after_cut(outcome)
+  @fresh_scraps = outcome.stranded
+}
+
+pub fn roll(direction: Direction) {
+  if @shearing.play(:roll(direction)) { clear() }
+  if @shearing.patience == 0 {
+    @news = "{@sheep.name()} has had enough, and won't roll again."
+  }
 }

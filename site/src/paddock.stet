@@ -1,5 +1,6 @@
 // The canvas with the sheep on it, and the pointer that traces there.
 import browser
+import ./drawing/motion { Motion }
 import ./drawing/point { Point }
 import ./drawing/scene { Scene }
 import ./drawing/stage { Stage }
@@ -17,16 +18,18 @@ const pixels_per_sample = 6.0
 data Grip { id: Int, position: Point }
 
 var grip: Grip? = none
+var motion = Motion(game.shearing)
 
 live scene = Scene {
   shearing: game.shearing,
   edge: game.edge,
   traced: game.trace.tufts,
   prospect: game.prospect,
+  fresh_scraps: game.fresh_scraps,
 }
 
 fn stage_of(size: Point) -> Stage {
-  Stage { width: size.x, height: size.y, grid: game.grid, top_row: F64(game.shearing.top_row) }
+  Stage { width: size.x, height: size.y, grid: game.grid, top_row: @motion.top_row }
 }
 
 fn press(event: PointerEvent) {
@@ -58,10 +61,18 @@ fn lift(event: PointerEvent, is_interrupted: Bool) {
 }
 
 fn animate(canvas: HTMLCanvasElement) {
+  var last_frame = await Window.next_frame()
   loop {
     now = await Window.next_frame()
+    if surface.prefers_stillness() {
+      @motion = Motion(game.shearing)
+    } else {
+      @motion.advance(game.shearing, (now - last_frame) / 1000.0)
+    }
+
+    last_frame = now
     pen = surface.fresh_pen(canvas) else return
-    @scene.draw(pen, stage_of(surface.size_of(canvas)), now / 1000.0)
+    @scene.draw(pen, stage_of(surface.size_of(canvas)), @motion)
   }
 }
 

@@ -25,7 +25,7 @@ pub const had: Stroke = [15, 21, 25]
 
 pub fn open_lamb() -> BrowserTab {
   tab = open_tab("/")
-  tab.set_frame_rate(10)
+  tab.set_frame_rate(1)
   tab
 }
 

@@ -4,23 +4,43 @@ import ../grid { Tuft }
 import ../prospect { Prospect }
 import ../shearing { Shearing }
 import ./animal
+import ./cutting
+import ./motion { Motion }
 import ./pasture
 import ./point { Point }
 import ./shapes { Pen, curve, line, puff }
 import ./stage { Stage }
 import ./tufts { Dye }
 
-pub data Scene { shearing: Shearing, edge: List<Tuft>, traced: List<Tuft>, prospect: Prospect }
+pub data Scene {
+  shearing: Shearing,
+  edge: List<Tuft>,
+  traced: List<Tuft>,
+  prospect: Prospect,
+  fresh_scraps: List<Tuft>,
+}
 
-pub fn Scene.draw(self, pen: Pen, stage: Stage, seconds: F64) {
-  pasture.draw(pen, stage, seconds)
+pub fn Scene.draw(self, pen: Pen, stage: Stage, motion: Motion) {
+  pasture.draw(pen, stage, motion.seconds)
   pen.translate(stage.origin().x, stage.origin().y)
   pen.scale(stage.scale(), stage.scale())
 
   temper = 1.0 - F64(@shearing.patience) / F64(@shearing.full_patience)
-  animal.draw_body(pen, stage, seconds)
-  animal.draw_head(pen, stage, temper, Point(0.3, 0.1), seconds)
+  animal.draw_body(pen, stage, motion.seconds)
+  animal.draw_head(pen, stage, temper, @gaze(stage), motion.seconds)
   @draw_coat(pen, stage)
+
+  scraps = @shearing.coat.tufts(:scrap)
+  cutting.draw_scraps(pen, stage, scraps, @fresh_scraps, motion.seconds_since_cut)
+  cutting.draw_last_cut(pen, stage, @shearing, motion.seconds_since_cut)
+}
+
+// The sheep keeps an eye on the tuft that's about to be cut, whichever way up its head is.
+fn Scene.gaze(self, stage: Stage) -> Point {
+  tuft = @traced.last() else return Point(0.3, 0.1)
+  center = stage.center(tuft)
+  angle = center.y.atan2(center.x + stage.half_length() + 100.0) - stage.turn()
+  Point(angle.cos(), angle.sin())
 }
 
 fn Scene.draw_coat(self, pen: Pen, stage: Stage) {

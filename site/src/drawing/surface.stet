@@ -17,3 +17,5 @@ pub fn fresh_pen(canvas: HTMLCanvasElement) -> Pen? {
   pen.scale(ratio, ratio)
   pen
 }
+
+pub fn prefers_stillness() -> Bool { Window.matches_media("(prefers-reduced-motion: reduce)") }

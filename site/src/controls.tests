@@ -1,0 +1,35 @@
+import test_tabs { css, wait }
+import ./playing { drag, dyed, had, open_lamb, reading, shawl, thread }
+
+with test_tabs
+
+test "rolling shows a new row, and a word can be traced across the seam" {
+  tab = open_lamb()
+  drag(tab, thread)
+  drag(tab, shawl)
+  drag(tab, [1])
+  expect reading(tab) == ["Roll the sheep to reach that wool."]
+
+  tab.click("Roll up")
+  expect dyed(tab, :edge, top_row: 4) == [0, 1, 23, 28, 32, 33, 36]
+  drag(tab, [0, 1, 36, 32, 37], top_row: 4)
+  expect reading(tab) == ["PLAID came away cleanly."]
+}
+
+test "each roll costs patience, and a sheep with none can be shorn but not rolled" {
+  tab = open_lamb()
+  expect tab.texts(css(".patience")) == ["Patience 12"]
+  drag(tab, had)
+  tab.click("Roll down")
+  expect tab.texts(css(".patience")) == ["Patience 11"] and tab.count(css(".pip.spent")) == 1
+  expect tab.is_disabled("Cut")
+
+  for _ in 0..5 { tab.click("Roll down") }
+  for _ in 0..6 { tab.click("Roll up") }
+  expect tab.is_disabled("Roll up") and tab.is_disabled("Roll down")
+  expect reading(tab) == ["Clover has had enough, and won't roll again."]
+
+  wait(2s)
+  drag(tab, thread)
+  expect reading(tab) == ["THREAD came away cleanly."]
+}
