@@ -55,11 +55,62 @@ h1 { font-size: clamp(1.25rem, 4vw, 1.9rem) }
 .low .pip { background: #d4553c }
 .patience .pip.spent { background: var(--rule) }
 
+/* The sidebar */
+
+aside { display: flex; flex-direction: column; gap: 0.75rem; min-height: 0; overflow-y: auto }
+
+.panel {
+  display: flex;
+  flex-direction: column;
+  gap: 0.5rem;
+  padding: 0.9rem 1rem;
+  border: 1px solid var(--rule);
+  border-radius: 18px;
+  background: var(--paper);
+}
+
+.panel p { margin: 0 }
+.panel h2 { font-size: 1.35rem }
+.panel hgroup p { font-size: 0.7rem; font-weight: 600; letter-spacing: 0.1em; text-transform: uppercase }
+
+.word-card ol { columns: 2; column-gap: 0.25rem; margin: 0 -0.4rem; padding: 0; counter-reset: word }
+
+.word-card li {
+  display: flex;
+  align-items: baseline;
+  gap: 0.4rem;
+  margin: 0;
+  padding: 0.15rem 0.4rem;
+  border-radius: 8px;
+  break-inside: avoid;
+  counter-increment: word;
+}
+
+.word-card li::before { content: counter(word); width: 0.9rem; font-size: 0.7rem; text-align: right; opacity: 0.65 }
+.word-card li[aria-current] { background: #ffdf75; color: #3a2f2c }
+.word-card small { color: inherit; font-size: 0.7rem; opacity: 0.65 }
+.word-card small::before { content: "(" }
+.word-card small::after { content: ")" }
+.clue { font: 700 0.95rem/1.4 ui-monospace, "DejaVu Sans Mono", monospace; letter-spacing: 0.16em }
+.is-cut { color: light-dark(#2f7a3f, #86cf8f) }
+.is-spoiled { color: var(--muted-foreground) }
+.is-spoiled .clue { font-weight: 400; text-decoration: line-through }
+
+.wool-fleece { --wool: #edb92e }
+.wool-scrap { --wool: #b5523f }
+.wool-uncut { --wool: light-dark(#d9cdb3, #6b6357) }
+.shares { display: flex; height: 0.6rem; overflow: hidden; border-radius: 1rem }
+.shares span { background: var(--wool); transition: flex-grow 0.6s }
+.tally ul { display: flex; justify-content: space-between; margin: 0.4rem 0 0; padding: 0; font-size: 0.8rem; list-style: none }
+.tally li { margin: 0 }
+.tally li[class]::before { content: "● " / ""; color: var(--wool) }
+
 /* A phone */
 
 @media (max-width: 56rem) {
   .game { grid-template: none / minmax(0, 1fr); height: auto; padding: 0.5rem 0 1rem }
   .game > header { padding: 0 0.75rem }
+  aside { padding: 0 0.75rem }
   .board { border-inline: none; border-radius: 0 }
   .board > canvas { flex: none; height: min(84vw, 72dvh) }
   .controls { flex-wrap: wrap; justify-content: space-between; align-items: start; gap: 0.25rem; padding: 0 0.75rem 0.75rem }

@@ -1,6 +1,7 @@
 import ./controls { Controls }
 import ./game
 import ./paddock { Paddock }
+import ./sidebar { Card, Tally }
 
 view Page() {
   <main class="game">
@@ -11,5 +12,9 @@ view Page() {
       </hgroup>
     </header>
     <section class="board"><Paddock/><Controls/></section>
+    <aside>
+      <Card/>
+      <section class="panel"><Tally/></section>
+    </aside>
   </main>
 }

@@ -7,7 +7,7 @@ pub view Controls() {
     <Rolling/>
     <div class="reading" role="status">
       if not game.prospect.word.is_empty() { <strong>{game.prospect.word.upper_ascii()}</strong> }
-      <p>{game.message}</p>
+      <p>{game.message()}</p>
     </div>
     <div class="shears">
       <button disabled={game.trace.tufts.is_empty()} on.click={game.clear()}>"Clear"</button>

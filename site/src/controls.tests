@@ -8,7 +8,7 @@ test "rolling shows a new row, and a word can be traced across the seam" {
   drag(tab, thread)
   drag(tab, shawl)
   drag(tab, [1])
-  expect reading(tab) == ["Roll the sheep to reach that wool."]
+  expect reading(tab) == ["That wool is out of reach. Roll up for the next word on the card."]
 
   tab.click("Roll up")
   expect dyed(tab, :edge, top_row: 4) == [0, 1, 23, 28, 32, 33, 36]

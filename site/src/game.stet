@@ -1,4 +1,5 @@
 // The game in progress.
+import ./card
 import ./grid { Tuft }
 import ./prospect { Prospect }
 import ./shearing { Direction }
@@ -18,13 +19,15 @@ var news: Text? = none
 pub live grid = @shearing.coat.grid
 pub live edge = @grid.tufts().filter(tuft => @shearing.coat.is_on_edge(tuft))
 pub live prospect = Prospect(@sheep, @shearing, @trace.tufts)
+pub live next_entry = card.next(@sheep, @shearing)
 
-pub live message: Text = @news
-  else if @trace.tufts.is_empty() {
-    wording.invitation(@shearing.coat)
-  } else {
-    wording.before_cut(@prospect)
-  }
+live nudge = wording.nudge(@sheep, @shearing)
+
+pub fn message() -> Text {
+  if not @trace.tufts.is_empty() { return @news else wording.before_cut(@prospect) }
+  sentences = [@news, @nudge].filter_map(sentence => sentence)
+  if sentences.is_empty() { wording.invitation(@shearing.coat) } else { sentences.join(" ") }
+}
 
 pub fn clear() {
   @trace = Trace()

@@ -97,3 +97,15 @@ pub fn Shearing.after(take self, moves: [Move]) -> Shearing? {
 }
 
 pub fn Shearing.is_whole_fleece(self) -> Bool { @coat.count(:fleece) == @coat.grid.size() }
+
+// The direction that reaches a goal in the fewest rolls, if the sheep has the patience for them.
+pub fn Shearing.shortest_way(self, is_goal: fn(Shearing) -> Bool) -> Direction? {
+  for rolls in 1..=@coat.grid.rows / 2 {
+    for direction in Direction.all {
+      rolled = try (copy self).after(List.filled(rolls, Move.roll(direction)))
+      if is_goal(rolled) { return direction }
+    }
+  }
+
+  none
+}

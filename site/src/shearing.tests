@@ -38,3 +38,9 @@ test "a sheep with no patience won't roll, but can still be shorn" {
   expect not shearing.play(:roll(each(Direction.up, Direction.down)))
   expect shearing.play(:cut(cat))
 }
+
+test "the shortest way to a row is found, unless it takes too much patience" {
+  expect sample().shortest_way(rolled => not rolled.is_in_view(8)) == :up
+  expect sample().shortest_way(rolled => not rolled.is_in_view(16)) == :down
+  expect sample(patience: 1).shortest_way(rolled => not rolled.is_in_view(8)) is none
+}

@@ -1,7 +1,9 @@
 // What the page says about a stroke, before and after it's cut.
+import ./card
 import ./coat { Coat }
 import ./prospect { Prospect }
-import ./shearing { Refusal }
+import ./shearing { Refusal, Shearing }
+import ./sheep { Sheep }
 
 pub fn before_cut(prospect: Prospect) -> Text {
   if prospect.refusal == :away_from_edge and prospect.is_planned {
@@ -22,7 +24,7 @@ pub fn before_cut(prospect: Prospect) -> Text {
 
 pub table reason(refusal: Refusal) -> Str {
   :not_a_path     => "Go from tuft to neighboring tuft."
-  :out_of_view    => "Roll the sheep to reach that wool."
+  :out_of_view    => "That wool is out of reach."
   :too_short      => "A word needs at least three letters."
   :not_a_word     => "That isn't in the word list."
   :away_from_edge => "A word has to use at least two blue tufts."
@@ -32,6 +34,15 @@ pub fn after_cut(prospect: Prospect) -> Text {
   word = prospect.word.upper_ascii()
   if prospect.stranded.is_empty() { return "{word} came away cleanly." }
   "{word} left {prospect.stranded.size.with_noun("scrap", "scraps")}."
+}
+
+// What the player should do next, if it's something other than tracing a word.
+pub fn nudge(sheep: Sheep, shearing: Shearing) -> Text? {
+  if sheep.tag.breed.is_guided and card.next(sheep, shearing)?.way_to(shearing) is some(way) {
+    return "Roll {way.name} for the next word on the card."
+  }
+
+  none
 }
 
 pub fn invitation(coat: Coat) -> Str {

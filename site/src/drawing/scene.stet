@@ -72,14 +72,15 @@ fn Scene.draw_letter(self, pen: Pen, stage: Stage, tuft: Tuft) {
 // The undercoat fills the gaps between tufts, and the notch at the end of each row.
 fn draw_undercoat(pen: Pen, stage: Stage, tuft: Tuft) {
   half_steps = stage.grid.spot(tuft).half_steps()
-  notch = if half_steps == 1 {
-    -22.0
+  outward = if half_steps == 1 {
+    -1.0
   } else if half_steps == 2 * stage.grid.columns - 2 {
-    22.0
+    1.0
   } else {
     0.0
   }
 
+  notch = outward * 22.0 * stage.facing(tuft).powi(3)
   radii = Point(64.0 + notch.abs(), 66.0 * height_of(stage, tuft))
   puff(pen, stage.center(tuft) + Point(notch, 0.0), radii, "#e6d9bf", seed: tuft + 1)
 }

@@ -56,7 +56,10 @@ pub fn Stage.center(self, tuft: Tuft) -> Point {
   y = barrel_radius * (@rows_from_middle(tuft) * radians_per_row).sin()
 
   // The barrel narrows toward its ends, which are rounded.
-  Point(x * (0.76 + 0.24 * @facing(tuft)), y * (1.0 - 0.11 * (x / @half_length()).powi(2)))
+  Point(
+    x * (1.0 - 0.6 * (1.0 - @facing(tuft)).powi(2)),
+    y * (1.0 - 0.11 * (x / @half_length()).powi(2)),
+  )
 }
 
 pub fn Stage.pixel(self, tuft: Tuft) -> Point { @origin() + @center(tuft) * @scale() }

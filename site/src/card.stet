@@ -1,0 +1,47 @@
+// The shearer's card, which lists the words of the sheep's pattern.
+import ./coat { Stroke }
+import ./grid { Tuft }
+import ./routes { have_same_tufts }
+import ./shearing { Direction, Shearing }
+import ./sheep { Sheep }
+
+// A word is spoiled once some of its wool has gone to another stroke, or to scraps.
+pub type Status = waiting | cut | spoiled
+
+pub data Entry { key word: Text, stroke: Stroke, status: Status }
+
+pub fn entries(sheep: Sheep, shearing: Shearing) -> List<Entry> {
+  sheep.strokes().map(stroke => {
+    Entry { word: shearing.spelling(stroke), stroke, status: status_of(stroke, shearing) }
+  })
+}
+
+fn status_of(stroke: [Tuft], shearing: Shearing) -> Status {
+  if stroke.all(tuft => shearing.coat.is_uncut(tuft)) { return :waiting }
+  if shearing.coat.strokes.any(cut => have_same_tufts(cut, stroke)) { :cut } else { :spoiled }
+}
+
+// The first word that's on the edge and would leave no scraps. It may be out of view.
+pub fn next(sheep: Sheep, shearing: Shearing) -> Entry? {
+  coat = shearing.coat
+  entries(sheep, shearing).first_where(entry => {
+    entry.status == :waiting
+      and coat.runs_along_edge(entry.stroke)
+      and coat.stranded_by(entry.stroke).is_empty()
+  })
+}
+
+pub fn Entry.clue(self, letters_given: Int) -> Text {
+  shown = if @status == :waiting { letters_given } else { @word.size }
+  @word.first_bytes(shown).upper_ascii().pad_end(@word.size, fill: '_')
+}
+
+pub fn Entry.is_in_view(self, shearing: Shearing) -> Bool {
+  @stroke.all(tuft => shearing.is_in_view(tuft))
+}
+
+// Which way to roll to bring a word into view, if that's needed and the sheep will stand for it.
+pub fn Entry.way_to(self, shearing: Shearing) -> Direction? {
+  if @is_in_view(shearing) { return none }
+  shearing.shortest_way(rolled => @is_in_view(rolled))
+}
