@@ -10,6 +10,9 @@ pub view Controls() {
       <p>{game.message()}</p>
     </div>
     <div class="shears">
+      <button aria-label="Hint" on.click={game.take_hint()}>
+        <Icon name={icons.lightbulb}/><span class="wide-only">"Hint"</span>
+      </button>
       <button disabled={game.trace.tufts.is_empty()} on.click={game.clear()}>"Clear"</button>
       <button class="primary" disabled={not game.prospect.can_cut()} on.click={game.cut()}>
         <Icon name={icons.scissors}/>"Cut"

@@ -1,8 +1,9 @@
 // The game in progress.
+import ./advice
 import ./card
 import ./grid { Tuft }
 import ./prospect { Prospect }
-import ./shearing { Direction }
+import ./shearing { Direction, Move }
 import ./sheep { Sheep }
 import ./tag { Tag }
 import ./trace { Trace }
@@ -12,6 +13,10 @@ pub var sheep = Sheep(Tag { breed: :lamb, number: 1 })
 pub var shearing = @sheep.unshorn
 pub var trace = Trace()
 pub var fresh_scraps: List<Tuft> = []
+pub var hints_taken = 0
+
+// A hint stands until the next move, and asking for it again is free.
+pub var hint: Move? = none
 
 // What just happened. It's shown until the next trace begins.
 var news: Text? = none
@@ -21,7 +26,11 @@ pub live edge = @grid.tufts().filter(tuft => @shearing.coat.is_on_edge(tuft))
 pub live prospect = Prospect(@sheep, @shearing, @trace.tufts)
 pub live next_entry = card.next(@sheep, @shearing)
 
-live nudge = wording.nudge(@sheep, @shearing)
+live nudge = if @hint is some(move) {
+  wording.hint(move, @shearing)
+} else {
+  wording.nudge(@sheep, @shearing)
+}
 
 pub fn message() -> Text {
   if not @trace.tufts.is_empty() { return @news else wording.before_cut(@prospect) }
@@ -62,17 +71,30 @@ pub fn release() {
   }
 }
 
+fn play(move: Move) -> Bool {
+  if not @shearing.play(move) { return false }
+  clear()
+  @hint = none
+  true
+}
+
 pub fn cut() {
   outcome = copy @prospect
-  if not @shearing.play(:cut(@trace.tufts)) { return }
-  clear()
+  if not play(:cut(@trace.tufts)) { return }
   @news = wording.after_cut(outcome)
   @fresh_scraps = outcome.stranded
 }
 
 pub fn roll(direction: Direction) {
-  if @shearing.play(:roll(direction)) { clear() }
+  if not play(:roll(direction)) { return }
   if @shearing.patience == 0 {
     @news = "{@sheep.name()} has had enough, and won't roll again."
   }
+}
+
+pub fn take_hint() {
+  clear()
+  if @hint is not none { return }
+  @hint = advice.hint(@sheep, @shearing)
+  if @hint is not none { @hints_taken += 1 }
 }

@@ -44,6 +44,10 @@ pub fn Shearing.is_in_view(self, tuft: Tuft) -> Bool { @coat.grid.is_in_view(@to
 
 pub fn Shearing.can_reach(self, tuft: Tuft) -> Bool { @coat.is_uncut(tuft) and @is_in_view(tuft) }
 
+pub fn Shearing.reachable(self) -> List<Tuft> {
+  @coat.grid.tufts().filter(tuft => @can_reach(tuft))
+}
+
 // Why a stroke can't be cut, or none if it can.
 pub fn Shearing.refusal(self, stroke: [Tuft]) -> Refusal? {
   if not @coat.is_path(stroke) { return :not_a_path }

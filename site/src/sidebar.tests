@@ -1,5 +1,5 @@
 import test_tabs { css }
-import ./playing { drag, had, open_lamb, reading, shawl, thread }
+import ./playing { drag, dyed, had, open_lamb, reading, shawl, thread }
 
 with test_tabs
 
@@ -22,4 +22,15 @@ test "a word off the card spoils the one that it cuts into, and the tally adds u
   expect tab.texts(css(".tally li")) == ["Fleece 3", "Scraps 1", "Uncut 36", "of 40"]
   expect tab.texts(css(".is-spoiled .clue")) == ["THREAD"]
   expect tab.texts(css("[aria-current] .clue")) == ["SHAWL"]
+}
+
+test "a hint names the next word and marks where it starts, until the next move" {
+  tab = open_lamb()
+  drag(tab, thread)
+  tab.click("Hint")
+  expect reading(tab) == ["Look for SHAWL, from the orange tuft."]
+  expect dyed(tab, :hinted) == [27]
+  drag(tab, shawl)
+  tab.click("Hint")
+  expect reading(tab) == ["Try rolling up."]
 }

@@ -1,8 +1,9 @@
-// What the page says about a stroke, before and after it's cut.
+// What the page says about a stroke, and about what to do next.
+import ./advice
 import ./card
 import ./coat { Coat }
 import ./prospect { Prospect }
-import ./shearing { Refusal, Shearing }
+import ./shearing { Move, Refusal, Shearing }
 import ./sheep { Sheep }
 
 pub fn before_cut(prospect: Prospect) -> Text {
@@ -42,7 +43,16 @@ pub fn nudge(sheep: Sheep, shearing: Shearing) -> Text? {
     return "Roll {way.name} for the next word on the card."
   }
 
-  none
+  if advice.has_a_word(shearing) { return none }
+  if shearing.shortest_way(advice.has_a_word) is none { return "There are no more words to cut." }
+  "No word can be cut from this side, so roll the sheep."
+}
+
+pub fn hint(move: Move, shearing: Shearing) -> Text {
+  match move {
+    :cut(stroke) => "Look for {shearing.spelling(stroke).upper_ascii()}, from the orange tuft."
+    :roll(way) => "Try rolling {way.name}."
+  }
 }
 
 pub fn invitation(coat: Coat) -> Str {

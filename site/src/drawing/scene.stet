@@ -17,6 +17,7 @@ pub data Scene {
   edge: List<Tuft>,
   traced: List<Tuft>,
   prospect: Prospect,
+  hinted: Tuft?,
   fresh_scraps: List<Tuft>,
 }
 
@@ -90,6 +91,7 @@ fn height_of(stage: Stage, tuft: Tuft) -> F64 { 0.3 + 0.66 * stage.facing(tuft) 
 fn Scene.dye_of(self, tuft: Tuft) -> Dye {
   if @traced.has(tuft) { return @trace_dye() }
   if @prospect.stranded.has(tuft) { return :scrap }
+  if @hinted == tuft { return :hinted }
   if not @shearing.is_in_view(tuft) { return :shaded }
   if @edge.has(tuft) { :edge } else { :natural }
 }

@@ -11,6 +11,7 @@ pub table Dye | fill: Str | border: Str {
   word        | "#c5ebb4" | "#4f9a45"
   planned     | "#ffdf75" | "#d39a12"
   scrap       | "#b9aa9c" | "#b23b2a"
+  hinted      | "#ffb877" | "#d9691b"
 }
 
 // `height` is 1 for a tuft that's face on, and less for one that curves away.
