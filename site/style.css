@@ -96,6 +96,11 @@ aside { display: flex; flex-direction: column; gap: 0.75rem; min-height: 0; over
 .is-spoiled { color: var(--muted-foreground) }
 .is-spoiled .clue { font-weight: 400; text-decoration: line-through }
 
+.progress { flex: 1 }
+.growing { position: relative; display: grid; flex: 1; place-items: center; min-height: 7rem; margin: 0 }
+.growing canvas { position: absolute; width: 100%; height: 100%; border-radius: 10px }
+.growing figcaption { position: relative; margin: 0; padding: 0.3rem 0.7rem; border-radius: 6px; background: #fffaf0; color: #3a2f2c }
+
 .wool-fleece { --wool: #edb92e }
 .wool-scrap { --wool: #b5523f }
 .wool-uncut { --wool: light-dark(#d9cdb3, #6b6357) }
@@ -111,6 +116,7 @@ aside { display: flex; flex-direction: column; gap: 0.75rem; min-height: 0; over
   .game { grid-template: none / minmax(0, 1fr); height: auto; padding: 0.5rem 0 1rem }
   .game > header { padding: 0 0.75rem }
   aside { padding: 0 0.75rem }
+  .growing { min-height: 12rem }
   .board { border-inline: none; border-radius: 0 }
   .board > canvas { flex: none; height: min(84vw, 72dvh) }
   .controls { flex-wrap: wrap; justify-content: space-between; align-items: start; gap: 0.25rem; padding: 0 0.75rem 0.75rem }

@@ -2,6 +2,7 @@ import ./controls { Controls }
 import ./game
 import ./paddock { Paddock }
 import ./sidebar { Card, Tally }
+import ./wool_table { GrowingFleece }
 
 view Page() {
   <main class="game">
@@ -14,7 +15,7 @@ view Page() {
     <section class="board"><Paddock/><Controls/></section>
     <aside>
       <Card/>
-      <section class="panel"><Tally/></section>
+      <section class="panel progress"><GrowingFleece/><Tally/></section>
     </aside>
   </main>
 }
