@@ -55,6 +55,12 @@ h1 { font-size: clamp(1.25rem, 4vw, 1.9rem) }
 .low .pip { background: #d4553c }
 .patience .pip.spent { background: var(--rule) }
 
+.verdict { flex-wrap: wrap; padding-block: 0.8rem }
+.verdict hgroup { flex: 1 1 18rem }
+.verdict h2 { font-size: 1.7rem; outline: none }
+.verdict p { margin: 0 }
+.verdict .figures { color: inherit; font-weight: 600 }
+
 /* The sidebar */
 
 aside { display: flex; flex-direction: column; gap: 0.75rem; min-height: 0; overflow-y: auto }
@@ -117,6 +123,7 @@ aside { display: flex; flex-direction: column; gap: 0.75rem; min-height: 0; over
   .game > header { padding: 0 0.75rem }
   aside { padding: 0 0.75rem }
   .growing { min-height: 12rem }
+  .controls.verdict { gap: 0.75rem; padding-top: 0.75rem }
   .board { border-inline: none; border-radius: 0 }
   .board > canvas { flex: none; height: min(84vw, 72dvh) }
   .controls { flex-wrap: wrap; justify-content: space-between; align-items: start; gap: 0.25rem; padding: 0 0.75rem 0.75rem }

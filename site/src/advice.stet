@@ -27,6 +27,10 @@ pub fn cuttable(shearing: Shearing) -> List<Stroke> {
 
 pub fn has_a_word(shearing: Shearing) -> Bool { not cuttable(shearing).is_empty() }
 
+pub fn can_cut_more(shearing: Shearing) -> Bool {
+  has_a_word(shearing) or shearing.shortest_way(has_a_word) is not none
+}
+
 // A good move, which is from the card if possible. It's none when no more wool can be cut.
 pub fn hint(sheep: Sheep, shearing: Shearing) -> Move? {
   if card.next(sheep, shearing) is some(entry) {

@@ -2,7 +2,8 @@ import ./controls { Controls }
 import ./game
 import ./paddock { Paddock }
 import ./sidebar { Card, Tally }
-import ./wool_table { GrowingFleece }
+import ./verdict { Verdict }
+import ./wool_table { GrowingFleece, JudgedFleece }
 
 view Page() {
   <main class="game">
@@ -12,10 +13,28 @@ view Page() {
         <p>"{game.sheep.name()} the {game.sheep.tag.breed.name}, no. {game.sheep.tag.number}"</p>
       </hgroup>
     </header>
-    <section class="board"><Paddock/><Controls/></section>
+    <section class="board">
+      if game.is_spread {
+        <JudgedFleece/>
+        <Verdict/>
+      } else {
+        <Paddock/>
+        <Controls/>
+      }
+    </section>
     <aside>
       <Card/>
-      <section class="panel progress"><GrowingFleece/><Tally/></section>
+      if game.is_spread {
+        <section class="panel"><Tally/></section>
+      } else {
+        <section class="panel progress">
+          <GrowingFleece/>
+          <Tally/>
+          <button class.primary={not game.can_cut_more} on.click={game.spread_fleece()}>
+            "Spread the fleece"
+          </button>
+        </section>
+      }
     </aside>
   </main>
 }

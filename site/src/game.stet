@@ -14,6 +14,7 @@ pub var shearing = @sheep.unshorn
 pub var trace = Trace()
 pub var fresh_scraps: List<Tuft> = []
 pub var hints_taken = 0
+pub var is_spread = false
 
 // A hint stands until the next move, and asking for it again is free.
 pub var hint: Move? = none
@@ -24,6 +25,7 @@ var news: Text? = none
 pub live grid = @shearing.coat.grid
 pub live edge = @grid.tufts().filter(tuft => @shearing.coat.is_on_edge(tuft))
 pub live prospect = Prospect(@sheep, @shearing, @trace.tufts)
+pub live can_cut_more = advice.can_cut_more(@shearing)
 pub live next_entry = card.next(@sheep, @shearing)
 
 live nudge = if @hint is some(move) {
@@ -97,4 +99,27 @@ pub fn take_hint() {
   if @hint is not none { return }
   @hint = advice.hint(@sheep, @shearing)
   if @hint is not none { @hints_taken += 1 }
+}
+
+pub fn spread_fleece() {
+  clear()
+  @is_spread = true
+}
+
+pub fn keep_shearing() { @is_spread = false }
+
+// The pause lets the last stroke be seen to come off.
+task spread_when_bare {
+  run while @shearing.coat.count(:uncut) == 0
+
+  await sleep(1500ms)
+  spread_fleece()
+}
+
+pub fn start_over() {
+  clear()
+  @shearing = @sheep.unshorn
+  @hint = none
+  @hints_taken = 0
+  @is_spread = false
 }

@@ -62,6 +62,8 @@ fn lift(event: PointerEvent, is_interrupted: Bool) {
 }
 
 fn animate(canvas: HTMLCanvasElement) {
+  @motion = Motion(game.shearing)
+  @grip = none
   var last_frame = await Window.next_frame()
   loop {
     now = await Window.next_frame()

@@ -72,3 +72,24 @@ pub fn dyed(tab: BrowserTab, dye: Dye, top_row: Int = 3) -> List<Tuft> {
       and color_at(tab, "#sheep", stage.pixel(tuft) + beside_letter) == dye.fill
   })
 }
+
+// The lamb's strokes, each with the number of rolls that come before it.
+const lamb_pattern: List<(Int, Stroke)> = [
+  (0, thread),
+  (0, shawl),
+  (1, [0, 1, 36, 32, 37]),
+  (0, [2, 3, 38, 33, 34, 39, 4]),
+  (3, [7, 8, 9, 14, 19, 18]),
+  (0, [10, 5, 6, 11, 12, 13, 17]),
+  (2, [24, 23, 28, 29]),
+]
+
+pub fn shear_whole_lamb(tab: BrowserTab) {
+  var top_row = 3
+  for (rolls, stroke) in lamb_pattern {
+    for _ in 0..rolls { tab.click("Roll up") }
+    top_row += rolls
+    wait(1s)
+    drag(tab, stroke, top_row: top_row)
+  }
+}

@@ -16,8 +16,15 @@ pub view Card() {
 view Line(entry: Entry) {
   live is_next = game.next_entry == entry
 
+  // The words that were missed are given away once there's no going back for them.
+  live letters_given = if game.can_cut_more {
+    game.sheep.tag.breed.letters_given
+  } else {
+    entry.word.size
+  }
+
   <li class="is-{entry.status.name}" aria-current={if @is_next { "step" } else { none }}>
-    <span class="clue">{entry.clue(game.sheep.tag.breed.letters_given)}</span>
+    <span class="clue">{entry.clue(@letters_given)}</span>
     match entry.status {
       :cut => <span role="img" aria-label="cut">"✓"</span>
       :spoiled => <span role="img" aria-label="spoiled">"✕"</span>

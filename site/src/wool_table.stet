@@ -1,6 +1,7 @@
 // The canvases that show the fleece.
 import browser
 import ./drawing/fleece { Fleece, draw_table }
+import ./drawing/judging
 import ./drawing/surface
 import ./game
 
@@ -36,4 +37,29 @@ pub view GrowingFleece() {
     ></canvas>
     if @words_cut.is_empty() { <figcaption>"Your fleece will grow here"</figcaption> }
   </figure>
+}
+
+fn animate_judging(canvas: HTMLCanvasElement) {
+  start = await Window.next_frame()
+  var seconds = 0.0
+  loop {
+    if surface.prefers_stillness() { seconds = judging.duration }
+    pen = surface.fresh_pen(canvas) else return
+    size = surface.size_of(canvas)
+    judging.draw(pen, size, @fleece, game.shearing.coat, seconds)
+    while seconds >= judging.duration and surface.size_of(canvas) == size {
+      _ = await Window.next_frame()
+    }
+
+    seconds = (await Window.next_frame() - start) / 1000.0
+  }
+}
+
+pub view JudgedFleece() {
+  <canvas
+    id="judging"
+    role="img"
+    aria-label={@description}
+    on.mount={await animate_judging(element)}
+  ></canvas>
 }

@@ -44,7 +44,8 @@ pub fn nudge(sheep: Sheep, shearing: Shearing) -> Text? {
   }
 
   if advice.has_a_word(shearing) { return none }
-  if shearing.shortest_way(advice.has_a_word) is none { return "There are no more words to cut." }
+  if shearing.coat.count(:uncut) == 0 { return "That's the last of the wool!" }
+  if not advice.can_cut_more(shearing) { return "No more words can be cut, so spread the fleece." }
   "No word can be cut from this side, so roll the sheep."
 }
 

@@ -1,0 +1,33 @@
+// The judges' verdict, and what can be done next.
+import ./game
+import ./grade
+
+pub view Verdict() {
+  live awarded = grade.of(game.shearing.coat)
+
+  <div class="controls verdict">
+    <hgroup>
+      <h2 tabindex="-1" autofocus>{@awarded.title}</h2>
+      <p>{@awarded.remark}</p>
+      <p class="figures">{figures()}</p>
+    </hgroup>
+    <div class="row">
+      if game.can_cut_more {
+        <button on.click={game.keep_shearing()}>"Keep shearing"</button>
+      }
+      <button on.click={game.start_over()}>"Start over"</button>
+    </div>
+  </div>
+}
+
+fn figures() -> Text {
+  coat = game.shearing.coat
+  words = coat.strokes.size.with_noun("word", "words")
+  hints = if game.hints_taken == 0 {
+    "no hints"
+  } else {
+    game.hints_taken.with_noun("hint", "hints")
+  }
+
+  "{grade.percent(coat)}% of the coat, in {words}, with {hints}."
+}

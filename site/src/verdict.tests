@@ -1,0 +1,41 @@
+import test_tabs { BrowserTab, css, wait }
+import ./drawing/point { Point }
+import ./playing { color_at, drag, had, open_lamb, shear_whole_lamb }
+
+with test_tabs
+
+fn rosette_color(tab: BrowserTab) -> Text {
+  wait(7s)
+  width = tab.bounding_box(css("#judging")).width
+  color_at(tab, "#judging", Point(0.89, 0.178) * width)
+}
+
+test "following the card gives one whole fleece, and a gold rosette" {
+  set_time_limit(120s)
+  tab = open_lamb()
+  shear_whole_lamb(tab)
+  wait(2s)
+  expect tab.texts(css(".verdict h2")) == ["One whole fleece!"]
+  expect tab.texts(css(".figures")) == ["100% of the coat, in 7 words, with no hints."]
+  expect rosette_color(tab) == "#f6c744"
+  expect not tab.is_visible("Keep shearing")
+
+  tab.click("Start over")
+  wait(3s)
+  expect tab.texts(css(".tally b")) == ["0", "0", "40"] and tab.is_visible("Patience 12")
+}
+
+test "a fleece that's spread early is graded as it is, and can be taken up again" {
+  tab = open_lamb()
+  tab.click("Hint")
+  tab.click("Hint")
+  drag(tab, had)
+  tab.click("Cut")
+  tab.click("Spread the fleece")
+  expect tab.texts(css(".verdict h2")) == ["Ragged"]
+  expect tab.texts(css(".figures")) == ["7% of the coat, in 1 word, with 1 hint."]
+  expect rosette_color(tab) == "#b4ada4"
+
+  tab.click("Keep shearing")
+  expect tab.texts(css(".tally b")) == ["3", "1", "36"] and tab.is_visible("Roll up")
+}
