@@ -26,6 +26,7 @@ body { background: light-dark(#f4ecd9, #1c1a17) }
 .game > header { grid-column: 1 / -1; display: flex; align-items: center; gap: 0.25rem }
 .game > header hgroup { display: flex; flex: 1; flex-flow: row wrap; align-items: baseline; gap: 0 1rem }
 .game > header p { margin: 0 }
+h2 { font-family: var(--font-heading) }
 h1 { font-size: clamp(1.25rem, 4vw, 1.9rem) }
 
 .board {
@@ -115,6 +116,15 @@ aside { display: flex; flex-direction: column; gap: 0.75rem; min-height: 0; over
 .tally ul { display: flex; justify-content: space-between; margin: 0.4rem 0 0; padding: 0; font-size: 0.8rem; list-style: none }
 .tally li { margin: 0 }
 .tally li[class]::before { content: "● " / ""; color: var(--wool) }
+
+/* Dialogs */
+
+.breeds { margin: 0; padding: 0 }
+.breeds li { display: flex; flex-wrap: wrap; align-items: center; gap: 0.5rem; padding: 0.8rem 0; border-top: 1px solid var(--rule) }
+.breeds li > div { flex: 1 1 12rem }
+.breeds small { font-weight: 400; color: var(--muted-foreground) }
+.breeds p { margin: 0 }
+.breeds button { min-width: 6.9rem }
 
 /* A phone */
 

@@ -1,4 +1,6 @@
+import icons { Icon }
 import ./controls { Controls }
+import ./flock { Chooser }
 import ./game
 import ./paddock { Paddock }
 import ./sidebar { Card, Tally }
@@ -12,13 +14,16 @@ view Page() {
         <h1>"One Whole Fleece"</h1>
         <p>"{game.sheep.name()} the {game.sheep.tag.breed.name}, no. {game.sheep.tag.number}"</p>
       </hgroup>
+      <button aria-label="New sheep" on.click={flock.open_chooser()}>
+        <Icon name={icons.plus}/><span class="wide-only">"New sheep"</span>
+      </button>
     </header>
     <section class="board">
       if game.is_spread {
         <JudgedFleece/>
         <Verdict/>
       } else {
-        <Paddock/>
+        <Paddock key={game.sheep.tag.code()}/>
         <Controls/>
       }
     </section>
@@ -36,5 +41,6 @@ view Page() {
         </section>
       }
     </aside>
+    <Chooser/>
   </main>
 }

@@ -1,15 +1,16 @@
 // The game in progress.
+import router
 import ./advice
 import ./card
+import ./flock
 import ./grid { Tuft }
 import ./prospect { Prospect }
 import ./shearing { Direction, Move }
 import ./sheep { Sheep }
-import ./tag { Tag }
 import ./trace { Trace }
 import ./wording
 
-pub var sheep = Sheep(Tag { breed: :lamb, number: 1 })
+pub var sheep = Sheep(flock.requested else flock.todays(:lamb))
 pub var shearing = @sheep.unshorn
 pub var trace = Trace()
 pub var fresh_scraps: List<Tuft> = []
@@ -122,4 +123,13 @@ pub fn start_over() {
   @hint = none
   @hints_taken = 0
   @is_spread = false
+}
+
+task follow_address {
+  restart on flock.requested
+
+  tag = flock.requested else return router.replace(flock.address_of(@sheep.tag))
+  if tag == @sheep.tag { return }
+  @sheep = Sheep(tag)
+  start_over()
 }

@@ -23,8 +23,10 @@ pub const shawl: Stroke = [27, 26, 31, 30, 35]
 // This one isn't on the card, and as a first stroke it strands tuft 20.
 pub const had: Stroke = [15, 21, 25]
 
-pub fn open_lamb() -> BrowserTab {
-  tab = open_tab("/")
+pub fn open_lamb() -> BrowserTab { open_at("/?sheep=lamb-1") }
+
+pub fn open_at(address: Str) -> BrowserTab {
+  tab = open_tab(address)
   tab.set_frame_rate(1)
   tab
 }

@@ -1,4 +1,5 @@
 // A sheep's ear tag, which is all that it takes to build the same sheep again.
+import time { Date }
 import ./grid { Grid }
 
 // Spare patience is for rolls beyond those that the pattern needs. The card gives away the first
@@ -17,3 +18,19 @@ pub const flock_size = 9999
 pub type Number = Int where 1 <= it <= flock_size
 
 pub data Tag { breed: Breed, number: Number }
+
+// A tag as it's written in a link, such as "ewe-12".
+pub fn Tag.code(self) -> Text { "{@breed.name}-{@number}" }
+
+pub fn Tag.parse(code: Str) -> Tag? {
+  (name, some(digits)) = code.cut('-') else return none
+  Tag { breed: try Breed.from_name(name), number: try Number.of(try digits.to_int()) }
+}
+
+const first_day = Date { year: 2027, month: 1, day: 1 }
+
+// Everyone gets the same three sheep on the same date.
+pub fn Tag.of_the_day(breed: Breed, date: Date) -> Tag {
+  days = Int(date.day_number()) - first_day.day_number()
+  Tag { breed, number: days.floor_mod(flock_size) + 1 }
+}

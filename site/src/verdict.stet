@@ -1,9 +1,22 @@
 // The judges' verdict, and what can be done next.
+import browser
+import ./flock
 import ./game
 import ./grade
 
 pub view Verdict() {
   live awarded = grade.of(game.shearing.coat)
+  var share_label = "Share"
+
+  action share() {
+    restart if running
+
+    text = "I sheared {game.sheep.name()} the {game.sheep.tag.breed.name}: {figures()}"
+    is_copied = await Clipboard.write("{text}\n{window.location.href}")
+    @share_label = if is_copied { "Copied" } else { "Couldn't copy" }
+    await sleep(3s)
+    @share_label = "Share"
+  }
 
   <div class="controls verdict">
     <hgroup>
@@ -16,6 +29,8 @@ pub view Verdict() {
         <button on.click={game.keep_shearing()}>"Keep shearing"</button>
       }
       <button on.click={game.start_over()}>"Start over"</button>
+      <button aria-live="polite" on.click={share()}>{@share_label}</button>
+      <button class="primary" on.click={flock.open_chooser()}>"Next sheep"</button>
     </div>
   </div>
 }

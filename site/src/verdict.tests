@@ -36,6 +36,11 @@ test "a fleece that's spread early is graded as it is, and can be taken up again
   expect tab.texts(css(".figures")) == ["7% of the coat, in 1 word, with 1 hint."]
   expect rosette_color(tab) == "#b4ada4"
 
+  tab.click("Share")
+  shared = (tab.copied() else "").lines()
+  expect shared[0] == "I sheared Clover the lamb: 7% of the coat, in 1 word, with 1 hint."
+  expect shared[1].starts_with("http") and shared[1].ends_with("/?sheep=lamb-1")
+
   tab.click("Keep shearing")
   expect tab.texts(css(".tally b")) == ["3", "1", "36"] and tab.is_visible("Roll up")
 }
