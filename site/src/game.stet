@@ -1,20 +1,25 @@
 // The game in progress.
 import router
+import storage
 import ./advice
 import ./card
 import ./flock
 import ./grid { Tuft }
 import ./prospect { Prospect }
+import ./saves { Progress, Saves }
 import ./shearing { Direction, Move }
 import ./sheep { Sheep }
+import ./tag { Tag }
 import ./trace { Trace }
 import ./wording
 
-pub var sheep = Sheep(flock.requested else flock.todays(:lamb))
+live saves = storage.slot("saves", Saves {}, on.outside_change: follow_other_tab())
+
+pub var sheep = Sheep(wanted_sheep())
 pub var shearing = @sheep.unshorn
 pub var trace = Trace()
 pub var fresh_scraps: List<Tuft> = []
-pub var hints_taken = 0
+pub var hints_taken: Size = 0
 pub var is_spread = false
 
 // A hint stands until the next move, and asking for it again is free.
@@ -78,6 +83,7 @@ fn play(move: Move) -> Bool {
   if not @shearing.play(move) { return false }
   clear()
   @hint = none
+  save()
   true
 }
 
@@ -100,14 +106,19 @@ pub fn take_hint() {
   if @hint is not none { return }
   @hint = advice.hint(@sheep, @shearing)
   if @hint is not none { @hints_taken += 1 }
+  save()
 }
 
 pub fn spread_fleece() {
   clear()
   @is_spread = true
+  save()
 }
 
-pub fn keep_shearing() { @is_spread = false }
+pub fn keep_shearing() {
+  @is_spread = false
+  save()
+}
 
 // The pause lets the last stroke be seen to come off.
 task spread_when_bare {
@@ -118,18 +129,47 @@ task spread_when_bare {
 }
 
 pub fn start_over() {
+  resume(Progress { tag: @sheep.tag })
+  save()
+}
+
+fn progress() -> Progress {
+  Progress {
+    tag: @sheep.tag,
+    moves: @shearing.moves,
+    hints_taken: @hints_taken,
+    is_spread: @is_spread,
+  }
+}
+
+fn save() {
+  latest = progress()
+  @saves.change(it => it.record(latest))
+}
+
+fn resume(saved: Progress) {
   clear()
-  @shearing = @sheep.unshorn
+  replayed = @sheep.unshorn.after(saved.moves)
+  @is_spread = saved.is_spread and replayed is not none
+  @shearing = replayed else @sheep.unshorn
+  @hints_taken = saved.hints_taken
   @hint = none
-  @hints_taken = 0
-  @is_spread = false
+}
+
+fn follow_other_tab() {
+  saved = @saves.value.of(@sheep.tag)
+  if saved != progress() { resume(saved) }
 }
 
 task follow_address {
   restart on flock.requested
 
-  tag = flock.requested else return router.replace(flock.address_of(@sheep.tag))
-  if tag == @sheep.tag { return }
-  @sheep = Sheep(tag)
-  start_over()
+  tag = wanted_sheep()
+  if tag != @sheep.tag { @sheep = Sheep(tag) }
+  resume(@saves.value.of(tag))
+  if flock.requested is none { router.replace(flock.address_of(tag)) }
+}
+
+fn wanted_sheep() -> Tag {
+  flock.requested else @saves.value.opening_sheep(flock.todays(:lamb))
 }

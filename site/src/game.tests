@@ -1,0 +1,42 @@
+import test_tabs { css }
+import ./playing { drag, open_lamb, shawl, thread }
+
+with test_tabs
+
+test "cuts, rolls and hints outlast a reload, and a visit to another sheep" {
+  tab = open_lamb()
+  drag(tab, thread)
+  tab.click("Roll up")
+  tab.click("Hint")
+  tab.visit("/")
+  expect tab.texts(css(".tally b")) == ["6", "0", "34"] and tab.is_visible("Patience 11")
+
+  tab.click("Spread the fleece")
+  tab.click("Next sheep")
+  tab.click("Today's ewe")
+  tab.click("Roll up")
+  tab.back()
+  expect tab.texts(css(".figures")) == ["15% of the coat, in 1 word, with 1 hint."]
+
+  tab.click("Start over")
+  tab.reload()
+  expect tab.texts(css(".tally b")) == ["0", "0", "40"]
+}
+
+test "two tabs on one sheep build on each other's cuts" {
+  (first, second) = (open_lamb(), open_lamb())
+  drag(first, thread)
+  drag(second, shawl)
+  expect first.texts(css(".tally b")) == ["11", "0", "29"]
+  expect second.texts(css(".tally b")) == ["11", "0", "29"]
+}
+
+test "a save that breaks the rules gives an unshorn sheep" {
+  tab = open_lamb()
+  drag(tab, thread)
+  tab.click("Spread the fleece")
+  saved = tab.stored(:local, "saves") else ""
+  tab.store(:local, "saves", saved.replace("20,15", each("15,15", "-7,900", "oops")))
+  tab.reload()
+  expect tab.texts(css(".tally b")) == ["0", "0", "40"] and tab.is_visible("Roll up")
+}

@@ -1,0 +1,38 @@
+// What's kept between visits. It's only the moves, which are played again by the rules on loading,
+// so a save that's damaged can't give a fleece that the rules wouldn't.
+import json { Json }
+import ./shearing { Move }
+import ./tag { Tag }
+
+const most_sheep_kept = 30
+
+pub data Progress {
+  tag: Tag,
+  moves: List<Move> = [],
+  hints_taken: Size = 0,
+  is_spread: Bool = false,
+}
+
+// The sheep that was played last comes first.
+pub data Saves { recent: List<Progress> = [] }
+pub Saves is Json
+
+pub fn Saves.of(self, tag: Tag) -> Progress {
+  @recent.first_where(progress => progress.tag == tag) else Progress { tag }
+}
+
+pub fn Saves.record(edit self, progress: Progress) {
+  @recent.retain(other => other.tag != progress.tag)
+  @recent.insert(0, progress)
+  @recent.truncate(min(@recent.size, most_sheep_kept))
+}
+
+// A visit goes on with a sheep that's half shorn, or else starts today's of the same breed.
+pub fn Saves.opening_sheep(self, todays_lamb: Tag) -> Tag {
+  last = @recent.first() else return todays_lamb
+  if last.is_spread or last.moves.is_empty() {
+    Tag { ..todays_lamb, breed: last.tag.breed }
+  } else {
+    last.tag
+  }
+}

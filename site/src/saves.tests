@@ -1,0 +1,20 @@
+test "each sheep is kept once, and the one played longest ago is forgotten first" {
+  var saves = Saves {}
+  for number in 2..=31 {
+    saves.record(Progress { tag: Tag { breed: :ewe, number } })
+    saves.record(Progress { tag: Tag { breed: :ewe, number: 1 } })
+  }
+
+  numbers = saves.recent.map(progress => Int(progress.tag.number))
+  expect numbers.size == 30 and numbers[..2] == [1, 31] and not numbers.has(2)
+}
+
+test "a visit opens on an unfinished sheep, or on today's" {
+  (today, ram) = (Tag { breed: :lamb, number: 9 }, Tag { breed: :ram, number: 2 })
+  var saves = Saves {}
+  expect saves.opening_sheep(today) == today
+  saves.record(Progress { tag: ram, moves: [:roll(:up)] })
+  expect saves.opening_sheep(today) == ram
+  saves.record(Progress { tag: ram, moves: [:roll(:up)], is_spread: true })
+  expect saves.opening_sheep(today) == Tag { breed: :ram, number: 9 }
+}
