@@ -2,13 +2,14 @@ import icons { Icon }
 import ./controls { Controls }
 import ./flock { Chooser }
 import ./game
+import ./keys
 import ./paddock { Paddock }
 import ./sidebar { Card, Tally }
 import ./verdict { Verdict }
 import ./wool_table { GrowingFleece, JudgedFleece }
 
 view Page() {
-  <main class="game">
+  <main class="game" on.keydown={keys.press(event)}>
     <header>
       <hgroup>
         <h1>"One Whole Fleece"</h1>

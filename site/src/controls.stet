@@ -6,14 +6,14 @@ pub view Controls() {
   <div class="controls">
     <Rolling/>
     <div class="reading" role="status">
-      if not game.prospect.word.is_empty() { <strong>{game.prospect.word.upper_ascii()}</strong> }
+      if not game.word.is_empty() { <strong>{game.word.upper_ascii()}</strong> }
       <p>{game.message()}</p>
     </div>
     <div class="shears">
       <button aria-label="Hint" on.click={game.take_hint()}>
         <Icon name={icons.lightbulb}/><span class="wide-only">"Hint"</span>
       </button>
-      <button disabled={game.trace.tufts.is_empty()} on.click={game.clear()}>"Clear"</button>
+      <button disabled={game.word.is_empty()} on.click={game.clear()}>"Clear"</button>
       <button class="primary" disabled={not game.prospect.can_cut()} on.click={game.cut()}>
         <Icon name={icons.scissors}/>"Cut"
       </button>

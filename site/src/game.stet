@@ -5,13 +5,14 @@ import ./advice
 import ./card
 import ./flock
 import ./grid { Tuft }
-import ./prospect { Prospect }
+import ./prospect { Prospect, best_route }
 import ./saves { Progress, Saves }
 import ./shearing { Direction, Move }
 import ./sheep { Sheep }
 import ./tag { Tag }
 import ./trace { Trace }
 import ./wording
+import ./words
 
 live saves = storage.slot("saves", Saves {}, on.outside_change: follow_other_tab())
 
@@ -25,12 +26,16 @@ pub var is_spread = false
 // A hint stands until the next move, and asking for it again is free.
 pub var hint: Move? = none
 
+// Letters from the keyboard that have no route through the wool in view.
+var stray_letters: Text? = none
+
 // What just happened. It's shown until the next trace begins.
 var news: Text? = none
 
 pub live grid = @shearing.coat.grid
 pub live edge = @grid.tufts().filter(tuft => @shearing.coat.is_on_edge(tuft))
 pub live prospect = Prospect(@sheep, @shearing, @trace.tufts)
+pub live word: Text = @stray_letters else @prospect.word
 pub live can_cut_more = advice.can_cut_more(@shearing)
 pub live next_entry = card.next(@sheep, @shearing)
 
@@ -41,6 +46,10 @@ live nudge = if @hint is some(move) {
 }
 
 pub fn message() -> Text {
+  if @stray_letters is not none {
+    return "Those letters don't join up on this side of the sheep."
+  }
+
   if not @trace.tufts.is_empty() { return @news else wording.before_cut(@prospect) }
   sentences = [@news, @nudge].filter_map(sentence => sentence)
   if sentences.is_empty() { wording.invitation(@shearing.coat) } else { sentences.join(" ") }
@@ -49,6 +58,16 @@ pub fn message() -> Text {
 pub fn clear() {
   @trace = Trace()
   @news = none
+  @stray_letters = none
+}
+
+pub fn spell(take letters: Text) {
+  if letters.size > words.longest { return }
+  clear()
+  match best_route(letters, @sheep, @shearing) {
+    some(route) => @trace = Trace(route)
+    none => @stray_letters = letters
+  }
 }
 
 // A press that misses the wool drops the trace.
@@ -56,6 +75,7 @@ pub fn press(target: Tuft?) {
   tuft = target else return clear()
   if @shearing.can_reach(tuft) {
     @news = none
+    @stray_letters = none
     @trace.press(@grid, tuft)
   } else {
     clear()

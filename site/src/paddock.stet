@@ -6,6 +6,8 @@ import ./drawing/scene { Scene }
 import ./drawing/stage { Stage }
 import ./drawing/surface
 import ./game
+import ./grid { rows_in_view }
+import ./wording
 
 // How near a tuft's center the pointer has to be. A drag needs to come closer than a press, or it
 // would pick up each tuft whose corner it clipped.
@@ -82,12 +84,17 @@ fn animate(canvas: HTMLCanvasElement) {
 pub view Paddock() {
   <canvas
     id="sheep"
-    role="img"
-    aria-label="The sheep"
+    role="application"
+    tabindex="0"
+    aria-label="The sheep. Type a word, and press Enter to cut it."
+    on.keydown.enter={game.cut()}
     on.pointerdown={press(event)}
     on.pointermove={drag(event)}
     on.pointerup={lift(event, false)}
     on.pointercancel={lift(event, true)}
     on.mount={await animate(element)}
   ></canvas>
+  <ol id="rows" class="sr-only" aria-label="The rows in view">
+    for row in 0..rows_in_view { <li>{wording.row_in_view(row, game.shearing)}</li> }
+  </ol>
 }

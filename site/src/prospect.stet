@@ -1,4 +1,5 @@
 // What would come of cutting a stroke. There's no undo, so the player is told beforehand.
+import ./coat { Stroke }
 import ./grid { Tuft }
 import ./routes { have_same_tufts }
 import ./shearing { Refusal, Shearing }
@@ -22,3 +23,13 @@ pub fn Prospect.new(sheep: Sheep, shearing: Shearing, stroke: [Tuft]) -> Prospec
 pub fn Prospect.can_cut(self) -> Bool { @refusal is none }
 
 pub fn Prospect.is_sure(self) -> Bool { @can_cut() and @is_planned and @stranded.is_empty() }
+
+// Of the routes that spell some typed letters, the one that the player would most want to cut.
+pub fn best_route(letters: Str, sheep: Sheep, shearing: Shearing) -> Stroke? {
+  coat = shearing.coat
+  routes.spelling(letters, coat.grid, shearing.letters, shearing.reachable()).max_by(route => {
+    outcome = Prospect(sheep, shearing, route)
+    on_edge = route.count(tuft => coat.is_on_edge(tuft))
+    (outcome.can_cut(), outcome.is_planned, -outcome.stranded.size, on_edge)
+  })
+}

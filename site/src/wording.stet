@@ -63,3 +63,21 @@ pub fn invitation(coat: Coat) -> Str {
     "Trace a word that uses two or more blue tufts."
   }
 }
+
+// A row of the picture, from neck to tail, for a screen reader.
+pub fn row_in_view(row: Int, shearing: Shearing) -> Text {
+  coat = shearing.coat
+  tufts = coat.grid.tufts().filter(tuft => coat.grid.rows_below(shearing.top_row, tuft) == row)
+  names = tufts.map(tuft => {
+    letter = shearing.spelling([tuft]).upper_ascii()
+    if not coat.is_uncut(tuft) {
+      "bare"
+    } else if coat.is_on_edge(tuft) {
+      "blue {letter}"
+    } else {
+      letter
+    }
+  })
+
+  names.join(", ")
+}

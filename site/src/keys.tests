@@ -1,0 +1,44 @@
+import test_tabs { BrowserTab, css }
+import ./playing { dyed, open_lamb, reading, tap_each, thread }
+
+with test_tabs
+
+fn spell(tab: BrowserTab, letters: Str) {
+  for letter in letters.chars { tab.press("{letter}") }
+}
+
+test "a typed word is traced, and Enter cuts it even if a button was just pressed" {
+  tab = open_lamb()
+  tab.click("Hint")
+  spell(tab, "thread")
+  expect dyed(tab, :planned) == thread.sorted()
+  tab.press("enter")
+  expect reading(tab) == ["THREAD came away cleanly."]
+  expect tab.texts(css("#rows li"))[..2]
+    == ["bare, bare, blue T, N, O", "bare, bare, bare, blue A, Y"]
+}
+
+test "a letter that doesn't join on blocks the cut until it's taken back" {
+  tab = open_lamb()
+  tap_each(tab, [15, 21])
+  spell(tab, "dq")
+  tab.press("enter")
+  expect reading(tab) == ["HADQ", "Those letters don't join up on this side of the sheep."]
+  tab.press("backspace")
+  expect reading(tab) == ["HAD", "Careful: this would leave 1 scrap."]
+  tab.press_in("Clear", "enter")
+  expect tab.texts(css(".tally b")) == ["0", "0", "40"] and tab.is_disabled("Clear")
+}
+
+test "a held arrow rolls once, and no key does anything once the fleece is spread" {
+  tab = open_lamb()
+  tab.key_down("up")
+  tab.key_repeat("up")
+  tab.key_up("up")
+  expect tab.texts(css("#rows li"))[4] == "blue P, L, T, H, E"
+  tab.click("Spread the fleece")
+  tab.press("down")
+  spell(tab, "s")
+  tab.click("Keep shearing")
+  expect tab.is_visible("Patience 11") and tab.is_disabled("Clear")
+}
