@@ -117,7 +117,17 @@ aside { display: flex; flex-direction: column; gap: 0.75rem; min-height: 0; over
 .tally li { margin: 0 }
 .tally li[class]::before { content: "● " / ""; color: var(--wool) }
 
+.grades ul { margin: 0 -0.4rem; padding: 0 }
+.grades li { display: flex; justify-content: space-between; margin: 0; padding: 0.2rem 0.4rem; border-radius: 8px }
+.grades .awarded { background: #ffdf75; color: #3a2f2c; font-weight: 600 }
+
 /* Dialogs */
+
+.help { width: 36rem }
+.help h2 { outline: none }
+.rules { display: grid; gap: 0.75rem; padding: 0 }
+.rules li { display: flex; gap: 0.75rem; margin: 0 }
+.swatch { flex: none; width: 2rem; height: 2rem; border: 2px solid #0003; border-radius: 50% }
 
 .breeds { margin: 0; padding: 0 }
 .breeds li { display: flex; flex-wrap: wrap; align-items: center; gap: 0.5rem; padding: 0.8rem 0; border-top: 1px solid var(--rule) }

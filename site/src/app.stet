@@ -2,10 +2,11 @@ import icons { Icon }
 import ./controls { Controls }
 import ./flock { Chooser }
 import ./game
+import ./help { Help }
 import ./keys
 import ./paddock { Paddock }
 import ./sidebar { Card, Tally }
-import ./verdict { Verdict }
+import ./verdict { GradeScale, Verdict }
 import ./wool_table { GrowingFleece, JudgedFleece }
 
 view Page() {
@@ -15,6 +16,7 @@ view Page() {
         <h1>"One Whole Fleece"</h1>
         <p>"{game.sheep.name()} the {game.sheep.tag.breed.name}, no. {game.sheep.tag.number}"</p>
       </hgroup>
+      <Help/>
       <button aria-label="New sheep" on.click={flock.open_chooser()}>
         <Icon name={icons.plus}/><span class="wide-only">"New sheep"</span>
       </button>
@@ -32,6 +34,7 @@ view Page() {
       <Card/>
       if game.is_spread {
         <section class="panel"><Tally/></section>
+        <GradeScale/>
       } else {
         <section class="panel progress">
           <GrowingFleece/>

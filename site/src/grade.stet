@@ -1,12 +1,12 @@
 // A fleece is graded by its share of the whole coat. Scraps and uncut wool count for nothing.
 import ./coat { Coat }
 
-pub table Grade | title: Str          | remark: Str {
-  whole         | "One whole fleece!" | "Every tuft, in a single piece. The judges are speechless."
-  champion      | "Champion"          | "Very nearly perfect, and the talk of the show."
-  fine          | "Fine"              | "A handsome fleece. Any spinner would be glad of it."
-  fair          | "Fair"              | "There's a good sweater in that, if a short-sleeved one."
-  ragged        | "Ragged"            | "It might stretch to a sock."
+pub table Grade | least_percent: Int | title: Str          | remark: Str {
+  whole         | 100                | "One whole fleece!" | "Every tuft. The judges are speechless."
+  champion      | 90                 | "Champion"          | "Nearly perfect, and the talk of the show."
+  fine          | 75                 | "Fine"              | "Any spinner would be glad of it."
+  fair          | 50                 | "Fair"              | "Enough for a sweater with short sleeves."
+  ragged        | 0                  | "Ragged"            | "It might stretch to a sock."
 }
 
 // This rounds down, so that only a whole fleece is 100.
@@ -19,12 +19,8 @@ pub fn of(coat: Coat) -> Grade {
   for_percent(percent(coat))
 }
 
-table for_percent(share: Int) -> Grade {
-  100     => :whole
-  90..=99 => :champion
-  75..=89 => :fine
-  50..=74 => :fair
-  else    => :ragged
+fn for_percent(share: Int) -> Grade {
+  Grade.all.first_where(step => share >= step.least_percent) else panic("a share is never negative")
 }
 
 expect [0, 49, 50, 74, 75, 89, 90, 99].map(for_percent)

@@ -2,7 +2,7 @@
 import browser
 import ./flock
 import ./game
-import ./grade
+import ./grade { Grade }
 
 pub view Verdict() {
   live awarded = grade.of(game.shearing.coat)
@@ -45,4 +45,20 @@ fn figures() -> Text {
   }
 
   "{grade.percent(coat)}% of the coat, in {words}, with {hints}."
+}
+
+pub view GradeScale() {
+  <section class="panel grades">
+    <h2>"The judges' scale"</h2>
+    <ul>
+      for step in Grade.all {
+        <li class.awarded={step == grade.of(game.shearing.coat)}>
+          <span>"{step.title} "</span>
+          <span>
+            if step == :whole { "100%" } else { "from {step.least_percent}%" }
+          </span>
+        </li>
+      }
+    </ul>
+  </section>
 }

@@ -33,6 +33,7 @@ test "a fleece that's spread early is graded as it is, and can be taken up again
   tab.click("Cut")
   tab.click("Spread the fleece")
   expect tab.texts(css(".verdict h2")) == ["Ragged"]
+  expect tab.texts(css(".awarded")) == ["Ragged from 0%"]
   expect tab.texts(css(".figures")) == ["7% of the coat, in 1 word, with 1 hint."]
   expect rosette_color(tab) == "#b4ada4"
 

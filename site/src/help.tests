@@ -1,0 +1,12 @@
+import test_tabs
+import ./playing { open_lamb }
+
+test "keys don't reach the sheep while the rules are open" with test_tabs {
+  tab = open_lamb()
+  tab.click("How to play")
+  expect tab.is_visible("Take back a letter")
+  tab.press("up")
+  tab.press("t")
+  tab.click("Got it")
+  expect tab.is_visible("Patience 12") and tab.is_disabled("Clear")
+}
