@@ -6,6 +6,7 @@ import ./help { Help }
 import ./keys
 import ./paddock { Paddock }
 import ./sidebar { Card, Tally }
+import ./sound { SoundSwitch }
 import ./verdict { GradeScale, Verdict }
 import ./wool_table { GrowingFleece, JudgedFleece }
 
@@ -16,6 +17,7 @@ view Page() {
         <h1>"One Whole Fleece"</h1>
         <p>"{game.sheep.name()} the {game.sheep.tag.breed.name}, no. {game.sheep.tag.number}"</p>
       </hgroup>
+      <SoundSwitch/>
       <Help/>
       <button aria-label="New sheep" on.click={flock.open_chooser()}>
         <Icon name={icons.plus}/><span class="wide-only">"New sheep"</span>

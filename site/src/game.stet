@@ -9,6 +9,7 @@ import ./prospect { Prospect, best_route }
 import ./saves { Progress, Saves }
 import ./shearing { Direction, Move }
 import ./sheep { Sheep }
+import ./sound
 import ./tag { Tag }
 import ./trace { Trace }
 import ./wording
@@ -111,11 +112,13 @@ pub fn cut() {
   outcome = copy @prospect
   if not play(:cut(@trace.tufts)) { return }
   @news = wording.after_cut(outcome)
+  sound.snip(outcome.word.size)
   @fresh_scraps = outcome.stranded
 }
 
 pub fn roll(direction: Direction) {
   if not play(:roll(direction)) { return }
+  sound.bleat(@shearing.temper())
   if @shearing.patience == 0 {
     @news = "{@sheep.name()} has had enough, and won't roll again."
   }

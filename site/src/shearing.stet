@@ -36,6 +36,9 @@ pub fn Shearing.new(grid: Grid, letters: [u8], patience: Size) -> Shearing {
   Shearing { coat: Coat(grid), letters, top_row, full_patience: patience, patience, moves: [] }
 }
 
+// The share of the sheep's patience that has been used up.
+pub fn Shearing.temper(self) -> F64 { 1.0 - F64(@patience) / F64(@full_patience) }
+
 pub fn Shearing.spelling(self, stroke: [Tuft]) -> Text {
   stroke.map(tuft => @letters[tuft]).utf8_lossy()
 }

@@ -26,9 +26,8 @@ pub fn Scene.draw(self, pen: Pen, stage: Stage, motion: Motion) {
   pen.translate(stage.origin().x, stage.origin().y)
   pen.scale(stage.scale(), stage.scale())
 
-  temper = 1.0 - F64(@shearing.patience) / F64(@shearing.full_patience)
   animal.draw_body(pen, stage, motion.seconds)
-  animal.draw_head(pen, stage, temper, @gaze(stage), motion.seconds)
+  animal.draw_head(pen, stage, @shearing.temper(), @gaze(stage), motion.seconds)
   @draw_coat(pen, stage)
 
   scraps = @shearing.coat.tufts(:scrap)
