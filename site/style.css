@@ -123,6 +123,7 @@ aside { display: flex; flex-direction: column; gap: 0.75rem; min-height: 0; over
 
 /* Dialogs */
 
+dialog h2 { font-size: 1.35rem }
 .help { width: 36rem }
 .help h2 { outline: none }
 .rules { display: grid; gap: 0.75rem; padding: 0 }
@@ -144,6 +145,8 @@ aside { display: flex; flex-direction: column; gap: 0.75rem; min-height: 0; over
   aside { padding: 0 0.75rem }
   .growing { min-height: 12rem }
   .controls.verdict { gap: 0.75rem; padding-top: 0.75rem }
+  .verdict .row { flex: 1 1 18rem }
+  .verdict button { flex: 1 1 40% }
   .board { border-inline: none; border-radius: 0 }
   .board > canvas { flex: none; height: min(84vw, 72dvh) }
   .controls { flex-wrap: wrap; justify-content: space-between; align-items: start; gap: 0.25rem; padding: 0 0.75rem 0.75rem }

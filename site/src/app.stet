@@ -10,9 +10,17 @@ import ./sound { SoundSwitch }
 import ./verdict { GradeScale, Verdict }
 import ./wool_table { GrowingFleece, JudgedFleece }
 
+// On a phone, the button that spreads the fleece is a long way below the picture.
+task show_new_picture {
+  restart on game.is_spread
+
+  await next_draw()
+  Window.scroll_into_view("top")
+}
+
 view Page() {
   <main class="game" on.keydown={keys.press(event)}>
-    <header>
+    <header id="top">
       <hgroup>
         <h1>"One Whole Fleece"</h1>
         <p>"{game.sheep.name()} the {game.sheep.tag.breed.name}, no. {game.sheep.tag.number}"</p>

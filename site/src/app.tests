@@ -71,3 +71,17 @@ test "a second finger is ignored, and an interrupted touch cuts nothing" {
   tab.cancel_touch()
   expect dyed(tab, :edge) == [15, 20, 25, 30, 35]
 }
+
+test "the page fits a small phone, and shows the fleece when it's spread" {
+  tab = playing.open_at("/?sheep=ram-1")
+  tab.resize(320, 640)
+  expect not tab.overflows_horizontally(css("html"))
+  tab.click("Spread the fleece")
+  expect tab.bounding_box(css("#judging")).y >= 0.0
+  expect not tab.overflows_horizontally(css("html"))
+}
+
+test "random clicks and keys never break the page" {
+  set_time_limit(120s)
+  open_lamb().run_random_steps(40)
+}

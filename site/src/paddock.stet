@@ -23,6 +23,7 @@ var grip: Grip? = none
 var motion = Motion(game.shearing)
 
 live scene = Scene {
+  breed: game.sheep.tag.breed,
   shearing: game.shearing,
   edge: game.edge,
   traced: game.trace.tufts,

@@ -1,5 +1,6 @@
 // The sheep itself, without its coat.
 import browser
+import ../tag { Breed }
 import ./point { Point }
 import ./shapes { Pen, curve, disc, ink, line, outline, oval, puff }
 import ./stage { Stage, barrel_radius, leg_length }
@@ -19,7 +20,7 @@ pub fn draw_body(pen: Pen, stage: Stage, seconds: F64) {
 
   (half_length, half_height) = (stage.half_length() - 8.0, barrel_radius - 12.0)
   pen.begin_path()
-  pen.round_rect(-half_length, -half_height, 2.0 * half_length, 2.0 * half_height, [205.0])
+  pen.round_rect(-half_length, -half_height, 2.0 * half_length, 2.0 * half_height, [180.0])
   pen.fill_style = skin_shading(pen)
   pen.fill()
   outline(pen, 4.0, "#cf9084")
@@ -49,10 +50,13 @@ fn draw_leg(pen: Pen, stage: Stage, end: F64, side: F64, seconds: F64) {
 
 // The face is turned to the shearer, and goes round with the body. `temper` runs from 0, for a
 // sheep with all its patience, to 1. `gaze` is a direction, no more than 1 long.
-pub fn draw_head(pen: Pen, stage: Stage, temper: F64, gaze: Point, seconds: F64) {
+pub fn draw_head(pen: Pen, stage: Stage, breed: Breed, temper: F64, gaze: Point, seconds: F64) {
   pen.save()
   pen.translate(-stage.half_length() - 78.0, -30.0 * stage.turn().cos())
-  puff(pen, Point(32.0, 0.0), Point(58.0, 112.0), trimmings, scallops: 11)
+  for y in [-62.0, 62.0, 0.0] { puff(pen, Point(52.0, y), Point(56.0, 56.0), trimmings) }
+
+  // A head that's on its side needs more room, or its nose would be in the wool.
+  pen.translate(-14.0 * stage.turn().sin().abs(), 0)
   pen.rotate(stage.turn() + 0.03 * (seconds * 1.3).sin())
 
   for side in [-1.0, 1.0] {
@@ -62,6 +66,7 @@ pub fn draw_head(pen: Pen, stage: Stage, temper: F64, gaze: Point, seconds: F64)
     oval(pen, ear, Point(25.0, 9.0), "#dd9c94", tilt: droop)
   }
 
+  if breed == :ram { draw_horns(pen) }
   oval(pen, Point {}, Point(68.0, 90.0), dark_hair)
   oval(pen, Point(0.0, 48.0), Point(50.0, 44.0), "#6a5955")
   puff(pen, Point(0.0, -80.0), Point(60.0, 36.0), "#fffaf0")
@@ -73,6 +78,17 @@ pub fn draw_head(pen: Pen, stage: Stage, temper: F64, gaze: Point, seconds: F64)
 
   draw_muzzle(pen, temper)
   pen.restore()
+}
+
+fn draw_horns(pen: Pen) {
+  for side in [-1.0, 1.0] {
+    for ring in 0..20 {
+      along = F64(ring) / 20.0
+      (angle, radius) = (-2.4 + 6.0 * along, 42.0 - 26.0 * along)
+      center = Point(side * (78.0 + radius * angle.cos()), -72.0 + radius * angle.sin())
+      disc(pen, center, 19.0 - 12.0 * along, if ring % 2 == 0 { "#dfbd82" } else { "#c9a364" })
+    }
+  }
 }
 
 fn draw_eye(pen: Pen, side: F64, closed: F64, gaze: Point) {

@@ -3,6 +3,7 @@ import browser
 import ../grid { Tuft }
 import ../prospect { Prospect }
 import ../shearing { Shearing }
+import ../tag { Breed }
 import ./animal
 import ./cutting
 import ./motion { Motion }
@@ -13,6 +14,7 @@ import ./stage { Stage }
 import ./tufts { Dye }
 
 pub data Scene {
+  breed: Breed,
   shearing: Shearing,
   edge: List<Tuft>,
   traced: List<Tuft>,
@@ -27,7 +29,7 @@ pub fn Scene.draw(self, pen: Pen, stage: Stage, motion: Motion) {
   pen.scale(stage.scale(), stage.scale())
 
   animal.draw_body(pen, stage, motion.seconds)
-  animal.draw_head(pen, stage, @shearing.temper(), @gaze(stage), motion.seconds)
+  animal.draw_head(pen, stage, @breed, @shearing.temper(), @gaze(stage), motion.seconds)
   @draw_coat(pen, stage)
 
   scraps = @shearing.coat.tufts(:scrap)
