@@ -1,5 +1,5 @@
 // A fleece is graded by its share of the whole coat. Scraps and uncut wool count for nothing.
-import ./coat { Coat }
+import ./coat { Coat, no_wool_is_lost }
 
 pub table Grade | least_percent: Int | title: Str          | remark: Str {
   whole         | 100                | "One whole fleece!" | "Every tuft. The judges are speechless."
@@ -16,6 +16,7 @@ pub fn of(coat: Coat) -> Grade {
   // The top grade is never given for less than all the wool, and never withheld from it.
   claim (result == :whole) == (coat.count(:scrap) == 0 and coat.count(:uncut) == 0)
 
+  proof no_wool_is_lost(coat)
   for_percent(percent(coat))
 }
 
