@@ -26,14 +26,20 @@ pub type Coat {
     }
   }
   // No tuft is cut twice, whether by one stroke or by two.
-  claim every stroke in @strokes { has_no_repeats(stroke) }
+  claim every stroke in @strokes {
+    every a in 0..stroke.size {
+      every b in 0..stroke.size { a == b or stroke[a] != stroke[b] }
+    }
+  }
   claim every later in 0..@strokes.size {
     every earlier in 0..later {
       every tuft in @strokes[later] { not @strokes[earlier].has(tuft) }
     }
   }
   // The fleece is one piece, since each stroke is unbroken and touches an earlier one.
-  claim every stroke in @strokes { is_unbroken(@grid, stroke) }
+  claim every stroke in @strokes {
+    every step in 1..stroke.size { @grid.touches(stroke[step - 1], stroke[step]) }
+  }
   claim every later in 1..@strokes.size {
     any earlier in 0..later { are_joined(@grid, @strokes[later], @strokes[earlier]) }
   }
