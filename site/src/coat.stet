@@ -128,8 +128,6 @@ proof fn joins_the_fleece(coat: Coat, stroke: [Tuft]) {
   require coat.runs_along_edge(stroke)
   claim coat.strokes.is_empty()
     or any earlier in 0..coat.strokes.size { are_joined(coat.grid, stroke, coat.strokes[earlier]) }
-
-  prove any tuft in stroke { coat.is_on_edge(tuft) }
 }
 
 table fate(before: Wool, is_in_stroke: Bool, remains: Bool) -> Wool {

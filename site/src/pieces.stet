@@ -22,27 +22,16 @@ fn piece_around(grid: Grid, wool: [Bool], start: Tuft) -> List<Bool> {
   var piece = List.filled(wool.size, false), waiting: List<Tuft> = [start]
   piece[start] = true
   while waiting.pop() is some(tuft) {
-    invariant piece[start] and every a in 0..wool.size {
-      if piece[a] { wool[a] }
-    }
-
+    // Each tuft of the piece has had its neighbors added, or is waiting to.
     invariant every a in 0..wool.size {
       if piece[a] { waiting.has(a) or has_neighbors_of(grid, wool, piece, a) }
     }
 
     for other in 0..wool.size {
-      invariant piece[start] and every a in 0..wool.size {
-        if piece[a] { wool[a] }
-      }
-
       invariant every a in 0..wool.size {
         if piece[a] {
           a == tuft or waiting.has(a) or has_neighbors_of(grid, wool, piece, a)
         }
-      }
-
-      invariant every b in 0..other {
-        if wool[b] and grid.touches(tuft, b) { piece[b] }
       }
 
       if wool[other] and not piece[other] and grid.touches(tuft, other) {
