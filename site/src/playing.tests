@@ -31,7 +31,7 @@ pub fn open_at(address: Str) -> BrowserTab {
   tab
 }
 
-fn stage_in(tab: BrowserTab, top_row: Int) -> Stage {
+pub fn stage_in(tab: BrowserTab, top_row: Int) -> Stage {
   box = tab.bounding_box(css("#sheep"))
   Stage { width: box.width, height: box.height, grid: Breed.lamb.grid(), top_row: F64(top_row) }
 }

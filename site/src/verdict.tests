@@ -10,6 +10,15 @@ fn rosette_color(tab: BrowserTab) -> Text {
   color_at(tab, "#judging", Point(0.89, 0.178) * width)
 }
 
+// How many of the four places in the bottom row of the scrap heap are filled.
+fn scraps_on_table(tab: BrowserTab) -> Int {
+  box = tab.bounding_box(css("#judging"))
+  [0.835, 0.872, 0.908, 0.945].count(across => {
+    color_at(tab, "#judging", Point(across * box.width, box.height - 0.036 * box.width))
+      == "#b9aa9c"
+  })
+}
+
 test "following the card gives one whole fleece, and a gold rosette" {
   set_time_limit(120s)
   tab = open_lamb()
@@ -35,7 +44,7 @@ test "a fleece that's spread early is graded as it is, and can be taken up again
   expect tab.texts(css(".verdict h2")) == ["Ragged"]
   expect tab.texts(css(".awarded")) == ["Ragged from 0%"]
   expect tab.texts(css(".figures")) == ["7% of the coat, in 1 word, with 1 hint."]
-  expect rosette_color(tab) == "#b4ada4"
+  expect rosette_color(tab) == "#b4ada4" and scraps_on_table(tab) == 1
 
   tab.click("Share")
   shared = (tab.copied() else "").lines()
