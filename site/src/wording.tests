@@ -5,15 +5,10 @@ fn nudge_after(sheep: Sheep, moves: [Move]) -> Text? {
 }
 
 test "a ewe's shearer is told when to roll, and a ram's isn't" {
-  ewe = Sheep(Tag { breed: :ewe, number: 1 })
-  expect any count in 0..ewe.pattern.size {
-    nudge_after(ewe, ewe.pattern[..count]) == "Roll up for the next word on the card."
-  }
-
-  ram = Sheep(Tag { breed: :ram, number: 1 })
-  expect every count in 0..ram.pattern.size {
-    nudge_after(ram, ram.pattern[..count]) != "Roll up for the next word on the card."
-  }
+  away = List.filled(4, Move.roll(:down))
+  (ewe, ram) = (Sheep(Tag { breed: :ewe, number: 1 }), Sheep(Tag { breed: :ram, number: 1 }))
+  expect nudge_after(ewe, away) == "Roll up for the next word on the card."
+  expect not (nudge_after(ram, away) else "").contains("card")
 }
 
 test "with no word in view, the advice is to roll, or to stop once patience has run out" {
