@@ -15,10 +15,10 @@ pub fn draw_body(pen: Pen, stage: Stage, seconds: F64) {
     draw_leg(pen, stage, end, 1.0, seconds)
   }
 
-  tail = Point(stage.half_length() + 8.0, -55.0 + 5.0 * (seconds * 3.0).sin())
+  tail = Point(stage.half_length(), -55.0 + 5.0 * (seconds * 3.0).sin())
   puff(pen, tail, Point(46.0, 40.0), trimmings)
 
-  (half_length, half_height) = (stage.half_length() - 8.0, barrel_radius - 12.0)
+  (half_length, half_height) = (stage.half_length() - 24.0, barrel_radius - 18.0)
   pen.begin_path()
   pen.round_rect(-half_length, -half_height, 2.0 * half_length, 2.0 * half_height, [180.0])
   pen.fill_style = skin_shading(pen)
