@@ -30,9 +30,18 @@ pub fn Spot.half_steps(self) -> Int { 2 * @column + @row.floor_mod(2) }
 
 // Whether two spots are neighbors when they lie flat.
 pub fn Spot.touches(self, other: Spot) -> Bool {
+  claim result == is_one_of_six(self, other.row - @row, other.column - @column)
+
   along = (@half_steps() - other.half_steps()).abs()
   around = (@row - other.row).abs()
   (around == 0 and along == 2) or (around == 1 and along == 1)
+}
+
+// The six steps from a spot to its neighbors: two along its row, and two into each row beside it.
+spec fn is_one_of_six(from: Spot, down: Int, along: Int) -> Bool {
+  slant = if from.row % 2 == 0 { -1 } else { 1 }
+  (down == 0 and (along == -1 or along == 1))
+    or ((down == -1 or down == 1) and (along == 0 or along == slant))
 }
 
 pub fn Spot.moved(self, rows: Int) -> Spot { Spot { row: @row + rows, column: @column } }
@@ -54,7 +63,45 @@ pub fn Grid.rows_below(self, top_row: Int, tuft: Tuft) -> Int {
 }
 
 pub fn Grid.is_in_view(self, top_row: Int, tuft: Tuft) -> Bool {
+  claim if 0 <= tuft < @columns * @rows { result == faces_the_shearer(self, top_row, tuft) }
+
+  proof counts_round(self, top_row, tuft)
   @rows_below(top_row, tuft) < rows_in_view
+}
+
+proof fn counts_round(grid: Grid, top_row: Int, tuft: Tuft) {
+  spec below = (tuft / grid.columns - top_row).floor_mod(grid.rows)
+  claim if 0 <= tuft < grid.columns * grid.rows {
+    faces_the_shearer(grid, top_row, tuft) == (below < 5)
+  }
+
+  if 0 <= tuft < grid.columns * grid.rows {
+    prove 0 <= tuft / grid.columns < grid.rows
+    prove tuft / grid.columns == (top_row + below).floor_mod(grid.rows) by { cases grid.rows }
+    prove every other in 0..5 {
+      if tuft / grid.columns == (top_row + other).floor_mod(grid.rows) { other == below }
+    } by {
+      cases grid.rows
+    }
+  }
+}
+
+// The view is the top row and the four after it, counted round the body.
+pub spec fn faces_the_shearer(grid: Grid, top_row: Int, tuft: Tuft) -> Bool {
+  any below in 0..5 {
+    tuft / grid.columns == (top_row + below).floor_mod(grid.rows)
+  }
+}
+
+// Tufts touch just when they're neighbors in a honeycomb whose last row lies above its first.
+pub proof fn the_coat_is_a_honeycomb(grid: Grid, a: Tuft, b: Tuft) {
+  require 0 <= a < grid.size() and 0 <= b < grid.size()
+
+  spec from = Spot { row: a / grid.columns, column: a % grid.columns }
+  claim grid.touches(a, b) == any down in -1..=1 {
+    b / grid.columns == (from.row + down).floor_mod(grid.rows)
+      and is_one_of_six(from, down, b % grid.columns - from.column)
+  }
 }
 
 pub proof fn touching_is_mutual(grid: Grid, a: Tuft, b: Tuft) {
