@@ -1,6 +1,6 @@
 // What has become of each tuft, and which strokes the wool allows. Letters don't come into it.
 import ./grid { Grid, Tuft }
-import ./pieces
+import ./pieces { is_one_piece, is_unbeaten }
 
 // A stroke that met the fleece with just one tuft would be poking at it, not running alongside.
 pub const tufts_alongside = 2
@@ -43,6 +43,15 @@ pub type Coat {
   claim every later in 1..@strokes.size {
     any earlier in 0..later { are_joined(@grid, @strokes[later], @strokes[earlier]) }
   }
+  // So is the wool that's left on the sheep.
+  claim is_one_piece(@grid, on_sheep(@wool))
+
+spec fn on_sheep(wool: [Wool]) -> [Bool] { wool.map(kind => kind == :uncut) }
+
+// The uncut wool that a stroke misses.
+spec fn spared_by(stroke: [Tuft], wool: [Wool]) -> [Bool] {
+  range_list(0, wool.size).map(tuft => wool[tuft] == :uncut and not stroke.has(tuft))
+}
 
 spec fn are_joined(grid: Grid, one: [Tuft], other: [Tuft]) -> Bool {
   any a in one {
@@ -64,7 +73,9 @@ pub fn Coat.new(grid: Grid) -> Coat {
   claim result.grid == grid and result.strokes.is_empty()
   claim result.count(:uncut) == grid.size()
 
-  Coat { grid, wool: List.filled(grid.size(), Wool.uncut), strokes: [] }
+  wool = List.filled(grid.size(), Wool.uncut)
+  proof pieces.a_full_coat_is_one_piece(grid, on_sheep(wool))
+  Coat { grid, wool, strokes: [] }
 }
 
 pub fn Coat.count(self, kind: Wool) -> Int { @wool.count(wool => wool == kind) }
@@ -115,12 +126,27 @@ pub fn Coat.after(self, stroke: [Tuft]) -> Coat {
     }
   }
 
+  // The fleece gains the stroke's tufts, and no others.
+  claim every tuft in 0..@wool.size {
+    (result.wool[tuft] == :fleece) == (@wool[tuft] == :fleece or stroke.has(tuft))
+  }
+
+  // What stays on the sheep is the largest piece of the wool that the stroke missed.
+  claim is_unbeaten(@grid, spared_by(stroke, @wool), on_sheep(result.wool))
+
+  // There are new scraps just when the stroke splits that wool.
+  claim is_one_piece(@grid, spared_by(stroke, @wool)) == every tuft in 0..@wool.size {
+    if result.wool[tuft] == :scrap { @wool[tuft] == :scrap }
+  }
+
   spared = List.filled_by(@wool.size, tuft => @is_uncut(tuft) and not stroke.has(tuft))
   remaining = pieces.largest(@grid, spared)
   wool = List.filled_by(@wool.size, tuft => fate(@wool[tuft], stroke.has(tuft), remaining[tuft]))
   var strokes = copy @strokes
   strokes.push(stroke)
   proof joins_the_fleece(self, stroke)
+  prove identical(spared[..], spared_by(stroke, @wool))
+  prove identical(remaining[..], on_sheep(wool))
   Coat { grid: @grid, wool, strokes }
 }
 
