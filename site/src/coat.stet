@@ -17,6 +17,7 @@ pub type Coat {
 }
   claim @wool.size == @grid.size()
   // The fleece is exactly the tufts of the strokes.
+  claim every stroke in @strokes { stroke.size >= 2 }
   claim every stroke in @strokes {
     every tuft in stroke { @wool.get(tuft) == :fleece }
   }
@@ -60,12 +61,16 @@ spec fn are_joined(grid: Grid, one: [Tuft], other: [Tuft]) -> Bool {
 }
 
 fn has_no_repeats(stroke: [Tuft]) -> Bool {
+  claim result == every step in 0..stroke.size { not stroke[..step].has(stroke[step]) }
+
   every later in 0..stroke.size {
     every earlier in 0..later { stroke[earlier] != stroke[later] }
   }
 }
 
 fn is_unbroken(grid: Grid, stroke: [Tuft]) -> Bool {
+  claim result == every step in 1..stroke.size { grid.touches(stroke[step - 1], stroke[step]) }
+
   every step in 1..stroke.size { grid.touches(stroke[step - 1], stroke[step]) }
 }
 
@@ -92,17 +97,42 @@ pub fn Coat.is_uncut(self, tuft: Tuft) -> Bool { @wool.get(tuft) == :uncut }
 
 // The edge is the wool beside the fleece. Until there's a fleece, it's the wool at the neck.
 pub fn Coat.is_on_edge(self, tuft: Tuft) -> Bool {
+  claim result == borders_the_fleece(self, tuft)
+
   if not @is_uncut(tuft) { return false }
   if @strokes.is_empty() { return @grid.is_at_neck(tuft) }
   any other in 0..@wool.size { @wool[other] == :fleece and @grid.touches(tuft, other) }
 }
 
+pub spec fn borders_the_fleece(coat: Coat, tuft: Tuft) -> Bool {
+  coat.wool.get(tuft) == :uncut
+    and if coat.wool.has(:fleece) {
+      any other in 0..coat.wool.size {
+        coat.wool[other] == :fleece and coat.grid.touches(tuft, other)
+      }
+    } else {
+      tuft % coat.grid.columns == 0
+    }
+}
+
 // Whether a stroke goes from neighbor to neighbor through uncut wool, and never doubles back.
 pub fn Coat.is_path(self, stroke: [Tuft]) -> Bool {
+  claim result == winds_through_wool(self, stroke)
+
   stroke.all(tuft => @is_uncut(tuft)) and has_no_repeats(stroke) and is_unbroken(@grid, stroke)
 }
 
+pub spec fn winds_through_wool(coat: Coat, stroke: [Tuft]) -> Bool {
+  every tuft in stroke { coat.wool.get(tuft) == :uncut }
+    and every step in 1..stroke.size { coat.grid.touches(stroke[step - 1], stroke[step]) }
+    and every later in 0..stroke.size {
+      every earlier in 0..later { stroke[earlier] != stroke[later] }
+    }
+}
+
 pub fn Coat.runs_along_edge(self, stroke: [Tuft]) -> Bool {
+  claim result == (stroke.count(tuft => borders_the_fleece(self, tuft)) >= 2)
+
   stroke.count(tuft => @is_on_edge(tuft)) >= tufts_alongside
 }
 
@@ -165,5 +195,10 @@ table fate(before: Wool, is_in_stroke: Bool, remains: Bool) -> Wool {
 
 // The tufts that a stroke would turn into scraps.
 pub fn Coat.stranded_by(self, stroke: [Tuft]) -> List<Tuft> {
+  require @is_path(stroke) and @runs_along_edge(stroke)
+  claim every tuft: Int {
+    result.has(tuft) == (@wool.get(tuft) == :uncut and @after(stroke).wool.get(tuft) == :scrap)
+  }
+
   @after(stroke).tufts(:scrap).filter(tuft => @is_uncut(tuft))
 }

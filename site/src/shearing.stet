@@ -1,6 +1,6 @@
 // The rules of play: strokes have to spell words in view, and rolling costs patience.
-import ./coat { Coat, Stroke }
-import ./grid { Grid, Tuft, rows_in_view }
+import ./coat { Coat, Stroke, borders_the_fleece, winds_through_wool }
+import ./grid { Grid, Tuft, faces_the_shearer, rows_in_view }
 import ./words
 
 // Rolling up moves the wool up the screen, and brings in a row from below.
@@ -22,7 +22,20 @@ pub type Shearing {
   pub readonly moves: List<Move>,
 }
   // Every roll has been paid for, and the sheep is never rolled more than it will put up with.
-  claim @patience >= 0 and @patience == @full_patience - count_rolls(@moves)
+  claim @patience >= 0 and @patience == @full_patience - rolls(@moves, :up) - rolls(@moves, :down)
+  // The view has turned by those rolls, a row for each, and by nothing else.
+  claim @top_row == @coat.grid.rows - 5 + rolls(@moves, :up) - rolls(@moves, :down)
+  // The moves, which are all that's saved, have every stroke that was cut.
+  claim @coat.strokes == cuts(@moves)
+  claim @letters.size == @coat.wool.size
+
+pub spec fn rolls(moves: [Move], direction: Direction) -> Int {
+  moves.count(move => move == :roll(direction))
+}
+
+pub spec fn cuts(moves: [Move]) -> [Stroke] {
+  moves.flat_map(move => if move is :cut(stroke) { [stroke] } else { [] })
+}
 
 pub fn count_rolls(moves: [Move]) -> Int { moves.count(move => move is :roll(_)) }
 
@@ -31,6 +44,8 @@ pub fn first_top_row(grid: Grid) -> Int { grid.rows - rows_in_view }
 
 pub fn Shearing.new(grid: Grid, letters: [u8], patience: Size) -> Shearing {
   require letters.size == grid.size()
+  claim result.coat.grid == grid and result.letters == letters and result.patience == patience
+  claim result.moves.is_empty() and every wool in result.coat.wool { wool == :uncut }
 
   top_row = first_top_row(grid)
   Shearing { coat: Coat(grid), letters, top_row, full_patience: patience, patience, moves: [] }
@@ -53,6 +68,8 @@ pub fn Shearing.reachable(self) -> List<Tuft> {
 
 // Why a stroke can't be cut, or none if it can.
 pub fn Shearing.refusal(self, stroke: [Tuft]) -> Refusal? {
+  claim (result is none) == is_fair(self, stroke)
+
   if not @coat.is_path(stroke) { return :not_a_path }
   if not stroke.all(tuft => @is_in_view(tuft)) { return :out_of_view }
   if stroke.size < words.shortest { return :too_short }
@@ -70,10 +87,25 @@ pub fn Shearing.allows(self, move: Move) -> Bool {
 
 // Returns false if the move is against the rules.
 pub fn Shearing.play(edit self, move: Move) -> Bool {
-  claim result or identical(self, old self)
+  claim result == match move {
+    :cut(stroke) => is_fair(old self, stroke)
+    :roll(_) => old @patience > 0
+  }
 
-  // Wool only ever comes off by a listed word, in view and along the edge.
-  claim @coat == old @coat or (move is :cut(stroke) and is_fair(old self, stroke))
+  claim if result { @moves == old @moves + [move] } else { identical(self, old self) }
+  claim @letters == old @letters and @full_patience == old @full_patience
+
+  // A cut takes just its stroke, and costs nothing.
+  claim if result and move is :cut(stroke) {
+    @coat == (old @coat).after(stroke) and @top_row == old @top_row and @patience == old @patience
+  }
+
+  // A roll costs one patience, turns the sheep by one row, and leaves the wool alone.
+  claim if result and move is :roll(direction) {
+    @coat == old @coat
+      and @patience == old @patience - 1
+      and @top_row == old @top_row + if direction == :up { 1 } else { -1 }
+  }
 
   if not @allows(move) { return false }
   match move {
@@ -88,14 +120,25 @@ pub fn Shearing.play(edit self, move: Move) -> Bool {
   true
 }
 
+// The rules for a stroke. They're stated afresh, so that a slip in a check can't change them too.
 spec fn is_fair(shearing: Shearing, stroke: [Tuft]) -> Bool {
-  words.is_word(shearing.spelling(stroke))
-    and stroke.all(tuft => shearing.can_reach(tuft))
-    and stroke.count(tuft => shearing.coat.is_on_edge(tuft)) >= 2
+  coat = shearing.coat
+  stroke.size >= 3
+    and winds_through_wool(coat, stroke)
+    and every tuft in stroke { faces_the_shearer(coat.grid, shearing.top_row, tuft) }
+    and words.is_listed(stroke.map(tuft => shearing.letters[tuft]).utf8_lossy())
+    and stroke.count(tuft => borders_the_fleece(coat, tuft)) >= 2
 }
 
 // Where some moves lead, or none if any is against the rules.
 pub fn Shearing.after(take self, moves: [Move]) -> Shearing? {
+  claim if result is some(end) {
+    end.moves == old @moves + moves
+      and end.coat.grid == old @coat.grid
+      and end.letters == old @letters
+      and end.full_patience == old @full_patience
+  }
+
   for move in moves {
     if not @play(move) { return none }
   }
