@@ -118,6 +118,7 @@ pub spec fn borders_the_fleece(coat: Coat, tuft: Tuft) -> Bool {
 // Whether a stroke goes from neighbor to neighbor through uncut wool, and never doubles back.
 pub fn Coat.is_path(self, stroke: [Tuft]) -> Bool {
   claim result == winds_through_wool(self, stroke)
+  claim never panics
 
   stroke.all(tuft => @is_uncut(tuft)) and has_no_repeats(stroke) and is_unbroken(@grid, stroke)
 }
@@ -132,6 +133,7 @@ pub spec fn winds_through_wool(coat: Coat, stroke: [Tuft]) -> Bool {
 
 pub fn Coat.runs_along_edge(self, stroke: [Tuft]) -> Bool {
   claim result == (stroke.count(tuft => borders_the_fleece(self, tuft)) >= 2)
+  claim never panics
 
   stroke.count(tuft => @is_on_edge(tuft)) >= tufts_alongside
 }

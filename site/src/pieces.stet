@@ -53,6 +53,7 @@ fn piece_around(grid: Grid, wool: [Bool], start: Tuft) -> List<Bool> {
   var piece = List.filled(wool.size, false), waiting: List<Tuft> = [start]
   piece[start] = true
   while waiting.pop() is some(tuft) {
+    decreases waiting.size + piece.count(is_in => not is_in)
     invariant is_one_piece(grid, piece) and is_within(piece, wool)
     invariant every a in waiting { piece.get(a) == true }
 
@@ -61,7 +62,9 @@ fn piece_around(grid: Grid, wool: [Bool], start: Tuft) -> List<Bool> {
       if piece[a] { waiting.has(a) or has_neighbors_of(grid, wool, piece, a) }
     }
 
+    spec left = waiting.size + piece.count(is_in => not is_in)
     for other in 0..wool.size {
+      invariant waiting.size + piece.count(is_in => not is_in) == left
       invariant is_one_piece(grid, piece) and is_within(piece, wool) and piece[tuft]
       invariant every a in waiting { piece.get(a) == true }
       invariant every a in 0..wool.size {

@@ -132,6 +132,10 @@ spec fn is_fair(shearing: Shearing, stroke: [Tuft]) -> Bool {
 
 // Where some moves lead, or none if any is against the rules.
 pub fn Shearing.after(take self, moves: [Move]) -> Shearing? {
+  // A save can hold any moves at all.
+  claim never panics
+  claim terminates
+
   claim if result is some(end) {
     end.moves == old @moves + moves
       and end.coat.grid == old @coat.grid
