@@ -4,7 +4,7 @@ import ./coat { Stroke }
 import ./grid { Grid, Tuft }
 import ./pattern
 import ./routes
-import ./shearing { Move, Shearing, count_rolls }
+import ./shearing { Move, Shearing, count_rolls, cuts, rolls }
 import ./tag { Tag }
 import ./themes { Theme }
 
@@ -20,13 +20,25 @@ pub type Sheep {
   pub readonly unshorn: Shearing,
   pub readonly pattern: List<Move>,
 }
-  claim gives_whole_fleece(@unshorn, @pattern)
+  // It starts with its breed's full coat, and hasn't been rolled.
+  claim @unshorn.coat.grid == Grid { columns: @tag.breed.columns, rows: @tag.breed.rows }
+  claim @unshorn.moves.is_empty() and every wool in @unshorn.coat.wool { wool == :uncut }
+  // It has all its patience, which is enough for the pattern with some to spare.
+  claim @unshorn.patience == @unshorn.full_patience
+  claim @unshorn.patience
+    == rolls(@pattern, :up) + rolls(@pattern, :down) + @tag.breed.spare_patience
+  // The rules accept every move of the pattern, and by its end every tuft is in the fleece.
+  claim @unshorn.after(@pattern) is some(shorn)
+    and shorn.moves == @pattern
+    and every wool in shorn.coat.wool { wool == :fleece }
 
 fn gives_whole_fleece(unshorn: Shearing, moves: [Move]) -> Bool {
   unshorn.after(moves) is some(shorn) and shorn.is_whole_fleece()
 }
 
 pub fn Sheep.new(tag: Tag) -> Sheep {
+  claim result.tag == tag
+
   var rng = random.stream(tag.number, Int(tag.breed))
 
   // The three breeds never share a theme on the same number, and nor do neighboring numbers.
@@ -78,6 +90,10 @@ fn strokes_of(moves: [Move]) -> List<Stroke> {
   moves.filter_map(move => if move is :cut(stroke) { stroke } else { none })
 }
 
-pub fn Sheep.strokes(self) -> List<Stroke> { strokes_of(@pattern) }
+pub fn Sheep.strokes(self) -> List<Stroke> {
+  claim result == cuts(@pattern)
+
+  strokes_of(@pattern)
+}
 
 pub fn Sheep.name(self) -> Text { names[(@tag.number + 7 * Int(@tag.breed)) % names.size] }
