@@ -38,7 +38,7 @@ pub fn Spot.touches(self, other: Spot) -> Bool {
 }
 
 // The six steps from a spot to its neighbors: two along its row, and two into each row beside it.
-spec fn is_one_of_six(from: Spot, down: Int, along: Int) -> Bool {
+pub spec fn is_one_of_six(from: Spot, down: Int, along: Int) -> Bool {
   slant = if from.row % 2 == 0 { -1 } else { 1 }
   (down == 0 and (along == -1 or along == 1))
     or ((down == -1 or down == 1) and (along == 0 or along == slant))
