@@ -1,10 +1,12 @@
 #!/bin/sh
-# Builds all 9,999 sheep of each breed, which takes a minute or more. A sheep is only built once its
-# pattern has given a whole fleece, so this shows that the search for one always ends.
+# Builds all 9,999 sheep of each breed, which takes a minute or more. That shows that the search for
+# a sheep always ends, and that every number still gives the sheep that its links and saves expect.
 set -eu
 cd "$(dirname "$0")/.."
 
-for breed in lamb ewe ram; do
-  stet eval --for 20m site/src/sheep.stet \
-    "Sheep(Tag { breed: :$breed, number: each(1..10000) }).pattern.size > 0"
-done
+stet eval --for 20m site/src/sheep.stet 'fingerprint(each(Breed.all), block(each(0..9)))' |
+  diff slow/fingerprints.txt -
+
+# Tests run as native code, but players get JavaScript.
+stet test --js site/src/sheep.tests --only "same sheep"
+echo "Every sheep is as it was."
