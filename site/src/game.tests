@@ -1,4 +1,4 @@
-import test_tabs { css }
+import test_tabs { css, open_blank_tab }
 import ./playing { drag, open_lamb, shawl, thread }
 
 with test_tabs
@@ -39,4 +39,26 @@ test "a save that breaks the rules gives an unshorn sheep" {
   tab.store(:local, "saves", saved.replace("20,15", each("15,15", "-7,900", "oops")))
   tab.reload()
   expect tab.texts(css(".tally b")) == ["0", "0", "40"] and tab.is_visible("Roll up")
+}
+
+// This is written out as the first release saved it. HAD isn't on the card, and leaves a scrap.
+const old_save = """
+  \{"recent":[\{"tag":\{"breed":"lamb","number":1},"moves":[\{"cut":[15,21,25]},\{"roll":"up"}],
+  "hints_taken":2,"is_spread":false},\{"tag":\{"breed":"ram","number":1},
+  "moves":[\{"cut":[72,80,88,81,73]},\{"roll":"down"}],"hints_taken":0,"is_spread":true}]}
+  """
+
+test "a save from the first release gives the same wool, view and patience" {
+  tab = open_blank_tab()
+  tab.set_frame_rate(1)
+  tab.store(:local, "saves", old_save)
+  tab.visit("/")
+  expect tab.texts(css(".tally b")) == ["3", "1", "36"] and tab.is_visible("Patience 11")
+  expect tab.texts(css("#rows li"))[0] == "bare, bare, blue E, A, Y"
+  tab.click("Spread the fleece")
+  expect tab.texts(css(".figures")) == ["7% of the coat, in 1 word, with 2 hints."]
+
+  tab.visit("/?sheep=ram-1")
+  expect tab.texts(css(".figures")) == ["5% of the coat, in 1 word, with no hints."]
+  expect tab.name_of(css("#judging")) == "A fleece of grape"
 }
