@@ -31,24 +31,24 @@ pub fn open_at(address: Str) -> BrowserTab {
   tab
 }
 
-pub fn stage_in(tab: BrowserTab, top_row: Int) -> Stage {
+pub fn stage_in(tab: BrowserTab, top_row: Int, breed: Breed = :lamb) -> Stage {
   box = tab.bounding_box(css("#sheep"))
-  Stage { width: box.width, height: box.height, grid: Breed.lamb.grid(), top_row: F64(top_row) }
+  Stage { width: box.width, height: box.height, grid: breed.grid(), top_row: F64(top_row) }
 }
 
 pub fn pixel_of(tab: BrowserTab, tuft: Tuft) -> Point { stage_in(tab, 3).pixel(tuft) }
 
 // Drags through some tufts, and keeps the button down.
-pub fn hold(tab: BrowserTab, tufts: [Tuft], top_row: Int = 3) {
-  stage = stage_in(tab, top_row)
+pub fn hold(tab: BrowserTab, tufts: [Tuft], top_row: Int = 3, breed: Breed = :lamb) {
+  stage = stage_in(tab, top_row, breed: breed)
   for step, tuft in tufts {
     tab.point_at(css("#sheep"), stage.pixel(tuft).x, stage.pixel(tuft).y)
     if step == 0 { tab.pointer_down() }
   }
 }
 
-pub fn drag(tab: BrowserTab, tufts: [Tuft], top_row: Int = 3) {
-  hold(tab, tufts, top_row: top_row)
+pub fn drag(tab: BrowserTab, tufts: [Tuft], top_row: Int = 3, breed: Breed = :lamb) {
+  hold(tab, tufts, top_row: top_row, breed: breed)
   tab.pointer_up()
 }
 

@@ -1,6 +1,8 @@
 import test_tabs { BrowserTab, css, wait }
+import ./coat { Stroke }
 import ./drawing/point { Point }
-import ./playing { color_at, drag, had, open_lamb, shear_whole_lamb }
+import ./playing { color_at, drag, had, open_at, open_lamb, reading, shear_whole_lamb }
+import ./tag { Breed }
 
 with test_tabs
 
@@ -53,4 +55,82 @@ test "a fleece that's spread early is graded as it is, and can be taken up again
 
   tab.click("Keep shearing")
   expect tab.texts(css(".tally b")) == ["3", "1", "36"] and tab.is_visible("Roll up")
+}
+
+// The cards of ewe no. 1 and ram no. 1. Each word has the number of rolls that come before it.
+const ewe_card: List<(Int, Str, Stroke)> = [
+  (0, "DAISY", [49, 42, 35, 43, 36]),
+  (0, "POLLEN", [57, 56, 63, 64, 65, 58]),
+  (0, "RHUBARB", [37, 44, 50, 51, 45, 38, 39]),
+  (1, "POND", [52, 59, 60, 53]),
+  (1, "ORCHID", [7, 0, 1, 2, 8, 9]),
+  (1, "FERN", [4, 3, 66, 67]),
+  (1, "SHEARS", [14, 15, 16, 17, 10, 11]),
+  (1, "ROSE", [13, 6, 5, 12]),
+  (2, "POPPY", [18, 19, 20, 27, 26]),
+  (1, "PUMPKIN", [22, 21, 28, 29, 30, 31, 23]),
+  (0, "JASMINE", [32, 24, 25, 33, 34, 40, 41]),
+  (2, "SOIL", [46, 47, 48, 54]),
+  (0, "HEDGE", [55, 62, 69, 68, 61]),
+]
+
+const ram_card: List<(Int, Str, Stroke)> = [
+  (0, "GRAPE", [72, 80, 88, 81, 73]),
+  (0, "BANANA", [66, 65, 64, 56, 57, 58]),
+  (0, "LEEK", [74, 67, 59, 60]),
+  (0, "PEACH", [61, 69, 68, 76, 75]),
+  (1, "TURNIP", [71, 70, 77, 78, 79, 87]),
+  (1, "FIGS", [95, 94, 86, 85]),
+  (0, "MELON", [83, 84, 92, 91, 4]),
+  (1, "PICKLES", [82, 90, 89, 2, 1, 0, 8]),
+  (1, "KALE", [9, 10, 3, 11]),
+  (0, "APPLE", [93, 5, 6, 7, 15]),
+  (1, "HONEY", [23, 14, 13, 12, 21]),
+  (1, "POTATO", [39, 31, 30, 22, 29, 28]),
+  (0, "CHERRY", [20, 19, 18, 17, 16, 24]),
+  (1, "COCONUT", [33, 34, 25, 26, 27, 35, 36]),
+  (1, "PEPPER", [32, 40, 48, 49, 50, 41]),
+  (0, "ORANGE", [46, 38, 37, 45, 44, 43]),
+  (0, "PEAR", [47, 55, 63, 62]),
+  (0, "MANGO", [42, 51, 52, 53, 54]),
+]
+
+// Drags through each word, and reads the tally back after it.
+fn follow_card(tab: BrowserTab, breed: Breed, card: [(Int, Str, Stroke)]) {
+  var top_row = breed.rows - 5, shorn = 0
+  for (rolls, word, stroke) in card {
+    for _ in 0..rolls { tab.click("Roll up") }
+    top_row += rolls
+    wait(1s)
+    drag(tab, stroke, top_row: top_row, breed: breed)
+    shorn += word.size
+    expect reading(tab)[0].starts_with("{word} came away cleanly.")
+    expect tab.texts(css(".tally b")) == ["{shorn}", "0", "{breed.grid().size() - shorn}"]
+  }
+}
+
+test "a ewe can be shorn to one whole fleece" {
+  set_time_limit(120s)
+  tab = open_at("/?sheep=ewe-1")
+  expect tab.is_visible("Patience 16")
+  follow_card(tab, :ewe, ewe_card)
+  expect tab.is_visible("Patience 6")
+  wait(2s)
+  expect tab.texts(css(".verdict h2")) == ["One whole fleece!"]
+  expect tab.texts(css(".figures")) == ["100% of the coat, in 13 words, with no hints."]
+  expect tab.texts(css(".is-cut .clue")) == ewe_card.map(((_, word, _)) => "{word}")
+}
+
+test "so can a ram, on a phone, and its fleece outlasts a reload" {
+  set_time_limit(120s)
+  tab = open_at("/?sheep=ram-1")
+  tab.resize(390, 800)
+  expect tab.is_visible("Patience 12")
+  follow_card(tab, :ram, ram_card)
+  expect tab.is_visible("Patience 4")
+  wait(2s)
+  expect tab.texts(css(".verdict h2")) == ["One whole fleece!"]
+  tab.reload()
+  expect tab.texts(css(".figures")) == ["100% of the coat, in 18 words, with no hints."]
+  expect tab.texts(css(".is-cut .clue")) == ram_card.map(((_, word, _)) => "{word}")
 }
