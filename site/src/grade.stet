@@ -10,14 +10,28 @@ pub table Grade | least_percent: Int | title: Str          | remark: Str {
 }
 
 // This rounds down, so that only a whole fleece is 100.
-pub fn percent(coat: Coat) -> Int { 100 * coat.count(:fleece) / coat.grid.size() }
+pub fn percent(coat: Coat) -> Int {
+  claim result * coat.wool.size <= 100 * coat.count(:fleece) < (result + 1) * coat.wool.size
+
+  100 * coat.count(:fleece) / coat.grid.size()
+}
 
 pub fn of(coat: Coat) -> Grade {
   // The top grade is never given for less than all the wool, and never withheld from it.
   claim (result == :whole) == (coat.count(:scrap) == 0 and coat.count(:uncut) == 0)
 
+  // Any fleece gets the best grade whose share it reaches.
+  claim reaches(coat, result)
+  claim every other: Grade {
+    if reaches(coat, other) { other.least_percent <= result.least_percent }
+  }
+
   proof no_wool_is_lost(coat)
   for_percent(percent(coat))
+}
+
+spec fn reaches(coat: Coat, step: Grade) -> Bool {
+  100 * coat.wool.count(wool => wool == :fleece) >= step.least_percent * coat.wool.size
 }
 
 fn for_percent(share: Int) -> Grade {

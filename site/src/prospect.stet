@@ -14,6 +14,16 @@ pub data Prospect {
 }
 
 pub fn Prospect.new(sheep: Sheep, shearing: Shearing, stroke: [Tuft]) -> Prospect {
+  claim result.refusal == shearing.refusal(stroke)
+
+  // The player is warned of every scrap that the cut would make, and of no others.
+  claim if result.refusal is none {
+    every tuft, before in shearing.coat.wool {
+      result.stranded.has(tuft)
+        == (before != :scrap and shearing.coat.after(stroke).wool[tuft] == :scrap)
+    }
+  }
+
   word = shearing.spelling(stroke)
   is_planned = sheep.strokes().any(planned => have_same_tufts(planned, stroke))
   if shearing.refusal(stroke) is some(refusal) { return Prospect { word, is_planned, refusal } }

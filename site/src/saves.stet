@@ -18,10 +18,19 @@ pub data Saves { recent: List<Progress> = [] }
 pub Saves is Json
 
 pub fn Saves.of(self, tag: Tag) -> Progress {
+  // One sheep is never given another's moves.
+  claim result.tag == tag
+
   @recent.first_where(progress => progress.tag == tag) else Progress { tag }
 }
 
 pub fn Saves.record(edit self, progress: Progress) {
+  claim @of(progress.tag) == progress
+
+  // The other sheep stay as they were, and in order, until there's no room for the oldest.
+  spec others = (old @recent).filter(other => other.tag != progress.tag)
+  claim @recent[1..] == others[..min(others.size, 29)]
+
   @recent.retain(other => other.tag != progress.tag)
   @recent.insert(0, progress)
   @recent.truncate(min(@recent.size, most_sheep_kept))

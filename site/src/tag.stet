@@ -27,6 +27,8 @@ pub fn Tag.parse(code: Str) -> Tag? {
   Tag { breed: try Breed.from_name(name), number: try Number.of(try digits.to_int()) }
 }
 
+pub proof fn a_link_names_its_sheep(tag: Tag) { claim Tag.parse(tag.code()) == tag }
+
 const first_day = Date { year: 2027, month: 1, day: 1 }
 
 // Everyone gets the same three sheep on the same date.
