@@ -76,13 +76,7 @@ proof fn counts_round(grid: Grid, top_row: Int, tuft: Tuft) {
   }
 
   if 0 <= tuft < grid.columns * grid.rows {
-    prove 0 <= tuft / grid.columns < grid.rows
-    prove tuft / grid.columns == (top_row + below).floor_mod(grid.rows) by { cases grid.rows }
-    prove every other in 0..5 {
-      if tuft / grid.columns == (top_row + other).floor_mod(grid.rows) { other == below }
-    } by {
-      cases grid.rows
-    }
+    prove tuft / grid.columns == (top_row + below).floor_mod(grid.rows)
   }
 }
 

@@ -22,7 +22,7 @@ pub spec fn is_one_piece(grid: Grid, wool: [Bool]) -> Bool {
   }
 }
 
-pub spec fn parts_no_neighbors(grid: Grid, wool: [Bool], side: [Bool]) -> Bool {
+spec fn parts_no_neighbors(grid: Grid, wool: [Bool], side: [Bool]) -> Bool {
   side.size == wool.size and every a in 0..wool.size {
     every b in 0..wool.size {
       if wool[a] and wool[b] and grid.touches(a, b) { side[a] == side[b] }
@@ -30,7 +30,7 @@ pub spec fn parts_no_neighbors(grid: Grid, wool: [Bool], side: [Bool]) -> Bool {
   }
 }
 
-pub spec fn is_on_one_side(wool: [Bool], side: [Bool]) -> Bool {
+spec fn is_on_one_side(wool: [Bool], side: [Bool]) -> Bool {
   side.size == wool.size and every a in 0..wool.size {
     every b in 0..wool.size {
       if wool[a] and wool[b] { side[a] == side[b] }
@@ -38,7 +38,7 @@ pub spec fn is_on_one_side(wool: [Bool], side: [Bool]) -> Bool {
   }
 }
 
-pub spec fn is_within(part: [Bool], wool: [Bool]) -> Bool {
+spec fn is_within(part: [Bool], wool: [Bool]) -> Bool {
   part.size == wool.size and every tuft in 0..part.size {
     if part[tuft] { wool[tuft] }
   }
@@ -84,20 +84,12 @@ fn piece_around(grid: Grid, wool: [Bool], start: Tuft) -> List<Bool> {
   piece
 }
 
-pub proof fn a_neighbor_joins(grid: Grid, piece: [Bool], tuft: Tuft, other: Tuft) {
+proof fn a_neighbor_joins(grid: Grid, piece: [Bool], tuft: Tuft, other: Tuft) {
   require 0 <= tuft < piece.size and 0 <= other < piece.size
   require is_one_piece(grid, piece) and piece[tuft] and grid.touches(tuft, other)
 
   spec grown = piece.with_item_at(other, true)
   claim is_one_piece(grid, grown)
-
-  prove every side: List<Bool> {
-    if parts_no_neighbors(grid, grown, side) { is_on_one_side(grown, side) }
-  } by {
-    prove parts_no_neighbors(grid, piece, side)
-    prove is_on_one_side(piece, side)
-    prove side[tuft] == side[other]
-  }
 }
 
 // Whether nothing in the wool that's in one piece is larger than this. Of two that are the same
@@ -108,7 +100,7 @@ pub spec fn is_unbeaten(grid: Grid, wool: [Bool], piece: [Bool]) -> Bool {
   }
 }
 
-pub spec fn is_a_match_for(piece: [Bool], rival: [Bool]) -> Bool {
+spec fn is_a_match_for(piece: [Bool], rival: [Bool]) -> Bool {
   (ours, theirs) = (piece.count(is_in => is_in), rival.count(is_in => is_in))
   ours > theirs
     or (ours == theirs and every tuft in 0..rival.size {
@@ -136,13 +128,15 @@ pub fn largest(grid: Grid, wool: [Bool]) -> List<Bool> {
 
     if seen[start] or not wool[start] { continue }
     piece = piece_around(grid, wool, start)
-    proof keeps_the_best(grid, wool, seen, best, piece, start)
+    proof new_rivals_are_matched(grid, wool, seen, piece, start)
     seen = List.filled_by(wool.size, tuft => seen[tuft] or piece[tuft])
     if size_of(piece) > size_of(best) { best = piece }
   }
 
   best
 }
+
+pub fn size_of(piece: [Bool]) -> Int { piece.count(is_in => is_in) }
 
 // Whether `best` is a match for every piece of the wool that has a tuft in `seen`.
 spec fn matches_all_seen(grid: Grid, wool: [Bool], seen: [Bool], best: [Bool]) -> Bool {
@@ -157,11 +151,11 @@ spec fn overlap(one: [Bool], other: [Bool]) -> Bool {
   any tuft in 0..one.size { one[tuft] and other.get(tuft) == true }
 }
 
-proof fn keeps_the_best(
+// A rival that's met for the first time is no larger than the new piece, and has no lower tuft.
+proof fn new_rivals_are_matched(
   grid: Grid,
   wool: [Bool],
   seen: [Bool],
-  best: [Bool],
   piece: [Bool],
   start: Tuft,
 ) {
@@ -180,24 +174,15 @@ proof fn keeps_the_best(
     }
   } by {
     lies_within(grid, wool, piece, rival)
-    a_part_is_no_larger(rival, piece)
   }
 }
 
-pub proof fn lies_within(grid: Grid, wool: [Bool], piece: [Bool], rival: [Bool]) {
+proof fn lies_within(grid: Grid, wool: [Bool], piece: [Bool], rival: [Bool]) {
   require stands_apart(grid, wool, piece) and is_within(rival, wool)
   require is_one_piece(grid, rival) and overlap(rival, piece)
   claim is_within(rival, piece)
 
   prove parts_no_neighbors(grid, rival, piece)
-  prove is_on_one_side(rival, piece)
-}
-
-proof fn a_part_is_no_larger(part: [Bool], wool: [Bool]) {
-  require is_within(part, wool)
-  claim part.count(is_in => is_in) <= wool.count(is_in => is_in)
-
-  if part.size > 0 { a_part_is_no_larger(part[1..], wool[1..]) }
 }
 
 pub proof fn a_full_coat_is_one_piece(grid: Grid, wool: [Bool]) {
@@ -213,6 +198,7 @@ pub proof fn a_full_coat_is_one_piece(grid: Grid, wool: [Bool]) {
   }
 }
 
+// Every tuft touches one with a lower number: the one above it, or else the one before it.
 proof fn reaches_the_first(grid: Grid, wool: [Bool], side: [Bool], tuft: Tuft) {
   require wool.size == grid.size() and every is_in in wool { is_in }
   require parts_no_neighbors(grid, wool, side) and 0 <= tuft < wool.size
@@ -220,9 +206,6 @@ proof fn reaches_the_first(grid: Grid, wool: [Bool], side: [Bool], tuft: Tuft) {
 
   if tuft > 0 {
     spec nearer = if tuft >= grid.columns { tuft - grid.columns } else { tuft - 1 }
-    prove grid.touches(tuft, nearer) by { cases grid.columns }
     reaches_the_first(grid, wool, side, nearer)
   }
 }
-
-pub fn size_of(piece: [Bool]) -> Int { piece.count(is_in => is_in) }

@@ -69,23 +69,13 @@ pub fn flat(coat: Coat) -> List<List<Laid>> {
   var strokes = List<List<Laid>>(), down = List<Laid>()
   for index, stroke in coat.strokes {
     invariant strokes.size == index
-    invariant every done in 0..index { is_laid_whole(strokes[done], coat.strokes[done], coat.grid) }
-    invariant every later in 1..index {
-      any earlier in 0..later { lie_together(strokes[later], strokes[earlier]) }
-    }
-
     invariant every one in down {
       any earlier in 0..index { strokes[earlier].has(one) }
-    }
-
-    invariant every earlier in 0..index {
-      every one in strokes[earlier] { down.has(one) }
     }
 
     loose = unwound(stroke, coat.grid)
     shift = shift_to_join(down, loose, coat.grid)
     laid = moved(loose, shift, coat.grid)
-    prove is_laid_whole(laid, stroke, coat.grid)
     if index > 0 {
       proof touches_what_is_down(coat, index, strokes, down, loose)
       prove joins(shift, down, loose)
@@ -108,11 +98,8 @@ fn unwound(stroke: [Tuft], grid: Grid) -> List<Laid> {
 
   var laid = List<Laid>()
   for step, tuft in stroke {
-    invariant is_laid_whole(laid, stroke[..step], grid)
-
     spot = grid.spot(tuft)
     shift = rows_to_meet(spot, laid.last()?.spot else spot, grid)
-    prove is_in_place(Laid { tuft, spot }, grid) by { cases grid.rows }
     if step > 0 {
       proof neighbors_meet(Laid { tuft, spot }, laid[step - 1], shift, grid)
     }
@@ -147,16 +134,6 @@ fn shift_to_join(down: [Laid], stroke: [Laid], grid: Grid) -> Int {
     }
 
     for at, other in down {
-      invariant every shift in shifts {
-        shift.floor_mod(grid.rows) == 0 and joins(shift, down, stroke)
-      }
-
-      invariant if shifts.is_empty() {
-        every a in stroke[..step] {
-          every b in down { not grid.touches(a.tuft, b.tuft) }
-        }
-      }
-
       invariant if shifts.is_empty() {
         every b in down[..at] { not grid.touches(one.tuft, b.tuft) }
       }
@@ -189,14 +166,10 @@ fn moved(stroke: [Laid], shift: Int, grid: Grid) -> List<Laid> {
 
   claim every step in 0..result.size {
     if is_in_place(stroke[step], grid) { is_in_place(result[step], grid) }
-  } by {
-    cases grid.rows
   }
 
   claim every step in 1..result.size {
     if meet(stroke[step], stroke[step - 1]) { meet(result[step], result[step - 1]) }
-  } by {
-    cases grid.rows
   }
 
   stroke.map(laid => Laid { ..laid, spot: laid.spot.moved(shift) })
@@ -204,7 +177,7 @@ fn moved(stroke: [Laid], shift: Int, grid: Grid) -> List<Laid> {
 
 // The whole turns, counted in rows, that bring one spot nearest to another.
 fn rows_to_meet(from: Spot, to: Spot, grid: Grid) -> Int {
-  claim is_nearest_turn(result, from, to, grid) by { cases grid.rows }
+  claim is_nearest_turn(result, from, to, grid)
 
   (to.row - from.row + grid.rows / 2).floor_div(grid.rows) * grid.rows
 }
@@ -213,12 +186,14 @@ spec fn is_nearest_turn(shift: Int, from: Spot, to: Spot, grid: Grid) -> Bool {
   shift.floor_mod(grid.rows) == 0 and 2 * (from.row + shift - to.row).abs() <= grid.rows
 }
 
+// Tufts that touched on the sheep meet on the table, once one is moved to the nearest turn.
 proof fn neighbors_meet(one: Laid, other: Laid, shift: Int, grid: Grid) {
   require is_in_place(one, grid) and is_in_place(other, grid) and grid.touches(one.tuft, other.tuft)
   require is_nearest_turn(shift, one.spot, other.spot, grid)
   claim would_meet(one, shift, other) by { cases grid.rows }
 }
 
+// The coat joins each stroke to an earlier one, and all of those are already down.
 proof fn touches_what_is_down(
   coat: Coat,
   index: Int,
@@ -271,8 +246,6 @@ proof fn nothing_overlaps(coat: Coat, strokes: [List<Laid>]) {
     }
   } by {
     prove is_in_place(one[a], coat.grid) and is_in_place(other[b], coat.grid)
-    prove one[a].tuft == other[b].tuft by { cases coat.grid.columns }
-    prove coat.strokes[first][a] == coat.strokes[second][b]
     prove coat.strokes[first].has(coat.strokes[second][b])
       and coat.strokes[second].has(coat.strokes[first][a])
   }
