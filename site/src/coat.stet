@@ -15,9 +15,9 @@ pub type Coat {
   pub readonly wool: List<Wool>,
   pub readonly strokes: List<Stroke>,
 }
-  claim @wool.size == @grid.size()
-  // The fleece is exactly the tufts of the strokes.
+  claim @wool.size == @grid.columns * @grid.rows
   claim every stroke in @strokes { stroke.size >= 2 }
+  // The fleece is exactly the tufts of the strokes.
   claim every stroke in @strokes {
     every tuft in stroke { @wool.get(tuft) == :fleece }
   }
@@ -83,7 +83,11 @@ pub fn Coat.new(grid: Grid) -> Coat {
   Coat { grid, wool, strokes: [] }
 }
 
-pub fn Coat.count(self, kind: Wool) -> Int { @wool.count(wool => wool == kind) }
+pub fn Coat.count(self, kind: Wool) -> Int {
+  claim result == @wool.filter(wool => wool == kind).size
+
+  @wool.count(wool => wool == kind)
+}
 
 pub proof fn no_wool_is_lost(coat: Coat) {
   claim coat.count(:fleece) + coat.count(:scrap) + coat.count(:uncut) == coat.grid.size()
@@ -146,13 +150,13 @@ pub fn Coat.after(self, stroke: [Tuft]) -> Coat {
 
   // Wool that has come off stays as it is.
   claim every tuft in 0..@wool.size {
-    if not @is_uncut(tuft) { result.wool[tuft] == @wool[tuft] }
+    if @wool[tuft] != :uncut { result.wool[tuft] == @wool[tuft] }
   }
 
   // No tuft is scrapped while it still touches the remaining coat.
   claim every lost in 0..@wool.size {
     every kept in 0..@wool.size {
-      if @is_uncut(lost) and result.wool[lost] == :scrap and result.is_uncut(kept) {
+      if @wool[lost] == :uncut and result.wool[lost] == :scrap and result.wool[kept] == :uncut {
         not @grid.touches(kept, lost)
       }
     }
