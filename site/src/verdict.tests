@@ -57,6 +57,21 @@ test "a fleece that's spread early is graded as it is, and can be taken up again
   expect tab.texts(css(".tally b")) == ["3", "1", "36"] and tab.is_visible("Roll up")
 }
 
+test "going back to a fleece that's been spread shows its own picture" {
+  tab = open_lamb()
+  drag(tab, had)
+  tab.click("Cut")
+  tab.click("Spread the fleece")
+  tab.click("Next sheep")
+  tab.click("Today's ewe")
+  tab.click("Spread the fleece")
+  wait(7s)
+  expect scraps_on_table(tab) == 0
+  tab.back()
+  wait(7s)
+  expect scraps_on_table(tab) == 1
+}
+
 // The cards of ewe no. 1 and ram no. 1. Each word has the number of rolls that come before it.
 const ewe_card: List<(Int, Str, Stroke)> = [
   (0, "DAISY", [49, 42, 35, 43, 36]),
