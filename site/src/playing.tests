@@ -9,13 +9,15 @@
 //   d   h   s   r   n        25  26  27  28  29
 // w   a   i   m   b        30  31  32  33  34
 //   l   a   d   i   l        35  36  37  38  39
+import json
 import test_tabs { BrowserTab, css, open_tab, wait }
 import ./coat { Stroke }
 import ./drawing/point { Point }
 import ./drawing/stage { Stage }
 import ./drawing/tufts { Dye }
 import ./grid { Tuft }
-import ./tag { Breed }
+import ./saves { Progress, Saves }
+import ./tag { Breed, Number, Tag }
 
 pub const thread: Stroke = [20, 15, 16, 22, 21, 25]
 pub const shawl: Stroke = [27, 26, 31, 30, 35]
@@ -29,6 +31,13 @@ pub fn open_at(address: Str) -> BrowserTab {
   tab = open_tab(address)
   tab.set_frame_rate(1)
   tab
+}
+
+pub fn lamb(number: Number) -> Tag { Tag { breed: :lamb, number } }
+
+// Replaces all that's saved, as another tab would.
+pub fn save_elsewhere(tab: BrowserTab, recent: [Progress]) {
+  tab.store(:local, "saves", json.encode(Saves { recent }))
 }
 
 pub fn stage_in(tab: BrowserTab, top_row: Int, breed: Breed = :lamb) -> Stage {

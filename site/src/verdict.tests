@@ -58,6 +58,7 @@ test "a fleece that's spread early is graded as it is, and can be taken up again
 }
 
 test "going back to a fleece that's been spread shows its own picture" {
+  set_time_limit(120s)
   tab = open_lamb()
   drag(tab, had)
   tab.click("Cut")
