@@ -14,16 +14,19 @@ live description = if @words_cut.is_empty() {
   "A fleece of {@words_cut.join(", ")}"
 }
 
-// This picture is still, so it's only drawn when the fleece or the canvas's size changes.
+// A still picture is only drawn again when the game or the canvas's size changes.
+fn until_outdated(canvas: HTMLCanvasElement) {
+  (shown, size) = (copy game.shearing, surface.size_of(canvas))
+  while game.shearing == shown and surface.size_of(canvas) == size { _ = await Window.next_frame() }
+}
+
 fn follow_fleece(canvas: HTMLCanvasElement) {
   loop {
-    (shown, size) = (copy game.shearing.coat, surface.size_of(canvas))
+    size = surface.size_of(canvas)
     pen = surface.fresh_pen(canvas) else return
     draw_table(pen, size)
     @fleece.draw(pen, size / 2.0, size)
-    while game.shearing.coat == shown and surface.size_of(canvas) == size {
-      _ = await Window.next_frame()
-    }
+    await until_outdated(canvas)
   }
 }
 
@@ -45,12 +48,8 @@ fn animate_judging(canvas: HTMLCanvasElement) {
   loop {
     if surface.prefers_stillness() { seconds = judging.duration }
     pen = surface.fresh_pen(canvas) else return
-    size = surface.size_of(canvas)
-    judging.draw(pen, size, @fleece, game.shearing.coat, seconds)
-    while seconds >= judging.duration and surface.size_of(canvas) == size {
-      _ = await Window.next_frame()
-    }
-
+    judging.draw(pen, surface.size_of(canvas), @fleece, game.shearing.coat, seconds)
+    if seconds >= judging.duration { await until_outdated(canvas) }
     seconds = (await Window.next_frame() - start) / 1000.0
   }
 }

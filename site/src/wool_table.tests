@@ -45,7 +45,7 @@ test "however a game is reached, the table shows what it would after a reload" {
   tab.reload()
   before = picture(tab, canvas)
   save_elsewhere(tab, [next, first])
-  tab.back()
+  if next.tag != first.tag { tab.back() }
   shown = picture(tab, canvas)
 
   tab.reload()
