@@ -1,5 +1,5 @@
-import test_tabs { css, open_blank_tab }
-import ./playing { drag, open_lamb, shawl, thread }
+import test_tabs { css, open_blank_tab, wait }
+import ./playing { drag, lamb, open_lamb, save_elsewhere, shawl, thread }
 
 with test_tabs
 
@@ -21,6 +21,16 @@ test "cuts, rolls and hints outlast a reload, and a visit to another sheep" {
   tab.click("Start over")
   tab.reload()
   expect tab.texts(css(".tally b")) == ["0", "0", "40"]
+}
+
+fn shorn(tag: Tag) -> Progress { Progress { tag, moves: Sheep(tag).pattern, is_spread: true } }
+
+test "a look at a finished sheep doesn't stop the next visit going on with a half-shorn one" {
+  tab = open_lamb()
+  save_elsewhere(tab, [Progress { tag: lamb(77), moves: [:roll(:up)] }, shorn(lamb(1))])
+  wait(2s)
+  tab.visit("/")
+  expect tab.address() == "/?sheep=lamb-77"
 }
 
 test "two tabs on one sheep build on each other's cuts" {
