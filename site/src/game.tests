@@ -33,6 +33,37 @@ test "a look at a finished sheep doesn't stop the next visit going on with a hal
   expect tab.address() == "/?sheep=lamb-77"
 }
 
+test "looking at a sheep changes no save, whatever state it's in" {
+  set_time_limit(120s)
+  tab = open_lamb()
+  half_shorn = Progress { tag: lamb(1), moves: [:cut(thread)], hints_taken: 1 }
+  looked_at = each(
+    Progress { tag: lamb(1) },
+    half_shorn,
+    Progress { ..half_shorn, is_spread: true },
+    shorn(lamb(1)),
+    shorn(lamb(2)),
+  )
+
+  save_elsewhere(tab, [shorn(lamb(77)), looked_at])
+  saved = tab.stored(:local, "saves")
+  wait(3s)
+  tab.reload()
+  wait(3s)
+  expect tab.stored(:local, "saves") == saved
+}
+
+test "a bare sheep's fleece is spread, even if the sheep before it was bare too" {
+  tab = open_lamb()
+  save_elsewhere(tab, [shorn(lamb(1))])
+  wait(2s)
+  save_elsewhere(tab, [shorn(lamb(1)), Progress { ..shorn(lamb(60)), is_spread: false }])
+  tab.click("Next sheep")
+  tab.click("Today's lamb")
+  wait(2s)
+  expect tab.texts(css(".verdict h2")) == ["One whole fleece!"]
+}
+
 test "two tabs on one sheep build on each other's cuts" {
   (first, second) = (open_lamb(), open_lamb())
   drag(first, thread)
