@@ -148,7 +148,7 @@ pub fn keep_shearing() {
 
 // The pause lets the last stroke be seen to come off.
 task spread_when_bare {
-  run while @shearing.coat.count(:uncut) == 0
+  run while @shearing.coat.count(:uncut) == 0 and not @is_spread
 
   await sleep(1500ms)
   spread_fleece()
