@@ -72,6 +72,13 @@ test "two tabs on one sheep build on each other's cuts" {
   expect second.texts(css(".tally b")) == ["11", "0", "29"]
 }
 
+test "a sheep keeps its cuts on the screen while another tab plays thirty others" {
+  tab = open_lamb()
+  drag(tab, thread)
+  save_elsewhere(tab, List.filled_by(30, index => Progress { tag: lamb(index + 2) }))
+  expect tab.texts(css(".tally b")) == ["6", "0", "34"]
+}
+
 test "a save that breaks the rules gives an unshorn sheep" {
   tab = open_lamb()
   drag(tab, thread)
