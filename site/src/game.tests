@@ -79,6 +79,30 @@ test "a sheep keeps its cuts on the screen while another tab plays thirty others
   expect tab.texts(css(".tally b")) == ["6", "0", "34"]
 }
 
+test "the game on the screen gives way only to a playable save of the same sheep" {
+  tab = open_lamb()
+  drag(tab, thread)
+  saved = tab.stored(:local, "saves") else ""
+  (from, to) = each(
+    (`"number":1`, `"number":2`),
+    (`"lamb"`, `"ewe"`),
+    (`"lamb"`, `"goat"`),
+    ("20,15", "15,20"),
+    ("recent", "latest"),
+  )
+
+  tab.store(:local, "saves", saved.replace(from, to))
+  expect tab.texts(css(".tally b")) == ["6", "0", "34"]
+
+  // The next move saves all of it again.
+  drag(tab, shawl)
+  tab.reload()
+  expect tab.texts(css(".tally b")) == ["11", "0", "29"]
+
+  save_elsewhere(tab, [Progress { tag: lamb(1) }])
+  expect tab.texts(css(".tally b")) == ["0", "0", "40"]
+}
+
 test "a save that breaks the rules gives an unshorn sheep" {
   tab = open_lamb()
   drag(tab, thread)
