@@ -182,9 +182,10 @@ fn resume(saved: Progress) {
   @hint = none
 }
 
+// If the save has been dropped or can't be played, the game on the screen is the only copy left.
 fn follow_other_tab() {
-  saved = @saves.value.of(@sheep.tag)
-  if saved != progress() { resume(saved) }
+  saved = @saves.value.find(@sheep.tag) else return
+  if saved != progress() and @sheep.unshorn.after(saved.moves) is not none { resume(saved) }
 }
 
 task follow_address {

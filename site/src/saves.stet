@@ -17,11 +17,15 @@ pub data Progress {
 pub data Saves { recent: List<Progress> = [] }
 pub Saves is Json
 
+pub fn Saves.find(self, tag: Tag) -> Progress? {
+  @recent.first_where(progress => progress.tag == tag)
+}
+
 pub fn Saves.of(self, tag: Tag) -> Progress {
   // One sheep is never given another's moves.
   claim result.tag == tag
 
-  @recent.first_where(progress => progress.tag == tag) else Progress { tag }
+  @find(tag) else Progress { tag }
 }
 
 pub fn Saves.record(edit self, progress: Progress) {
