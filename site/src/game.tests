@@ -23,6 +23,15 @@ test "cuts, rolls and hints outlast a reload, and a visit to another sheep" {
   expect tab.texts(css(".tally b")) == ["0", "0", "40"]
 }
 
+test "a hint that's asked for again after a reload is counted once" {
+  tab = open_lamb()
+  tab.click("Hint")
+  tab.reload()
+  tab.click("Hint")
+  tab.click("Spread the fleece")
+  expect tab.texts(css(".figures")) == ["0% of the coat, in 0 words, with 1 hint."]
+}
+
 fn shorn(tag: Tag) -> Progress { Progress { tag, moves: Sheep(tag).pattern, is_spread: true } }
 
 test "a look at a finished sheep doesn't stop the next visit going on with a half-shorn one" {
