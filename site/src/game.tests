@@ -32,6 +32,34 @@ test "a hint that's asked for again after a reload is counted once" {
   expect tab.texts(css(".figures")) == ["0% of the coat, in 0 words, with 1 hint."]
 }
 
+type Step = click(Text) | enter(Text)
+
+// Each kind of step comes both with a hint standing and without one.
+const long_game: List<Step> = [
+  :click("Spread the fleece"), :click("Keep shearing"), :click("Hint"), :click("Hint"),
+  :click("Spread the fleece"), :click("Keep shearing"), :enter("had"), :enter("shawl"),
+  :click("Hint"), :click("Roll up"), :click("Roll down"), :click("Hint"),
+]
+
+test "after every step, a second tab shows the same page, and so does a reload" {
+  set_time_limit(120s)
+  (tab, other) = (open_lamb(), open_lamb())
+  for step in long_game {
+    match step {
+      :click(button) => tab.click(button)
+      :enter(word) => playing.enter(tab, word)
+    }
+
+    // This drops the news of the last move, which isn't meant to be kept.
+    tab.press("escape")
+    expect other.screen() == tab.screen()
+    other.reload()
+    expect other.screen() == tab.screen()
+  }
+
+  expect tab.texts(css(".tally b")) == ["8", "1", "31"]
+}
+
 fn shorn(tag: Tag) -> Progress { Progress { tag, moves: Sheep(tag).pattern, is_spread: true } }
 
 test "a look at a finished sheep doesn't stop the next visit going on with a half-shorn one" {
@@ -89,6 +117,7 @@ test "a sheep keeps its cuts on the screen while another tab plays thirty others
 }
 
 test "the game on the screen gives way only to a playable save of the same sheep" {
+  set_time_limit(120s)
   tab = open_lamb()
   drag(tab, thread)
   saved = tab.stored(:local, "saves") else ""

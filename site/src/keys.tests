@@ -1,11 +1,7 @@
-import test_tabs { BrowserTab, css }
-import ./playing { dyed, open_lamb, reading, tap_each, thread }
+import test_tabs { css }
+import ./playing { dyed, open_lamb, reading, spell, tap_each, thread }
 
 with test_tabs
-
-fn spell(tab: BrowserTab, letters: Str) {
-  for letter in letters.chars { tab.press("{letter}") }
-}
 
 test "a typed word is traced, and Enter cuts it even if a button was just pressed" {
   tab = open_lamb()

@@ -65,6 +65,15 @@ pub fn tap_each(tab: BrowserTab, tufts: [Tuft]) {
   for tuft in tufts { drag(tab, [tuft]) }
 }
 
+pub fn spell(tab: BrowserTab, letters: Str) {
+  for letter in letters.chars { tab.press("{letter}") }
+}
+
+pub fn enter(tab: BrowserTab, word: Str) {
+  spell(tab, word)
+  tab.press("enter")
+}
+
 // The traced word, if there is one, and the message.
 pub fn reading(tab: BrowserTab) -> List<Text> { tab.texts(css(".reading > *")) }
 
