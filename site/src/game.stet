@@ -164,6 +164,7 @@ fn progress() -> Progress {
     tag: @sheep.tag,
     moves: @shearing.moves,
     hints_taken: @hints_taken,
+    has_hint: @hint is not none,
     is_spread: @is_spread,
   }
 }
@@ -179,7 +180,7 @@ fn resume(saved: Progress) {
   @is_spread = saved.is_spread and replayed is not none
   @shearing = replayed else @sheep.unshorn
   @hints_taken = saved.hints_taken
-  @hint = none
+  @hint = if saved.has_hint { advice.hint(@sheep, @shearing) } else { none }
 }
 
 // If the save has been dropped or can't be played, the game on the screen is the only copy left.

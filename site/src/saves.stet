@@ -10,6 +10,7 @@ pub data Progress {
   tag: Tag,
   moves: List<Move> = [],
   hints_taken: Size = 0,
+  has_hint: Bool = false,
   is_spread: Bool = false,
 }
 
