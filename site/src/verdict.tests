@@ -57,6 +57,16 @@ test "a fleece that's spread early is graded as it is, and can be taken up again
   expect tab.texts(css(".tally b")) == ["3", "1", "36"] and tab.is_visible("Roll up")
 }
 
+test "one stray tap on Start over doesn't lose the fleece" {
+  tab = open_lamb()
+  playing.enter(tab, "thread")
+  tab.click("Spread the fleece")
+  tab.click("Start over")
+  tab.press("escape")
+  tab.reload()
+  expect tab.texts(css(".tally b")) == ["6", "0", "34"]
+}
+
 test "going back to a fleece that's been spread shows its own picture" {
   set_time_limit(120s)
   tab = open_lamb()
