@@ -1,4 +1,5 @@
 import icons { Icon }
+import widgets/dialog
 import ./controls { Controls }
 import ./flock { Chooser }
 import ./game
@@ -9,6 +10,9 @@ import ./sidebar { Card, Tally }
 import ./sound { SoundSwitch }
 import ./verdict { GradeScale, Verdict }
 import ./wool_table { GrowingFleece, JudgedFleece }
+
+// There's no undo, so a game is only thrown away once the player has agreed to that.
+claim before game.start_over() { dialog.confirm returned true }
 
 // On a phone, the button that spreads the fleece is a long way below the picture.
 task show_new_picture {
