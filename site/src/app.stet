@@ -60,5 +60,6 @@ view Page() {
       }
     </aside>
     <Chooser/>
+    <dialog.ConfirmDialog/>
   </main>
 }

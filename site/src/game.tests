@@ -19,6 +19,7 @@ test "cuts, rolls and hints outlast a reload, and a visit to another sheep" {
   expect tab.texts(css(".figures")) == ["15% of the coat, in 1 word, with 1 hint."]
 
   tab.click("Start over")
+  tab.click("Discard the fleece")
   tab.reload()
   expect tab.texts(css(".tally b")) == ["0", "0", "40"]
 }

@@ -1,8 +1,24 @@
 // The judges' verdict, and what can be done next.
 import browser
+import widgets/dialog
 import ./flock
 import ./game
 import ./grade { Grade }
+
+action ask_to_start_over() {
+  skip if running
+
+  asked_about = copy game.shearing
+  is_agreed = await dialog.confirm(
+    "Start {game.sheep.name()} over?",
+    detail: "This fleece will be lost.",
+    accept: "Discard the fleece",
+    is_destructive: true,
+  )
+
+  // Another tab can change the game while the question is open.
+  if is_agreed and game.shearing == asked_about { game.start_over() }
+}
 
 pub view Verdict() {
   live awarded = grade.of(game.shearing.coat)
@@ -28,7 +44,7 @@ pub view Verdict() {
       if game.can_cut_more {
         <button on.click={game.keep_shearing()}>"Keep shearing"</button>
       }
-      <button on.click={game.start_over()}>"Start over"</button>
+      <button on.click={ask_to_start_over()}>"Start over"</button>
       <button aria-live="polite" on.click={share()}>{@share_label}</button>
       <button class="primary" on.click={flock.open_chooser()}>"Next sheep"</button>
     </div>

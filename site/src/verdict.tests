@@ -2,6 +2,7 @@ import test_tabs { BrowserTab, css, wait }
 import ./coat { Stroke }
 import ./drawing/point { Point }
 import ./playing { color_at, drag, had, open_at, open_lamb, reading, shear_whole_lamb }
+import ./saves { Progress }
 import ./tag { Breed }
 
 with test_tabs
@@ -32,6 +33,7 @@ test "following the card gives one whole fleece, and a gold rosette" {
   expect not tab.is_visible("Keep shearing")
 
   tab.click("Start over")
+  tab.click("Discard the fleece")
   wait(3s)
   expect tab.texts(css(".tally b")) == ["0", "0", "40"] and tab.is_visible("Patience 12")
 }
@@ -65,6 +67,15 @@ test "one stray tap on Start over doesn't lose the fleece" {
   tab.press("escape")
   tab.reload()
   expect tab.texts(css(".tally b")) == ["6", "0", "34"]
+}
+
+test "agreeing to discard a fleece doesn't discard what another tab has cut since" {
+  tab = open_lamb()
+  tab.click("Spread the fleece")
+  tab.click("Start over")
+  playing.save_elsewhere(tab, [Progress { tag: playing.lamb(1), moves: [:cut(had)] }])
+  tab.click("Discard the fleece")
+  expect tab.texts(css(".tally b")) == ["3", "1", "36"]
 }
 
 test "going back to a fleece that's been spread shows its own picture" {
