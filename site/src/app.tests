@@ -25,6 +25,13 @@ test "any other word waits for Cut, and shows its scraps first" {
   expect dyed(tab, :scrap).is_empty()
 }
 
+test "a player who's warned off one word can drag another straight away" {
+  tab = open_lamb()
+  drag(tab, had)
+  drag(tab, thread)
+  expect reading(tab) == ["THREAD came away cleanly."]
+}
+
 test "a drag that can't be cut is dropped, with the reason" {
   tab = open_lamb()
   drag(tab, [20, 15])
