@@ -18,6 +18,36 @@ test "whatever the pointer does, the trace is a path" (steps: List<Step>) {
   }
 }
 
+// A path of two to eight tufts, as a choice at each step among the neighbors that are left.
+data Route { start: SmallTuft, first: u8, rest: List<u8> }
+
+fn Route.tufts(self) -> Stroke {
+  var path: Stroke = [@start]
+  for choice in [@first] + @rest[..min(@rest.size, 6)] {
+    open = small.tufts().filter(tuft => can_extend(small, path, tuft))
+    if not open.is_empty() { path.push(open[choice % open.size]) }
+  }
+
+  path
+}
+
+fn Trace.drag_through(edit self, path: [Tuft]) {
+  @press(small, path[0])
+  for tuft in path { @slide(small, tuft) }
+  _ = @release()
+}
+
+test "a drag traces just its own tufts, whatever was dragged or typed before" (
+  earlier: Route,
+  later: Route,
+  was_typed: Bool,
+) {
+  var trace = Trace()
+  if was_typed { trace = Trace(earlier.tufts()) } else { trace.drag_through(earlier.tufts()) }
+  trace.drag_through(later.tufts())
+  expect trace.tufts == later.tufts()
+}
+
 test "sliding back undoes a tuft, but brushing an earlier one doesn't" {
   var trace = Trace([0, 1])
   trace.press(small, 2)
