@@ -7,7 +7,12 @@ import ./words
 // What the pointer has done since it went down. A second tap is one on the trace's last tuft.
 pub type Gesture = tap | second_tap | drag
 
-pub type Trace { pub readonly tufts: Stroke, pub readonly gesture: Gesture? }
+// A drag can finish a word that was begun with taps. Otherwise it starts a new one.
+pub type Trace {
+  pub readonly tufts: Stroke,
+  pub readonly gesture: Gesture?,
+  follows_a_tap: Bool = false,
+}
 
 pub fn Trace.new(tufts: [Tuft] = []) -> Trace { Trace { tufts, gesture: none } }
 
@@ -26,6 +31,11 @@ pub fn Trace.press(edit self, grid: Grid, tuft: Tuft) {
 // Sliding back undoes one tuft at a time, so that brushing an earlier one doesn't lose the word.
 pub fn Trace.slide(edit self, grid: Grid, tuft: Tuft) {
   if @gesture is none { return }
+  if @gesture != :drag and not @follows_a_tap {
+    pressed = @tufts[@tufts.size - 1]
+    if grid.touches(pressed, tuft) { @tufts = [pressed] }
+  }
+
   if @tufts.find(tuft) == @tufts.size - 2 {
     @tufts.truncate(@tufts.size - 1)
     @gesture = :drag
@@ -37,8 +47,10 @@ pub fn Trace.slide(edit self, grid: Grid, tuft: Tuft) {
 
 // Returns the gesture that this ends.
 pub fn Trace.release(edit self) -> Gesture? {
-  if @gesture == :second_tap { @tufts.truncate(@tufts.size - 1) }
-  @gesture.take()
+  ended = try @gesture.take()
+  if ended == :second_tap { @tufts.truncate(@tufts.size - 1) }
+  @follows_a_tap = ended != :drag
+  ended
 }
 
 fn Trace.can_add(self, grid: Grid, tuft: Tuft) -> Bool {

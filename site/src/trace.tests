@@ -49,7 +49,12 @@ test "a drag traces just its own tufts, whatever was dragged or typed before" (
 }
 
 test "sliding back undoes a tuft, but brushing an earlier one doesn't" {
-  var trace = Trace([0, 1])
+  var trace = Trace()
+  for tuft in [0, 1] {
+    trace.press(small, tuft)
+    _ = trace.release()
+  }
+
   trace.press(small, 2)
   trace.slide(small, 0)
   expect trace.tufts == [0, 1, 2]
