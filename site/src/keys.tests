@@ -1,5 +1,5 @@
 import test_tabs { css }
-import ./playing { dyed, open_lamb, reading, spell, tap_each, thread }
+import ./playing { dyed, open_at, open_lamb, reading, saved_moves, spell, tap_each, thread }
 
 with test_tabs
 
@@ -24,6 +24,16 @@ test "a letter that doesn't join on blocks the cut until it's taken back" {
   expect reading(tab) == ["HAD", "Careful: this would leave 1 scrap."]
   tab.press_in("Clear", "enter")
   expect tab.texts(css(".tally b")) == ["0", "0", "40"] and tab.is_disabled("Clear")
+}
+
+// On lamb no. 3, TUBE can start at either of two Ts.
+test "Backspace and Enter cut the tufts that were tapped, and not others with the same letters" {
+  tab = open_at("/?sheep=lamb-3")
+  start = each(21, 25)
+  tap_each(tab, [start, 20, 15, 16, 22])
+  tab.press("backspace")
+  tab.press("enter")
+  expect saved_moves(tab) == [:cut([start, 20, 15, 16])]
 }
 
 test "a held arrow rolls once, and no key does anything once the fleece is spread" {

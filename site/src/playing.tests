@@ -17,6 +17,7 @@ import ./drawing/stage { Stage }
 import ./drawing/tufts { Dye }
 import ./grid { Tuft }
 import ./saves { Progress, Saves }
+import ./shearing { Move }
 import ./tag { Breed, Number, Tag }
 
 pub const thread: Stroke = [20, 15, 16, 22, 21, 25]
@@ -38,6 +39,11 @@ pub fn lamb(number: Number) -> Tag { Tag { breed: :lamb, number } }
 // Replaces all that's saved, as another tab would.
 pub fn save_elsewhere(tab: BrowserTab, recent: [Progress]) {
   tab.store(:local, "saves", json.encode(Saves { recent }))
+}
+
+// The moves on the sheep that was played last.
+pub fn saved_moves(tab: BrowserTab) -> List<Move> {
+  json.decode<Saves>(tab.stored(:local, "saves") else "").recent[0].moves
 }
 
 pub fn stage_in(tab: BrowserTab, top_row: Int, breed: Breed = :lamb) -> Stage {
