@@ -1,5 +1,9 @@
-import test_tabs { css }
-import ./playing { dyed, open_at, open_lamb, reading, saved_moves, spell, tap_each, thread }
+import test_tabs { BrowserTab, css }
+import ./advice
+import ./drawing/tufts { Dye }
+import ./grid { Tuft }
+import ./playing { dyed, lamb, open_at, open_lamb, reading, saved_moves, spell, tap_each, thread }
+import ./sheep { Sheep }
 
 with test_tabs
 
@@ -34,6 +38,36 @@ test "Backspace and Enter cut the tufts that were tapped, and not others with th
   tab.press("backspace")
   tab.press("enter")
   expect saved_moves(tab) == [:cut([start, 20, 15, 16])]
+}
+
+fn traced(tab: BrowserTab) -> List<Tuft> {
+  [Dye.traced, Dye.word, Dye.planned].flat_map(dye => dyed(tab, dye)).sorted()
+}
+
+test "no key moves a tuft that was tapped, in any word that has more than one route" {
+  set_time_limit(120s)
+  tab = open_at("/?sheep=lamb-3")
+  unshorn = Sheep(lamb(3)).unshorn
+  short = advice.cuttable(unshorn).filter(stroke => stroke.size <= 4)
+  doubled = short.filter(stroke => {
+    short.count(other => unshorn.spelling(other) == unshorn.spelling(stroke)) > 1
+  })
+
+  expect doubled.size >= 10
+  for stroke in doubled {
+    kept = stroke[..stroke.size - 1]
+    tap_each(tab, stroke)
+    tab.press("backspace")
+    expect traced(tab) == kept.sorted()
+
+    // No Q joins on. The last letter does, though perhaps at another tuft.
+    tab.press("q")
+    tab.press("backspace")
+    spell(tab, unshorn.spelling(stroke[kept.size..]))
+    now = traced(tab)
+    expect now.size == stroke.size and kept.all(tuft => now.has(tuft))
+    tab.press("escape")
+  }
 }
 
 test "a held arrow rolls once, and no key does anything once the fleece is spread" {
