@@ -3,6 +3,7 @@ import router
 import storage
 import ./advice
 import ./card
+import ./coat { Stroke }
 import ./flock
 import ./grid { Tuft }
 import ./prospect { Prospect, best_route }
@@ -30,8 +31,11 @@ tested claim @sheep.unshorn.after(@shearing.moves) == @shearing
 // A hint stands until the next move, and asking for it again is free.
 pub var hint: Move? = none
 
-// Letters from the keyboard that have no route through the wool in view.
-var stray_letters: Text? = none
+// The word that's being typed, which may have no route through the wool in view. If the player
+// picked out its first tufts, then those stay put, and the page only finds a route for the rest.
+data Typing { word: Text, picked: Stroke }
+
+var typing: Typing? = none
 
 // What just happened. It's shown until the next trace begins.
 var news: Text? = none
@@ -39,7 +43,7 @@ var news: Text? = none
 pub live grid = @shearing.coat.grid
 pub live edge = @grid.tufts().filter(tuft => @shearing.coat.is_on_edge(tuft))
 pub live prospect = Prospect(@sheep, @shearing, @trace.tufts)
-pub live word: Text = @stray_letters else @prospect.word
+pub live word: Text = @typing?.word else @prospect.word
 pub live can_cut_more = advice.can_cut_more(@shearing)
 pub live next_entry = card.next(@sheep, @shearing)
 
@@ -50,7 +54,7 @@ live nudge = if @hint is some(move) {
 }
 
 pub fn message() -> Text {
-  if @stray_letters is not none {
+  if @trace.tufts.is_empty() and not @word.is_empty() {
     return "Those letters don't join up on this side of the sheep."
   }
 
@@ -62,16 +66,17 @@ pub fn message() -> Text {
 pub fn clear() {
   @trace = Trace()
   @news = none
-  @stray_letters = none
+  @typing = none
 }
 
+// Adds a letter to the word, or takes one back.
 pub fn spell(take letters: Text) {
   if letters.size > words.longest { return }
+  var picked = copy (@typing?.picked else @trace.tufts)
+  picked.truncate(min(picked.size, letters.size))
   clear()
-  match best_route(letters, @sheep, @shearing) {
-    some(route) => @trace = Trace(route)
-    none => @stray_letters = letters
-  }
+  @trace = Trace(best_route(letters, picked, @sheep, @shearing) else [])
+  @typing = Typing { word: letters, picked }
 }
 
 // A press that misses the wool drops the trace.
@@ -79,7 +84,7 @@ pub fn press(target: Tuft?) {
   tuft = target else return clear()
   if @shearing.can_reach(tuft) {
     @news = none
-    @stray_letters = none
+    @typing = none
     @trace.press(@grid, tuft)
   } else {
     clear()

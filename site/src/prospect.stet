@@ -34,12 +34,18 @@ pub fn Prospect.can_cut(self) -> Bool { @refusal is none }
 
 pub fn Prospect.is_sure(self) -> Bool { @can_cut() and @is_planned and @stranded.is_empty() }
 
-// Of the routes that spell some typed letters, the one that the player would most want to cut.
-pub fn best_route(letters: Str, sheep: Sheep, shearing: Shearing) -> Stroke? {
-  coat = shearing.coat
-  routes.spelling(letters, coat.grid, shearing.letters, shearing.reachable()).max_by(route => {
+fn routes_in_view(word: Str, shearing: Shearing) -> List<Stroke> {
+  routes.spelling(word, shearing.coat.grid, shearing.letters, shearing.reachable())
+}
+
+// Of the routes that spell a word, and begin with the tufts that the player has picked out, the one
+// that they would most want to cut.
+pub fn best_route(word: Str, picked: [Tuft], sheep: Sheep, shearing: Shearing) -> Stroke? {
+  claim if result is some(route) { route.size >= picked.size and route[..picked.size] == picked }
+
+  routes_in_view(word, shearing).filter(route => route.starts_with(picked)).max_by(route => {
     outcome = Prospect(sheep, shearing, route)
-    on_edge = route.count(tuft => coat.is_on_edge(tuft))
+    on_edge = route.count(tuft => shearing.coat.is_on_edge(tuft))
     (outcome.can_cut(), outcome.is_planned, -outcome.stranded.size, on_edge)
   })
 }
