@@ -70,6 +70,14 @@ test "no key moves a tuft that was tapped, in any word that has more than one ro
   }
 }
 
+test "the keyboard alone can cut a word by its other route" {
+  tab = open_at("/?sheep=lamb-3")
+  spell(tab, "tube")
+  tab.press("right")
+  tab.press("enter")
+  expect saved_moves(tab) == [:cut([21, 20, 15, 16])]
+}
+
 test "a held arrow rolls once, and no key does anything once the fleece is spread" {
   tab = open_lamb()
   tab.key_down("up")
