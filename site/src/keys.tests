@@ -78,6 +78,25 @@ test "the keyboard alone can cut a word by its other route" {
   expect saved_moves(tab) == [:cut([21, 20, 15, 16])]
 }
 
+test "the keyboard reaches every stroke that the rules allow, and offers no others" {
+  set_time_limit(120s)
+  tab = open_at("/?sheep=lamb-3")
+  unshorn = Sheep(lamb(3)).unshorn
+  allowed = advice.cuttable(unshorn)
+  for word in Set.of(allowed.map(stroke => unshorn.spelling(stroke))) {
+    strokes = allowed.filter(stroke => unshorn.spelling(stroke) == word)
+    var offered = List<List<Tuft>>()
+    spell(tab, word)
+    for _ in strokes {
+      tab.press("right")
+      offered.push(traced(tab))
+    }
+
+    expect offered.sorted() == strokes.map(stroke => stroke.sorted()).sorted()
+    tab.press("escape")
+  }
+}
+
 test "a held arrow rolls once, and no key does anything once the fleece is spread" {
   tab = open_lamb()
   tab.key_down("up")
