@@ -6,7 +6,7 @@ import ./card
 import ./coat { Stroke }
 import ./flock
 import ./grid { Tuft }
-import ./prospect { Prospect, best_route }
+import ./prospect { Prospect, best_route, route_after }
 import ./saves { Progress, Saves }
 import ./shearing { Direction, Move }
 import ./sheep { Sheep }
@@ -77,6 +77,12 @@ pub fn spell(take letters: Text) {
   clear()
   @trace = Trace(best_route(letters, picked, @sheep, @shearing) else [])
   @typing = Typing { word: letters, picked }
+}
+
+pub fn pick_next_route() {
+  route = route_after(@trace.tufts, @word, @shearing) else return
+  clear()
+  @trace = Trace(route)
 }
 
 // A press that misses the wool drops the trace.

@@ -49,3 +49,10 @@ pub fn best_route(word: Str, picked: [Tuft], sheep: Sheep, shearing: Shearing) -
     (outcome.can_cut(), outcome.is_planned, -outcome.stranded.size, on_edge)
   })
 }
+
+// Steps through the routes by which a word can be cut, and from the last goes back to the first.
+pub fn route_after(current: [Tuft], word: Str, shearing: Shearing) -> Stroke? {
+  choices = routes_in_view(word, shearing).filter(route => shearing.refusal(route) is none)
+  at = choices.find_where(route => route == current) else return choices.first()
+  choices[(at + 1) % choices.size]
+}
