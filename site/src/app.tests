@@ -88,6 +88,14 @@ test "the page fits a small phone, and shows the fleece when it's spread" {
   expect not tab.overflows_horizontally(css("html"))
 }
 
+test "the sheep stays where it is when a drag begins in a narrow window" {
+  tab = open_lamb()
+  tab.resize(900, 700)
+  before = tab.bounding_box(css("#sheep"))
+  hold(tab, [20])
+  expect tab.bounding_box(css("#sheep")) == before
+}
+
 test "random clicks and keys never break the page" {
   set_time_limit(120s)
   open_lamb().run_random_steps(40)
