@@ -96,6 +96,24 @@ test "the sheep stays where it is when a drag begins in a narrow window" {
   expect tab.bounding_box(css("#sheep")) == before
 }
 
+test "at any width, the sheep stays where it is whatever the page says" {
+  set_time_limit(120s)
+  tab = open_lamb()
+  playing.enter(tab, "thread")
+  playing.enter(tab, "shawl")
+  for width in [320, 600, 896, 897, 940, 1000, 1060, 1120, 1121, 1180, 1280, 1600] {
+    tab.resize(width, 700)
+    before = tab.bounding_box(css("#sheep"))
+
+    // These give messages of all lengths, with and without a word above them.
+    for word in ["t", "wwwwwwww", "yarn", ""] {
+      tab.press("escape")
+      playing.spell(tab, word)
+      expect (width, tab.bounding_box(css("#sheep"))) == (width, before)
+    }
+  }
+}
+
 test "random clicks and keys never break the page" {
   set_time_limit(120s)
   open_lamb().run_random_steps(40)
