@@ -137,6 +137,13 @@ dialog h2 { font-size: 1.35rem }
 .breeds p { margin: 0 }
 .breeds button { min-width: 6.9rem }
 
+/* A narrow window. The message gets a row of its own, since the sheep would move if the bar grew. */
+
+@media (max-width: 70rem) {
+  .controls { flex-wrap: wrap; justify-content: space-between; align-items: start }
+  .reading { flex-basis: 100%; order: -1; min-height: 3.5rem }
+}
+
 /* A phone */
 
 @media (max-width: 56rem) {
@@ -149,6 +156,6 @@ dialog h2 { font-size: 1.35rem }
   .verdict button { flex: 1 1 40% }
   .board { border-inline: none; border-radius: 0 }
   .board > canvas { flex: none; height: min(84vw, 72dvh) }
-  .controls { flex-wrap: wrap; justify-content: space-between; align-items: start; gap: 0.25rem; padding: 0 0.75rem 0.75rem }
-  .reading { flex-basis: 100%; order: -1; min-height: 4.75rem }
+  .controls { gap: 0.25rem; padding: 0 0.75rem 0.75rem }
+  .reading { min-height: 4.75rem }
 }
