@@ -2,7 +2,7 @@
 import ./coat { Stroke }
 import ./grid { Tuft }
 import ./routes { have_same_tufts }
-import ./shearing { Refusal, Shearing }
+import ./shearing { Refusal, Shearing, cuts }
 import ./sheep { Sheep }
 
 // A stroke is planned if it takes the same tufts as one in the sheep's pattern.
@@ -15,6 +15,9 @@ pub data Prospect {
 
 pub fn Prospect.new(sheep: Sheep, shearing: Shearing, stroke: [Tuft]) -> Prospect {
   claim result.refusal == shearing.refusal(stroke)
+
+  // A stroke is only said to be on the card if it takes the very tufts of a word that is.
+  claim result.is_planned == any planned in cuts(sheep.pattern) { is_permutation(planned, stroke) }
 
   // The player is warned of every scrap that the cut would make, and of no others.
   claim if result.refusal is none {

@@ -19,12 +19,23 @@ pub data Saves { recent: List<Progress> = [] }
 pub Saves is Json
 
 pub fn Saves.find(self, tag: Tag) -> Progress? {
+  // Every sheep that's kept can be found, however long ago it was played.
+  claim (result is none) == every saved in @recent { saved.tag != tag }
+  claim if result is some(found) { found.tag == tag and @recent.has(found) }
+
   @recent.first_where(progress => progress.tag == tag)
 }
 
 pub fn Saves.of(self, tag: Tag) -> Progress {
   // One sheep is never given another's moves.
   claim result.tag == tag
+
+  // It starts afresh only if nothing is kept for it.
+  claim if @recent.any(saved => saved.tag == tag) {
+    @recent.has(result)
+  } else {
+    result == Progress { tag }
+  }
 
   @find(tag) else Progress { tag }
 }
