@@ -1,3 +1,5 @@
+import random
+import ./advice
 import ./samples { sample }
 
 const wool: Stroke = [4, 8, 5, 6]
@@ -43,4 +45,21 @@ test "the shortest way to a row is found, unless it takes too much patience" {
   expect sample().shortest_way(rolled => not rolled.is_in_view(8)) == :up
   expect sample().shortest_way(rolled => not rolled.is_in_view(16)) == :down
   expect sample(patience: 1).shortest_way(rolled => not rolled.is_in_view(8)) is none
+}
+
+test "a long game replays to where it was played, unless one of its moves is refused" (seed: u32) {
+  var played = sample(patience: 80), rng = random.new(seed)
+  while played.patience > 0 {
+    rolls = Direction.all.map(direction => Move.roll(direction))
+    choices = rolls + advice.cuttable(played).map(stroke => Move.cut(stroke))
+    expect played.play(choices[rng.below(choices.size)])
+  }
+
+  expect sample(patience: 80).after(played.moves) == played
+  expect sample(patience: 79).after(played.moves) is none
+
+  // This is a path along the neck, but it spells no word.
+  var damaged = copy played.moves
+  damaged.insert(rng.below(damaged.size + 1), :cut([8, 12, 16]))
+  expect sample(patience: 80).after(damaged) is none
 }
