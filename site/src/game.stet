@@ -25,7 +25,7 @@ pub var fresh_scraps: List<Tuft> = []
 pub var hints_taken: Size = 0
 pub var is_spread = false
 
-// The game on the screen is always the one that its moves would give after a reload.
+// Replaying the moves, which are what's saved, always gives the game on the screen.
 tested claim @sheep.unshorn.after(@shearing.moves) == @shearing
 
 // A hint stands until the next move, and asking for it again is free.
