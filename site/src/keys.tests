@@ -2,7 +2,9 @@ import test_tabs { BrowserTab, css }
 import ./advice
 import ./drawing/tufts { Dye }
 import ./grid { Tuft }
-import ./playing { dyed, lamb, open_at, open_lamb, reading, saved_moves, spell, tap_each, thread }
+import ./playing {
+  dyed, enter, lamb, open_at, open_lamb, reading, saved_moves, spell, tap_each, thread,
+}
 import ./sheep { Sheep }
 
 with test_tabs
@@ -108,4 +110,19 @@ test "a held arrow rolls once, and no key does anything once the fleece is sprea
   spell(tab, "s")
   tab.click("Keep shearing")
   expect tab.is_visible("Patience 11") and tab.is_disabled("Clear")
+}
+
+test "a crude word is refused like any other that isn't in the list" {
+  (number, word) = each((299, "turd"), (9, "crap"))
+  tab = open_at("/?sheep=lamb-{number}")
+  spell(tab, word)
+  expect reading(tab) == [word.upper_ascii(), "That isn't in the word list."]
+  expect tab.is_disabled("Cut")
+}
+
+test "a shearer's own words can be cut" {
+  (number, word, fleece, uncut) = each((689, "shorn", "5", "35"), (86, "sty", "3", "37"))
+  tab = open_at("/?sheep=lamb-{number}")
+  enter(tab, word)
+  expect tab.texts(css(".tally b")) == [fleece, "0", uncut]
 }
