@@ -27,3 +27,39 @@ test "slurs and crude words aren't words, and nor are their rude forms" {
 expect is_word(each("pansy", "prick", "cockpit", "scrap"))
 expect is_word(each("shorn", "hewn", "sawn", "mown", "leapt", "spelt"))
 expect is_word(each("sty", "tup", "wether", "hogget"))
+
+// Slurs, crude words and explicit ones, from reading the list by hand. Add any that were missed.
+const rude_roots = """
+  anal anus arse ass balls bastard bimbo boink bollix bollocks boner boob bordello brothel bugger
+  bunghole chink clitoral clitoris cock coital coitus condom copulate crap cripple cybersex dammit
+  damn douche dyke eff erotic erotica fagot fanny fart fatso fellatio floozy foreplay foreskin frig
+  genital gigolo gimp glans goddamn gringo gypster gypsy harelip harlot hooker horny hussy incest
+  jackass kraut labia limey mick midget milf molest mongol nooky nymphet nympho orgasm orgy paleface
+  papist pecker pederast peepshow penile penis perv phalli phallic phallus pimp pissoir pommy ponce
+  poof pubes pudenda pudendum pussy putz queer randy redneck schizo schmuck scrota scrotal scrotum
+  scumbag semen sexpot sexting shag sheeny sissy slapper slattern sodding sodomite sodomize sodomy
+  strumpet tarty testicle tit tosser trollop turd twink vagina vaginal vibrator vulva wazoo welsh
+  wench whoreish willy wuss
+  """
+
+// These are spelled like one of those, or like a form of it, but are mostly innocent.
+const innocent_forms = """
+  balls booby chinked chinking cocked cockier cockiest cocking cocky crape crapes crappies crippled
+  crippler damned damning pimply poof queer queered queerer queerest queering queerly shag shaggier
+  shaggy shags titter titters twinkly welsh willies
+  """
+
+// The root with each regular ending, however that might be joined on.
+fn forms_of(root: Str) -> List<Text> {
+  (head, last) = (root.first_bytes(root.size - 1), Char(root[root.size - 1]))
+  var stems: List<Text> = [root, "{root}{last}"]
+  if last == 'e' { stems.push(head) }
+  if last == 'y' { stems.push("{head}i") }
+  endings = "e ed er ers es est ic ier ies iest ing ings ly ry s y".words().list()
+  stems.flat_map(stem => endings.map(ending => "{stem}{ending}")) + ["{root}"]
+}
+
+test "the list has no form of a rude word, apart from those that are mostly innocent" {
+  forms = Set.of(rude_roots.words().list().flat_map(root => forms_of(root)))
+  expect listed.filter(word => forms.has(word)) == innocent_forms.words().list()
+}
