@@ -994,7 +994,6 @@ anaconda
 anaerobe
 anagram
 anagrams
-anally
 analog
 analogs
 analogue
@@ -1182,8 +1181,6 @@ ants
 antsier
 antsiest
 antsy
-anus
-anuses
 anvil
 anvils
 anxiety
@@ -1486,11 +1483,9 @@ arrow
 arrows
 arroyo
 arroyos
-arsed
 arsenal
 arsenals
 arsenic
-arsing
 arson
 arsonist
 art
@@ -1593,7 +1588,6 @@ aspirin
 aspiring
 aspirins
 asps
-ass
 assail
 assailed
 assails
@@ -1614,7 +1608,6 @@ assents
 assert
 asserted
 asserts
-asses
 assess
 assessed
 assesses
@@ -2149,11 +2142,6 @@ ballots
 ballpark
 ballroom
 balls
-ballsed
-ballses
-ballsier
-ballsing
-ballsy
 bally
 ballyhoo
 balm
@@ -2432,9 +2420,6 @@ bassoons
 bassos
 basswood
 bast
-bastard
-bastards
-bastardy
 baste
 basted
 baster
@@ -3126,8 +3111,6 @@ billowy
 bills
 billy
 billycan
-bimbo
-bimbos
 bin
 binaries
 binary
@@ -3685,10 +3668,6 @@ boilers
 boiling
 boilings
 boils
-boink
-boinked
-boinking
-boinks
 bola
 bolas
 bold
@@ -3706,10 +3685,6 @@ bolivars
 boll
 bollard
 bollards
-bollix
-bollixed
-bollixes
-bollocks
 bolls
 bologna
 bolshie
@@ -3752,8 +3727,6 @@ bone
 boned
 bonehead
 boneless
-boner
-boners
 bones
 boneyard
 bonfire
@@ -3788,11 +3761,6 @@ bonus
 bonuses
 bony
 boo
-boob
-boobed
-boobies
-boobing
-boobs
 booby
 boodle
 boodles
@@ -3871,7 +3839,6 @@ bopped
 bopping
 bops
 borax
-bordello
 border
 bordered
 borders
@@ -4362,8 +4329,6 @@ broom
 brooms
 bros
 broth
-brothel
-brothels
 brother
 brothers
 broths
@@ -4488,10 +4453,6 @@ bugaboos
 bugbear
 bugbears
 bugged
-bugger
-buggered
-buggers
-buggery
 buggier
 buggies
 buggiest
@@ -4610,7 +4571,6 @@ bungalow
 bunged
 bungee
 bungees
-bunghole
 bunging
 bungle
 bungled
@@ -6029,10 +5989,8 @@ chin
 china
 chine
 chines
-chink
 chinked
 chinking
-chinks
 chinless
 chinned
 chinning
@@ -6511,8 +6469,6 @@ clique
 cliques
 cliquey
 cliquish
-clitoral
-clitoris
 cloaca
 cloacae
 cloak
@@ -6718,7 +6674,6 @@ cochlea
 cochleae
 cochlear
 cochleas
-cock
 cockade
 cockades
 cockatoo
@@ -6736,7 +6691,6 @@ cockney
 cockneys
 cockpit
 cockpits
-cocks
 cocksure
 cocktail
 cocky
@@ -6848,8 +6802,6 @@ coiners
 coining
 coins
 coir
-coital
-coitus
 coke
 coked
 cokes
@@ -7114,8 +7066,6 @@ condo
 condole
 condoled
 condoles
-condom
-condoms
 condone
 condoned
 condones
@@ -7367,7 +7317,6 @@ copter
 copters
 copula
 copulas
-copulate
 copy
 copybook
 copycat
@@ -7757,18 +7706,10 @@ cranky
 crannied
 crannies
 cranny
-crap
 crape
 crapes
-crapped
-crapper
-crappers
 crappie
-crappier
 crappies
-crapping
-crappy
-craps
 crash
 crashed
 crashes
@@ -7948,10 +7889,8 @@ crinkled
 crinkles
 crinkly
 cripes
-cripple
 crippled
 crippler
-cripples
 crises
 crisis
 crisp
@@ -8385,7 +8324,6 @@ cutworm
 cutworms
 cyan
 cyanide
-cybersex
 cyborg
 cyborgs
 cyclamen
@@ -8508,13 +8446,10 @@ dame
 dames
 dammed
 damming
-dammit
-damn
 damnable
 damnably
 damned
 damning
-damns
 damp
 damped
 dampen
@@ -10207,10 +10142,6 @@ doubters
 doubtful
 doubting
 doubts
-douche
-douched
-douches
-douching
 dough
 doughier
 doughnut
@@ -10776,8 +10707,6 @@ dyers
 dyes
 dyestuff
 dying
-dyke
-dykes
 dynamic
 dynamics
 dynamism
@@ -10977,7 +10906,6 @@ effacing
 effect
 effected
 effects
-effed
 effendi
 effendis
 efferent
@@ -10986,12 +10914,10 @@ effetely
 efficacy
 effigies
 effigy
-effing
 effluent
 effluvia
 effort
 efforts
-effs
 effuse
 effused
 effuses
@@ -11657,9 +11583,6 @@ erodible
 eroding
 erosion
 erosive
-erotic
-erotica
-erotics
 err
 errand
 errands
@@ -12169,7 +12092,6 @@ faff
 faffed
 faffing
 faffs
-fagoting
 faience
 fail
 failed
@@ -12280,9 +12202,7 @@ fanged
 fangs
 fanlight
 fanned
-fannies
 fanning
-fanny
 fans
 fantail
 fantails
@@ -12321,13 +12241,9 @@ farriers
 farrow
 farrowed
 farrows
-fart
-farted
 farther
 farthest
 farthing
-farting
-farts
 fascia
 fascias
 fascicle
@@ -12375,8 +12291,6 @@ fatigues
 fating
 fatness
 fats
-fatso
-fatsos
 fatten
 fattened
 fattens
@@ -12510,7 +12424,6 @@ felines
 fell
 fella
 fellas
-fellatio
 felled
 feller
 fellers
@@ -13226,8 +13139,6 @@ floor
 floored
 flooring
 floors
-floozies
-floozy
 flop
 flopped
 floppier
@@ -13570,7 +13481,6 @@ forename
 forenoon
 forensic
 forepart
-foreplay
 fores
 foresail
 foresaw
@@ -13578,7 +13488,6 @@ foresee
 foreseen
 foreseer
 foresees
-foreskin
 forest
 forested
 forester
@@ -13861,18 +13770,14 @@ friends
 fries
 frieze
 friezes
-frig
 frigate
 frigates
-frigged
-frigging
 fright
 frighted
 frighten
 frights
 frigid
 frigidly
-frigs
 frill
 frilled
 frillier
@@ -14534,8 +14439,6 @@ genially
 genie
 genies
 genii
-genital
-genitals
 genitive
 genius
 geniuses
@@ -14664,8 +14567,6 @@ giggles
 gigglier
 giggling
 giggly
-gigolo
-gigolos
 gigs
 gild
 gilded
@@ -14691,11 +14592,6 @@ gimmes
 gimmick
 gimmicks
 gimmicky
-gimp
-gimped
-gimping
-gimps
-gimpy
 gin
 ginger
 gingered
@@ -14784,7 +14680,6 @@ glancing
 gland
 glandes
 glands
-glans
 glare
 glared
 glares
@@ -14990,7 +14885,6 @@ gobs
 god
 godawful
 godchild
-goddamn
 goddess
 godhead
 godhood
@@ -15419,8 +15313,6 @@ grinder
 grinders
 grinding
 grinds
-gringo
-gringos
 grinned
 grinning
 grins
@@ -15790,11 +15682,7 @@ gymnasts
 gyms
 gymslip
 gymslips
-gypsies
-gypster
-gypsters
 gypsum
-gypsy
 gyrate
 gyrated
 gyrates
@@ -16076,8 +15964,6 @@ hardy
 hare
 harebell
 hared
-harelip
-harelips
 harem
 harems
 hares
@@ -16088,9 +15974,6 @@ hark
 harked
 harking
 harks
-harlot
-harlotry
-harlots
 harm
 harmed
 harmful
@@ -16571,6 +16454,7 @@ hewed
 hewer
 hewers
 hewing
+hewn
 hews
 hex
 hexagon
@@ -16789,6 +16673,7 @@ hogans
 hogback
 hogbacks
 hogged
+hogget
 hogging
 hoggish
 hogs
@@ -16962,8 +16847,6 @@ hook
 hookah
 hookahs
 hooked
-hooker
-hookers
 hooking
 hooks
 hookup
@@ -17016,13 +16899,10 @@ horn
 horned
 hornet
 hornets
-hornier
-horniest
 hornless
 hornlike
 hornpipe
 horns
-horny
 horology
 horrible
 horribly
@@ -17333,8 +17213,6 @@ husks
 husky
 hussar
 hussars
-hussies
-hussy
 hustings
 hustle
 hustled
@@ -17693,7 +17571,6 @@ inced
 incense
 incensed
 incenses
-incest
 inch
 inched
 inches
@@ -18259,7 +18136,6 @@ jabs
 jack
 jackal
 jackals
-jackass
 jackboot
 jackdaw
 jackdaws
@@ -19133,8 +19009,6 @@ kowtowed
 kowtows
 kraal
 kraals
-kraut
-krauts
 krill
 krona
 krone
@@ -19158,7 +19032,6 @@ labeled
 labeling
 labelled
 labels
-labia
 labial
 labials
 labile
@@ -19613,6 +19486,7 @@ leapers
 leapfrog
 leaping
 leaps
+leapt
 learn
 learned
 learner
@@ -19995,8 +19869,6 @@ limeades
 limed
 limerick
 limes
-limey
-limeys
 limier
 limiest
 liming
@@ -21640,10 +21512,8 @@ miasmas
 mic
 mica
 mice
-mick
 mickey
 mickeys
-micks
 micro
 microbe
 microbes
@@ -21665,8 +21535,6 @@ middy
 midfield
 midge
 midges
-midget
-midgets
 midi
 midis
 midland
@@ -21736,8 +21604,6 @@ milepost
 miler
 milers
 miles
-milf
-milfs
 milieu
 milieus
 militant
@@ -22160,10 +22026,6 @@ molecule
 molehill
 moles
 moleskin
-molest
-molested
-molester
-molests
 moll
 mollies
 mollify
@@ -22203,8 +22065,6 @@ moneys
 monger
 mongered
 mongers
-mongol
-mongols
 mongoose
 mongrel
 mongrels
@@ -22506,6 +22366,7 @@ mowed
 mower
 mowers
 mowing
+mown
 mows
 moxie
 mtge
@@ -23325,9 +23186,7 @@ noodled
 noodles
 noodling
 nook
-nookie
 nooks
-nooky
 noon
 noonday
 noontide
@@ -23560,10 +23419,6 @@ nybbles
 nylon
 nylons
 nymph
-nymphet
-nymphets
-nympho
-nymphos
 nymphs
 oaf
 oafish
@@ -24044,11 +23899,6 @@ organist
 organize
 organs
 organza
-orgasm
-orgasmic
-orgasms
-orgies
-orgy
 oriel
 oriels
 orient
@@ -24569,7 +24419,6 @@ palazzi
 palazzo
 pale
 paled
-paleface
 palely
 paleness
 paler
@@ -24699,8 +24548,6 @@ papers
 papery
 papilla
 papillae
-papist
-papists
 papoose
 papooses
 pappies
@@ -25087,8 +24934,6 @@ pecans
 peccary
 peck
 pecked
-pecker
-peckers
 pecking
 peckish
 pecks
@@ -25116,7 +24961,6 @@ peddler
 peddlers
 peddles
 peddling
-pederast
 pedestal
 pedicab
 pedicabs
@@ -25149,7 +24993,6 @@ peepers
 peephole
 peeping
 peeps
-peepshow
 peer
 peerage
 peerages
@@ -25218,9 +25061,6 @@ pends
 pendulum
 penguin
 penguins
-penile
-penis
-penises
 penitent
 penknife
 penlight
@@ -25366,14 +25206,12 @@ peruse
 perused
 peruses
 perusing
-perv
 pervade
 pervaded
 pervades
 perverse
 pervert
 perverts
-pervs
 peseta
 pesetas
 peskier
@@ -25445,9 +25283,6 @@ phaetons
 phage
 phages
 phalanx
-phalli
-phallic
-phallus
 phantasm
 phantom
 phantoms
@@ -25685,15 +25520,11 @@ pilots
 pimento
 pimentos
 pimiento
-pimp
-pimped
-pimping
 pimple
 pimpled
 pimples
 pimplier
 pimply
-pimps
 pin
 pinafore
 pinata
@@ -25798,8 +25629,6 @@ pirogi
 piroshki
 pismire
 pismires
-pissoir
-pissoirs
 piste
 pistes
 pistil
@@ -26295,8 +26124,6 @@ pomander
 pommel
 pommeled
 pommels
-pommies
-pommy
 pomp
 pompano
 pompanos
@@ -26304,13 +26131,8 @@ pompom
 pompoms
 pompous
 poms
-ponce
-ponced
-ponces
 poncho
 ponchos
-poncing
-poncy
 pond
 ponder
 pondered
@@ -26344,7 +26166,6 @@ poodle
 poodles
 pooed
 poof
-poofs
 pooh
 poohed
 poohing
@@ -27140,7 +26961,6 @@ ptomaine
 pub
 pubertal
 puberty
-pubes
 pubic
 pubis
 public
@@ -27162,8 +26982,6 @@ puddle
 puddled
 puddles
 puddling
-pudenda
-pudendum
 pudgier
 pudgiest
 pudgy
@@ -27398,8 +27216,6 @@ pushpins
 pushy
 puss
 pusses
-pussier
-pussiest
 pussycat
 pustular
 pustule
@@ -27427,8 +27243,6 @@ putting
 putts
 putty
 puttying
-putz
-putzes
 puzzle
 puzzled
 puzzler
@@ -27543,7 +27357,6 @@ queerer
 queerest
 queering
 queerly
-queers
 quell
 quelled
 quelling
@@ -27869,12 +27682,9 @@ rancid
 rancor
 rancour
 rand
-randier
-randiest
 random
 randomly
 randoms
-randy
 ranee
 ranees
 rang
@@ -28344,8 +28154,6 @@ redials
 redid
 redirect
 redivide
-redneck
-rednecks
 redness
 redo
 redoes
@@ -30476,6 +30284,7 @@ sawhorse
 sawing
 sawmill
 sawmills
+sawn
 saws
 sawyer
 sawyers
@@ -30629,9 +30438,7 @@ scherzos
 schism
 schisms
 schist
-schizo
 schizoid
-schizos
 schlep
 schleps
 schlock
@@ -30639,8 +30446,6 @@ schmaltz
 schmo
 schmoes
 schmooze
-schmuck
-schmucks
 schnapps
 schnook
 schnooks
@@ -30810,9 +30615,6 @@ scrolled
 scrolls
 scrooge
 scrooges
-scrota
-scrotal
-scrotum
 scrounge
 scroungy
 scrub
@@ -30864,8 +30666,6 @@ sculpted
 sculptor
 sculpts
 scum
-scumbag
-scumbags
 scummed
 scummier
 scumming
@@ -31122,7 +30922,6 @@ selvage
 selvages
 selves
 semantic
-semen
 semester
 semi
 semiarid
@@ -31313,13 +31112,10 @@ sexist
 sexists
 sexless
 sexology
-sexpot
-sexpots
 sextant
 sextants
 sextet
 sextets
-sexting
 sexton
 sextons
 sexual
@@ -31355,9 +31151,7 @@ shafted
 shafting
 shafts
 shag
-shagged
 shaggier
-shagging
 shaggy
 shags
 shah
@@ -31480,8 +31274,6 @@ shed
 shedding
 sheds
 sheen
-sheenier
-sheeny
 sheep
 sheepdog
 sheepish
@@ -31667,6 +31459,7 @@ shore
 shored
 shores
 shoring
+shorn
 short
 shortage
 shortcut
@@ -32071,10 +31864,6 @@ sirs
 sis
 sisal
 sises
-sissier
-sissies
-sissiest
-sissy
 sister
 sisterly
 sisters
@@ -32302,8 +32091,6 @@ slants
 slap
 slapdash
 slapped
-slapper
-slappers
 slapping
 slaps
 slash
@@ -32321,7 +32108,6 @@ slathers
 slating
 slats
 slatted
-slattern
 slave
 slaved
 slaver
@@ -32976,11 +32762,7 @@ sodas
 sodded
 sodden
 soddenly
-sodding
 sodium
-sodomite
-sodomize
-sodomy
 sods
 soever
 sofa
@@ -33401,6 +33183,7 @@ speller
 spellers
 spelling
 spells
+spelt
 spend
 spender
 spenders
@@ -34421,7 +34204,6 @@ strudels
 struggle
 strum
 strummed
-strumpet
 strums
 strung
 strut
@@ -34501,6 +34283,7 @@ sturdy
 sturgeon
 stutter
 stutters
+sty
 style
 styled
 styles
@@ -35472,12 +35255,10 @@ tartars
 tarted
 tarter
 tartest
-tartiest
 tarting
 tartly
 tartness
 tarts
-tarty
 taser
 tasered
 tasering
@@ -35836,7 +35617,6 @@ tested
 tester
 testers
 testes
-testicle
 testier
 testiest
 testify
@@ -36342,7 +36122,6 @@ tiresome
 tiring
 tissue
 tissues
-tit
 titan
 titanic
 titanium
@@ -36366,7 +36145,6 @@ titlist
 titlists
 titmice
 titmouse
-tits
 titter
 tittered
 titters
@@ -36632,8 +36410,6 @@ torus
 tosh
 toss
 tossed
-tosser
-tossers
 tosses
 tossing
 tossup
@@ -37071,8 +36847,6 @@ trolled
 trolley
 trolleys
 trolling
-trollop
-trollops
 trolls
 trombone
 tromp
@@ -37305,6 +37079,7 @@ tunnels
 tunnies
 tunny
 tuns
+tup
 tuple
 tuples
 tuppence
@@ -37323,8 +37098,6 @@ turbojet
 turbos
 turbot
 turbots
-turd
-turds
 tureen
 tureens
 turf
@@ -37461,12 +37234,10 @@ twinged
 twinges
 twinging
 twining
-twink
 twinkle
 twinkled
 twinkles
 twinkly
-twinks
 twinned
 twinning
 twins
@@ -38283,10 +38054,6 @@ vacuums
 vagabond
 vagaries
 vagary
-vagina
-vaginae
-vaginal
-vaginas
 vagrancy
 vagrant
 vagrants
@@ -38619,7 +38386,6 @@ vibrate
 vibrated
 vibrates
 vibrato
-vibrator
 vibratos
 viburnum
 vicar
@@ -38909,8 +38675,6 @@ vulgarly
 vulpine
 vulture
 vultures
-vulva
-vulvae
 vuvuzela
 vying
 wabbit
@@ -39286,8 +39050,6 @@ ways
 wayside
 waysides
 wayward
-wazoo
-wazoos
 weak
 weaken
 weakened
@@ -39457,11 +39219,6 @@ wellness
 wells
 welly
 welsh
-welshed
-welsher
-welshers
-welshes
-welshing
 welt
 welted
 welter
@@ -39470,8 +39227,6 @@ welters
 welting
 welts
 wen
-wench
-wenches
 wend
 wended
 wending
@@ -39487,6 +39242,7 @@ western
 westerns
 westward
 wet
+wether
 wetland
 wetlands
 wetly
@@ -39707,7 +39463,6 @@ whopper
 whoppers
 whopping
 whops
-whoreish
 whorl
 whorled
 whorls
@@ -39815,7 +39570,6 @@ willow
 willows
 willowy
 wills
-willy
 wilt
 wilted
 wilting
@@ -40311,12 +40065,6 @@ wryly
 wryness
 wurst
 wursts
-wuss
-wusses
-wussier
-wussies
-wussiest
-wussy
 xenon
 xerox
 xeroxed
