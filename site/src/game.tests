@@ -1,5 +1,6 @@
-import test_tabs { css, open_blank_tab, wait }
-import ./playing { drag, lamb, open_lamb, save_elsewhere, shawl, thread }
+import json
+import test_tabs { BrowserTab, css, wait }
+import ./playing { drag, lamb, open_lamb, open_with, reading, save_elsewhere, shawl, thread }
 
 with test_tabs
 
@@ -160,10 +161,7 @@ const old_save = """
   """
 
 test "a save from the first release gives the same wool, view and patience" {
-  tab = open_blank_tab()
-  tab.set_frame_rate(1)
-  tab.store(:local, "saves", old_save)
-  tab.visit("/")
+  tab = open_with(old_save, "/")
   expect tab.texts(css(".tally b")) == ["3", "1", "36"] and tab.is_visible("Patience 11")
   expect tab.texts(css("#rows li"))[0] == "bare, bare, blue E, A, Y"
   tab.click("Spread the fleece")
@@ -172,4 +170,33 @@ test "a save from the first release gives the same wool, view and patience" {
   tab.visit("/?sheep=ram-1")
   expect tab.texts(css(".figures")) == ["5% of the coat, in 1 word, with no hints."]
   expect tab.name_of(css("#judging")) == "A fleece of grape"
+}
+
+const lost_moves = "Some saved moves couldn't be replayed."
+
+fn tells_of_lost_moves(tab: BrowserTab) -> Bool { reading(tab)[0].starts_with(lost_moves) }
+
+// Its words are STUMP and BOOB, which was in the list when this was saved.
+const save_with_dropped_word = """
+  \{"recent":[\{"tag":\{"breed":"lamb","number":8},"moves":[\{"cut":[21,16,15,20,25]},
+  \{"cut":[36,31,26,32]},\{"roll":"up"}],"hints_taken":2,"has_hint":false,"is_spread":true}]}
+  """
+
+test "a save with a word that has left the list keeps the moves before it" {
+  tab = open_with(save_with_dropped_word, "/?sheep=lamb-8")
+  expect tab.texts(css(".tally b")) == ["5", "0", "35"] and tab.is_visible("Patience 9")
+  expect tells_of_lost_moves(tab)
+  expect tab.stored(:local, "saves") == save_with_dropped_word
+  tab.click("Spread the fleece")
+  expect tab.texts(css(".figures")) == ["12% of the coat, in 1 word, with 2 hints."]
+}
+
+test "play goes on from the last move that could be replayed" {
+  moves: List<Move> = [:cut(thread), :cut(shawl), :roll(:up), :cut([0, 1, 2]), :roll(:up)]
+  tab = open_with(json.encode(Saves { recent: [Progress { tag: lamb(1), moves }] }), "/")
+  expect tab.texts(css(".tally b")) == ["11", "0", "29"] and tab.is_visible("Patience 11")
+  playing.enter(tab, "plaid")
+  tab.reload()
+  expect tab.texts(css(".tally b")) == ["16", "0", "24"] and tab.is_visible("Patience 11")
+  expect not tells_of_lost_moves(tab)
 }

@@ -10,7 +10,7 @@
 // w   a   i   m   b        30  31  32  33  34
 //   l   a   d   i   l        35  36  37  38  39
 import json
-import test_tabs { BrowserTab, css, open_tab, wait }
+import test_tabs { BrowserTab, css, open_blank_tab, open_tab, wait }
 import ./coat { Stroke }
 import ./drawing/point { Point }
 import ./drawing/stage { Stage }
@@ -31,6 +31,15 @@ pub fn open_lamb() -> BrowserTab { open_at("/?sheep=lamb-1") }
 pub fn open_at(address: Str) -> BrowserTab {
   tab = open_tab(address)
   tab.set_frame_rate(1)
+  tab
+}
+
+// A visit that finds this text already stored.
+pub fn open_with(saved: Str, address: Str) -> BrowserTab {
+  tab = open_blank_tab()
+  tab.set_frame_rate(1)
+  tab.store(:local, "saves", saved)
+  tab.visit(address)
   tab
 }
 
