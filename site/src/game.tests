@@ -128,11 +128,12 @@ test "the game on the screen gives way only to a playable save of the same sheep
     (`"lamb"`, `"ewe"`),
     (`"lamb"`, `"goat"`),
     ("20,15", "15,20"),
+    (`[{"cut"`, `[{"roll":"up"},{"cut":[]},{"cut"`),
     ("recent", "latest"),
   )
 
   tab.store(:local, "saves", saved.replace(from, to))
-  expect tab.texts(css(".tally b")) == ["6", "0", "34"]
+  expect tab.texts(css(".tally b")) == ["6", "0", "34"] and not tells_of_lost_moves(tab)
 
   // The next move saves all of it again.
   drag(tab, shawl)
@@ -198,5 +199,50 @@ test "play goes on from the last move that could be replayed" {
   playing.enter(tab, "plaid")
   tab.reload()
   expect tab.texts(css(".tally b")) == ["16", "0", "24"] and tab.is_visible("Patience 11")
+  expect not tells_of_lost_moves(tab)
+}
+
+test "wherever a save's refused move is, it opens as just the moves before that" {
+  set_time_limit(120s)
+  (tab, clover) = (open_lamb(), Sheep(lamb(1)))
+  refused: List<Move> = [:cut([]), :cut([20, 15, 16]), :cut([-7, 900, 3]), :cut([15, 15, 16])]
+  for kept in 0..=clover.pattern.size {
+    var moves = copy clover.pattern
+    moves.insert(kept, refused[kept % refused.size])
+    flawed = Progress { tag: lamb(1), moves, hints_taken: 3, has_hint: true, is_spread: true }
+    save_elsewhere(tab, [flawed])
+    saved = tab.stored(:local, "saves")
+    tab.reload()
+    wait(2s)
+
+    expected = clover.unshorn.after(moves[..kept]) else panic("the card's moves are allowed")
+    (fleece, uncut) = (expected.coat.count(:fleece), expected.coat.count(:uncut))
+    expect tab.texts(css(".tally b")) == ["{fleece}", "0", "{uncut}"]
+    expect tab.is_visible("Patience {expected.patience}")
+
+    // What follows is the usual advice, and not a hint.
+    advised = wording.nudge(clover, expected) else ""
+    expect reading(tab) == ["{lost_moves} {advised}".trim()]
+    expect tab.stored(:local, "saves") == saved
+  }
+}
+
+test "the word about lost moves stays until a trace or a move" {
+  set_time_limit(120s)
+  tab = open_with(save_with_dropped_word, "/?sheep=lamb-8")
+  tab.press("escape")
+  tab.press("backspace")
+  drag(tab, [1])
+  for button in ["Hint", "Spread the fleece", "Keep shearing"] { tab.click(button) }
+  expect tells_of_lost_moves(tab)
+
+  match each("typing", "tapping", "rolling", "leaving") {
+    "typing" => playing.spell(tab, "q")
+    "tapping" => drag(tab, [39])
+    "rolling" => tab.click("Roll up")
+    else => for button in ["New sheep", "Today's ewe"] { tab.click(button) }
+  }
+
+  tab.press("escape")
   expect not tells_of_lost_moves(tab)
 }
