@@ -40,6 +40,9 @@ var typing: Typing? = none
 // What just happened. It's shown until the next trace begins.
 var news: Text? = none
 
+// Only part of the save could be replayed. The player is told so until the next trace or move.
+var has_lost_moves = false
+
 pub live grid = @shearing.coat.grid
 pub live edge = @grid.tufts().filter(tuft => @shearing.coat.is_on_edge(tuft))
 pub live prospect = Prospect(@sheep, @shearing, @trace.tufts)
@@ -59,7 +62,8 @@ pub fn message() -> Text {
   }
 
   if not @trace.tufts.is_empty() { return @news else wording.before_cut(@prospect) }
-  sentences = [@news, @nudge].filter_map(sentence => sentence)
+  loss: Text? = if @has_lost_moves { "Some saved moves couldn't be replayed." } else { none }
+  sentences = [loss, @news, @nudge].filter_map(sentence => sentence)
   if sentences.is_empty() { wording.invitation(@shearing.coat) } else { sentences.join(" ") }
 }
 
@@ -75,6 +79,7 @@ pub fn spell(take letters: Text) {
   var picked = copy (@typing?.picked else @trace.tufts)
   picked.truncate(min(picked.size, letters.size))
   clear()
+  if not letters.is_empty() { @has_lost_moves = false }
   @trace = Trace(best_route(letters, picked, @sheep, @shearing) else [])
   @typing = Typing { word: letters, picked }
 }
@@ -90,6 +95,7 @@ pub fn press(target: Tuft?) {
   tuft = target else return clear()
   if @shearing.can_reach(tuft) {
     @news = none
+    @has_lost_moves = false
     @typing = none
     @trace.press(@grid, tuft)
   } else {
@@ -118,6 +124,7 @@ fn play(move: Move) -> Bool {
   if not @shearing.play(move) { return false }
   clear()
   @hint = none
+  @has_lost_moves = false
   save()
   true
 }
@@ -157,9 +164,10 @@ pub fn keep_shearing() {
   save()
 }
 
-// The pause lets the last stroke be seen to come off.
+// The pause lets the last stroke be seen to come off. Spreading saves, so a save that has lost
+// moves is left for the player to spread.
 task spread_when_bare {
-  run while @shearing.coat.count(:uncut) == 0 and not @is_spread
+  run while @shearing.coat.count(:uncut) == 0 and not @is_spread and not @has_lost_moves
 
   await sleep(1500ms)
   spread_fleece()
@@ -187,14 +195,14 @@ fn save() {
 
 fn resume(saved: Progress) {
   clear()
-  replayed = @sheep.unshorn.after(saved.moves)
-  @is_spread = saved.is_spread and replayed is not none
-  @shearing = replayed else @sheep.unshorn
+  @shearing = @sheep.unshorn.as_far_as_allowed(saved.moves)
+  @has_lost_moves = @shearing.moves != saved.moves
+  @is_spread = saved.is_spread and not @has_lost_moves
   @hints_taken = saved.hints_taken
-  @hint = if saved.has_hint { advice.hint(@sheep, @shearing) } else { none }
+  @hint = if saved.has_hint and not @has_lost_moves { advice.hint(@sheep, @shearing) } else { none }
 }
 
-// If the save has been dropped or can't be played, the game on the screen is the only copy left.
+// If the save has been dropped or can't be played in full, the game on the screen is kept.
 fn follow_other_tab() {
   saved = @saves.value.find(@sheep.tag) else return
   if saved != progress() and @sheep.unshorn.after(saved.moves) is not none { resume(saved) }

@@ -144,7 +144,7 @@ test "the game on the screen gives way only to a playable save of the same sheep
   expect tab.texts(css(".tally b")) == ["0", "0", "40"]
 }
 
-test "a save that breaks the rules gives an unshorn sheep" {
+test "a save whose first move is refused, or that isn't JSON, gives an unshorn sheep" {
   tab = open_lamb()
   drag(tab, thread)
   tab.click("Spread the fleece")

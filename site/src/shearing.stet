@@ -130,9 +130,42 @@ spec fn is_fair(shearing: Shearing, stroke: [Tuft]) -> Bool {
     and stroke.count(tuft => borders_the_fleece(coat, tuft)) >= 2
 }
 
+// Plays some moves in order, and stops at the first that's against the rules.
+pub fn Shearing.as_far_as_allowed(take self, moves: [Move]) -> Shearing {
+  // A save can hold any moves at all.
+  claim never panics
+  claim terminates
+
+  // It keeps a beginning of the moves, so none is skipped.
+  spec kept = result.moves.size - old @moves.size
+  claim 0 <= kept <= moves.size and result.moves == old @moves + moves[..kept]
+
+  // It never gives up a move that the rules would have allowed next.
+  claim if moves.get(kept) is some(next) {
+    match next {
+      :cut(stroke) => not is_fair(result, stroke)
+      :roll(_) => result.patience == 0
+    }
+  }
+
+  claim result.coat.grid == old @coat.grid
+    and result.letters == old @letters
+    and result.full_patience == old @full_patience
+
+  for at, move in moves {
+    invariant @moves == old @moves + moves[..at]
+    invariant @coat.grid == old @coat.grid
+      and @letters == old @letters
+      and @full_patience == old @full_patience
+
+    if not @play(move) { break }
+  }
+
+  self
+}
+
 // Where some moves lead, or none if any is against the rules.
 pub fn Shearing.after(take self, moves: [Move]) -> Shearing? {
-  // A save can hold any moves at all.
   claim never panics
   claim terminates
 
@@ -143,11 +176,9 @@ pub fn Shearing.after(take self, moves: [Move]) -> Shearing? {
       and end.full_patience == old @full_patience
   }
 
-  for move in moves {
-    if not @play(move) { return none }
-  }
-
-  self
+  moves_before = @moves.size
+  reached = @as_far_as_allowed(moves)
+  if reached.moves.size - moves_before == moves.size { reached } else { none }
 }
 
 pub fn Shearing.is_whole_fleece(self) -> Bool { @coat.count(:fleece) == @coat.grid.size() }

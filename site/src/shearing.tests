@@ -57,9 +57,14 @@ test "a long game replays to where it was played, unless one of its moves is ref
 
   expect sample(patience: 80).after(played.moves) == played
   expect sample(patience: 79).after(played.moves) is none
+  last_roll = played.moves.size - 1
+  expect sample(patience: 79).as_far_as_allowed(played.moves).moves == played.moves[..last_roll]
 
   // This is a path along the neck, but it spells no word.
   var damaged = copy played.moves
-  damaged.insert(rng.below(damaged.size + 1), :cut([8, 12, 16]))
+  kept = rng.below(damaged.size + 1)
+  damaged.insert(kept, :cut([8, 12, 16]))
   expect sample(patience: 80).after(damaged) is none
+  expect sample(patience: 80).as_far_as_allowed(damaged)
+    == sample(patience: 80).after(played.moves[..kept])
 }
