@@ -246,3 +246,19 @@ test "the word about lost moves stays until a trace or a move" {
   tab.press("escape")
   expect not tells_of_lost_moves(tab)
 }
+
+const save_with_goat = """
+  \{"recent":[\{"tag":\{"breed":"goat","number":1},"moves":[\{"roll":"up"}]},
+  \{"tag":\{"breed":"lamb","number":1},"moves":[\{"cut":[20,15,16,22,21,25]},
+  \{"cut":[27,26,31,30,35]}]},\{"tag":\{"breed":"lamb","number":8},
+  "moves":[\{"cut":[21,16,15,20,25]}]}]}
+  """
+
+test "an entry that can't be read doesn't lose the other sheep" {
+  tab = open_with(save_with_goat, "/")
+  expect tab.address() == "/?sheep=lamb-1" and tab.texts(css(".tally b"))[0] == "11"
+  expect tab.stored(:local, "saves") == save_with_goat and not tells_of_lost_moves(tab)
+  tab.click("Roll up")
+  tab.visit("/?sheep=lamb-8")
+  expect tab.texts(css(".tally b"))[0] == "5"
+}
