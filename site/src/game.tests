@@ -262,3 +262,34 @@ test "an entry that can't be read doesn't lose the other sheep" {
   tab.visit("/?sheep=lamb-8")
   expect tab.texts(css(".tally b"))[0] == "5"
 }
+
+// Each of these is JSON, but none is a sheep's progress.
+const unreadable_entries: List<Text> = [
+  "null",
+  `"lamb-2"`,
+  "{"[".repeat(200)}{"]".repeat(200)}",
+  `{"moves":[]}`,
+  `{"tag":{"breed":"lamb","number":0}}`,
+  `{"tag":{"breed":"lamb","number":2},"moves":[{"roll":"sideways"}]}`,
+  `{"tag":{"breed":"lamb","number":2},"moves":[{"cut":[1e400]}]}`,
+  `{"tag":{"breed":"lamb","number":2},"hints_taken":-1}`,
+  `{"tag":{"breed":"lamb","number":2},"is_spread":"yes"}`,
+  `{"tag":{"breed":"lamb","number":2},"moves":[],"moves":[]}`,
+]
+
+test "whatever is wrong with an entry, and wherever it is, the others are kept in order" {
+  set_time_limit(120s)
+  tab = open_lamb()
+  played = Progress { tag: lamb(1), moves: [:cut(thread)], hints_taken: 2 }
+  others = [shorn(lamb(77)), Progress { tag: lamb(8), moves: [:cut([])], has_hint: true }]
+  for index, flawed in unreadable_entries {
+    var entries = [others[0], played, others[1]].map(progress => json.encode(progress))
+    entries.insert(index % 4, flawed)
+    tab.store(:local, "saves", "\{\"recent\":[{entries.join(",")}]}")
+    tab.reload()
+    tab.click("Roll up")
+
+    rolled = Progress { ..played, moves: [:cut(thread), :roll(:up)] }
+    expect tab.stored(:local, "saves") == json.encode(Saves { recent: [rolled] + others })
+  }
+}

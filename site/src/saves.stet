@@ -13,6 +13,7 @@ pub data Progress {
   has_hint: Bool = false,
   is_spread: Bool = false,
 }
+pub Progress is Json
 
 // The sheep that was played last comes first.
 pub data Saves { recent: List<Progress> = [] }
