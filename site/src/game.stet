@@ -16,7 +16,8 @@ import ./trace { Trace }
 import ./wording
 import ./words
 
-live saves = storage.slot("saves", Saves {}, on.outside_change: follow_other_tab())
+live saves =
+  storage.slot("saves", Saves {}, from_text: Saves.from_text, on.outside_change: follow_other_tab())
 
 pub var sheep = Sheep(wanted_sheep())
 pub var shearing = @sheep.unshorn

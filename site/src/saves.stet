@@ -1,6 +1,6 @@
 // What's kept between visits. It's only the moves, which are played again by the rules on loading,
 // so a save that's damaged can't give a fleece that the rules wouldn't.
-import json { Json }
+import json { Json, RawJson }
 import ./shearing { Move }
 import ./tag { Tag }
 
@@ -13,11 +13,22 @@ pub data Progress {
   has_hint: Bool = false,
   is_spread: Bool = false,
 }
+
 pub Progress is Json
 
 // The sheep that was played last comes first.
 pub data Saves { recent: List<Progress> = [] }
 pub Saves is Json
+
+// The same JSON as Saves, with each entry still to be read.
+data Entries is Json { recent: List<RawJson> = [] }
+
+// If the whole can't be read, each entry is tried by itself, so a flaw loses only its own sheep.
+pub fn Saves.from_text(text: Str) -> Saves? {
+  if json.try_decode<Saves>(text) is some(whole) { return whole }
+  entries = try json.try_decode<Entries>(text)
+  Saves { recent: entries.recent.filter_map(entry => json.try_decode<Progress>(entry.text())) }
+}
 
 pub fn Saves.find(self, tag: Tag) -> Progress? {
   // Every sheep that's kept can be found, however long ago it was played.

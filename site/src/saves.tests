@@ -18,3 +18,22 @@ test "a visit opens on an unfinished sheep, or on today's" {
   saves.record(Progress { tag: ram, moves: [:roll(:up)], is_spread: true })
   expect saves.opening_sheep(today) == Tag { breed: :ram, number: 9 }
 }
+
+test "any saves read back as they were written" (saves: Saves) {
+  expect Saves.from_text(json.encode(saves)) == saves
+}
+
+test "an entry that's any other JSON is left out, and no other is" (
+  before: List<Progress>,
+  stray: json.Sample,
+  after: List<Progress>,
+) {
+  if json.try_decode<Progress>(stray.tree().json()) is not none { return }
+  entries = before.map(progress => json.encode(progress))
+    + [stray.tree().json()]
+    + after.map(progress => json.encode(progress))
+
+  expect Saves.from_text("\{\"recent\":[{entries.join(",")}]}") == Saves { recent: before + after }
+}
+
+expect Saves.from_text(each("", "[]", `{"recent":7}`, `{"recent":[{"tag":`)) is none
