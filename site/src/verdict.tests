@@ -171,3 +171,50 @@ test "so can a ram, on a phone, and its fleece outlasts a reload" {
   expect tab.texts(css(".figures")) == ["100% of the coat, in 18 words, with no hints."]
   expect tab.texts(css(".is-cut .clue")) == ram_card.map(((_, word, _)) => "{word}")
 }
+
+const hints_still_count = "Hints already taken will still count."
+
+// Spreads the fleece and agrees to start over. Returns the question that was asked.
+fn start_over(tab: BrowserTab) -> Text {
+  tab.click("Spread the fleece")
+  tab.click("Start over")
+  question = tab.texts(css("dialog")).join(" ")
+  tab.click("Discard the fleece")
+  question
+}
+
+test "hints from before starting over count in the verdict, and in what's shared" {
+  set_time_limit(120s)
+  tab = open_lamb()
+  tab.click("Hint")
+  playing.enter(tab, "thread")
+  tab.click("Hint")
+  expect start_over(tab).contains("This fleece will be lost. {hints_still_count}")
+  tab.reload()
+  shear_whole_lamb(tab)
+  wait(2s)
+  expect tab.texts(css(".figures")) == ["100% of the coat, in 7 words, with 2 hints."]
+  tab.click("Share")
+  expect (tab.copied() else "").lines()[0]
+    == "I sheared Clover the lamb: 100% of the coat, in 7 words, with 2 hints."
+}
+
+test "starting over drops a standing hint, so asking again counts as a new one" {
+  tab = open_lamb()
+  tab.click("Hint")
+  expect start_over(tab).contains(hints_still_count)
+  expect reading(tab)[0].starts_with("Start at the neck")
+  tab.click("Hint")
+  tab.click("Spread the fleece")
+  expect tab.texts(css(".figures")) == ["0% of the coat, in 0 words, with 2 hints."]
+}
+
+test "with no hints taken, the question says nothing of them" {
+  tab = open_lamb()
+  playing.enter(tab, "thread")
+  question = start_over(tab)
+  expect question.contains("This fleece will be lost.")
+  expect not question.lower_ascii().contains("hint")
+  tab.click("Spread the fleece")
+  expect tab.texts(css(".figures")) == ["0% of the coat, in 0 words, with no hints."]
+}
