@@ -36,6 +36,13 @@ test "a hint that's asked for again after a reload is counted once" {
 
 type Step = click(Text) | enter(Text)
 
+fn take_step(tab: BrowserTab, step: Step) {
+  match step {
+    :click(button) => tab.click(button)
+    :enter(word) => playing.enter(tab, word)
+  }
+}
+
 // Each kind of step comes both with a hint standing and without one.
 const long_game: List<Step> = [
   :click("Spread the fleece"), :click("Keep shearing"), :click("Hint"), :click("Hint"),
@@ -47,10 +54,7 @@ test "after every step, a second tab shows the same page, and so does a reload" 
   set_time_limit(120s)
   (tab, other) = (open_lamb(), open_lamb())
   for step in long_game {
-    match step {
-      :click(button) => tab.click(button)
-      :enter(word) => playing.enter(tab, word)
-    }
+    take_step(tab, step)
 
     // This drops the news of the last move, which isn't meant to be kept.
     tab.press("escape")
@@ -291,5 +295,36 @@ test "whatever is wrong with an entry, and wherever it is, the others are kept i
 
     rolled = Progress { ..played, moves: [:cut(thread), :roll(:up)] }
     expect tab.stored(:local, "saves") == json.encode(Saves { recent: [rolled] + others })
+  }
+}
+
+// Each of these saves, and ends with the sheep ready for the next.
+const saving_steps: List<List<Step>> = [
+  [:enter("thread")],
+  [:click("Hint")],
+  [:click("Roll up")],
+  [:click("Spread the fleece"), :click("Keep shearing")],
+  [:click("Spread the fleece"), :click("Start over"), :click("Discard the fleece")],
+]
+
+test "every hint from any tab stays counted, whatever is done next" {
+  set_time_limit(120s)
+  tab = open_lamb()
+  is_playable = each(true, false)
+  var hints = 0
+  for steps in saving_steps {
+    hints += 2
+    moves: List<Move> = if is_playable { [] } else { [:cut([])] }
+    save_elsewhere(tab, [Progress { tag: lamb(1), moves, hints_taken: hints }])
+    for step in steps {
+      take_step(tab, step)
+      if step == :click("Hint") { hints += 1 }
+    }
+
+    saved = json.decode<Saves>(tab.stored(:local, "saves") else "")
+    expect saved.of(lamb(1)).hints_taken == hints
+    tab.click("Spread the fleece")
+    expect tab.texts(css(".figures"))[0].ends_with("with {hints} hints.")
+    tab.click("Keep shearing")
   }
 }

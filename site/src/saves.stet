@@ -55,6 +55,11 @@ pub fn Saves.of(self, tag: Tag) -> Progress {
 pub fn Saves.record(edit self, progress: Progress) {
   claim @of(progress.tag) == progress
 
+  // Whatever is recorded, no sheep that's kept has fewer hints than it had.
+  claim every tag: Tag {
+    if @find(tag) is some(kept) { kept.hints_taken >= (old self).of(tag).hints_taken }
+  }
+
   // The other sheep stay as they were, and in order, until there's no room for the oldest.
   spec others = (old @recent).filter(other => other.tag != progress.tag)
   claim @recent[1..] == others[..min(others.size, 29)]
