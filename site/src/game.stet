@@ -175,7 +175,7 @@ task spread_when_bare {
 }
 
 pub fn start_over() {
-  resume(Progress { tag: @sheep.tag })
+  resume(Progress { tag: @sheep.tag, hints_taken: @hints_taken })
   save()
 }
 
@@ -192,6 +192,12 @@ fn progress() -> Progress {
 fn save() {
   latest = progress()
   @saves.change(it => it.record(latest))
+  count_saved_hints()
+}
+
+// Hints that another tab has taken count here too, even when its moves aren't followed.
+fn count_saved_hints() {
+  @hints_taken = max(@hints_taken, @saves.value.of(@sheep.tag).hints_taken)
 }
 
 fn resume(saved: Progress) {
@@ -207,6 +213,7 @@ fn resume(saved: Progress) {
 fn follow_other_tab() {
   saved = @saves.value.find(@sheep.tag) else return
   if saved != progress() and @sheep.unshorn.after(saved.moves) is not none { resume(saved) }
+  count_saved_hints()
 }
 
 task follow_address {

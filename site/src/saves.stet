@@ -53,7 +53,8 @@ pub fn Saves.of(self, tag: Tag) -> Progress {
 }
 
 pub fn Saves.record(edit self, progress: Progress) {
-  claim @of(progress.tag) == progress
+  spec most_hints = max(progress.hints_taken, (old self).of(progress.tag).hints_taken)
+  claim @of(progress.tag) == Progress { ..progress, hints_taken: most_hints }
 
   // Whatever is recorded, no sheep that's kept has fewer hints than it had.
   claim every tag: Tag {
@@ -64,8 +65,9 @@ pub fn Saves.record(edit self, progress: Progress) {
   spec others = (old @recent).filter(other => other.tag != progress.tag)
   claim @recent[1..] == others[..min(others.size, 29)]
 
+  hints_taken = max(progress.hints_taken, @of(progress.tag).hints_taken)
   @recent.retain(other => other.tag != progress.tag)
-  @recent.insert(0, progress)
+  @recent.insert(0, Progress { ..progress, hints_taken })
   @recent.truncate(min(@recent.size, most_sheep_kept))
 }
 

@@ -9,9 +9,10 @@ action ask_to_start_over() {
   skip if running
 
   asked_about = copy game.shearing
+  about_hints = if game.hints_taken == 0 { "" } else { " Hints already taken will still count." }
   is_agreed = await dialog.confirm(
     "Start {game.sheep.name()} over?",
-    detail: "This fleece will be lost.",
+    detail: "This fleece will be lost.{about_hints}",
     accept: "Discard the fleece",
     is_destructive: true,
   )
