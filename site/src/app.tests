@@ -1,5 +1,7 @@
 import test_tabs { css }
 import ./playing { drag, dyed, had, hold, open_lamb, pixel_of, reading, tap_each, thread }
+import ./saves { Progress }
+import ./shearing { Move }
 
 with test_tabs
 
@@ -117,4 +119,34 @@ test "at any width, the sheep stays where it is whatever the page says" {
 test "random clicks and keys never break the page" {
   set_time_limit(120s)
   open_lamb().run_random_steps(40)
+}
+
+test "at any width, the sheep stays where it is when the word about lost moves goes" {
+  set_time_limit(120s)
+  tab = open_lamb()
+
+  // These spell sheath, rayon, midi and wad, and leave no word in view. The last is refused.
+  moves: List<Move> = [
+    :cut([27, 26, 22, 21, 20, 15]),
+    :cut([28, 23, 24, 19, 18]),
+    :cut([33, 38, 37, 32]),
+    :cut([30, 31, 25]),
+    :cut([]),
+  ]
+
+  playing.save_elsewhere(tab, [Progress { tag: playing.lamb(1), moves }])
+  for width in [320, 897, 1121, 1280] {
+    tab.resize(width, 700)
+    tab.reload()
+
+    // With a tap on wool that's out of reach, the message is as long as it gets.
+    drag(tab, [1])
+    expect reading(tab)[0]
+      == "Some saved moves couldn't be replayed. That wool is out of reach. "
+        + "No word can be cut from this side, so roll the sheep."
+
+    before = tab.bounding_box(css("#sheep"))
+    playing.spell(tab, "t")
+    expect (width, tab.bounding_box(css("#sheep"))) == (width, before)
+  }
 }
