@@ -26,6 +26,21 @@ pub const shawl: Stroke = [27, 26, 31, 30, 35]
 // This one isn't on the card, and as a first stroke it strands tuft 20.
 pub const had: Stroke = [15, 21, 25]
 
+// BUTTE, CUSTARD, BARRING, MOLAR, ROUND and FULCRUM, none of which is on the card. They leave one
+// scrap, and three tufts that make no word.
+pub const own_words_on_lamb_3: List<Move> = [
+  :cut([15, 20, 25, 21, 16]),
+  :cut([30, 35, 31, 26, 27, 22, 17]),
+  :cut([19, 24, 23, 28, 33, 32, 37]),
+  :roll(:up),
+  :roll(:up),
+  :roll(:up),
+  :cut([10, 11, 5, 0, 1]),
+  :cut([13, 7, 12, 6, 2]),
+  :roll(:up),
+  :cut([4, 38, 3, 8, 9, 14, 18]),
+]
+
 pub fn open_lamb() -> BrowserTab { open_at("/?sheep=lamb-1") }
 
 pub fn open_at(address: Str) -> BrowserTab {

@@ -1,7 +1,7 @@
 // What would come of cutting a stroke. There's no undo, so the player is told beforehand.
 import ./coat { Stroke }
 import ./grid { Tuft }
-import ./routes { have_same_tufts }
+import ./routes
 import ./shearing { Refusal, Shearing, cuts }
 import ./sheep { Sheep }
 
@@ -28,7 +28,7 @@ pub fn Prospect.new(sheep: Sheep, shearing: Shearing, stroke: [Tuft]) -> Prospec
   }
 
   word = shearing.spelling(stroke)
-  is_planned = sheep.strokes().any(planned => have_same_tufts(planned, stroke))
+  is_planned = sheep.has_on_card(stroke)
   if shearing.refusal(stroke) is some(refusal) { return Prospect { word, is_planned, refusal } }
   Prospect { word, is_planned, stranded: shearing.coat.stranded_by(stroke) }
 }

@@ -96,4 +96,11 @@ pub fn Sheep.strokes(self) -> List<Stroke> {
   strokes_of(@pattern)
 }
 
+// A stroke is on the card if it takes the very tufts of a word that is, in any order.
+pub fn Sheep.has_on_card(self, stroke: [Tuft]) -> Bool {
+  claim result == any planned in cuts(@pattern) { is_permutation(planned, stroke) }
+
+  @strokes().any(planned => routes.have_same_tufts(planned, stroke))
+}
+
 pub fn Sheep.name(self) -> Text { names[(@tag.number + 7 * Int(@tag.breed)) % names.size] }

@@ -1,0 +1,86 @@
+// What a fleece fetches, in coins.
+import ./coat { Coat }
+import ./grade
+import ./shearing { Shearing, cuts }
+import ./sheep { Sheep }
+import ./tag { Breed }
+
+pub const scrap_cost = 2
+pub const hint_cost = 3
+
+// What each line of the bill adds. Scraps and hints add less than nothing.
+pub data Price {
+  card_words: Int,
+  own_words: Int,
+  patience: Int,
+  whole_fleece: Int,
+  scraps: Int,
+  hints: Int,
+}
+
+pub fn earned_by(tufts: Size, is_on_card: Bool) -> Int {
+  claim if is_on_card { result == tufts }
+  claim if not is_on_card and 3 <= tufts <= 8 { result == [3, 6, 10, 15, 21, 28][tufts - 3] }
+
+  if is_on_card { tufts } else { tufts * (tufts - 1) / 2 }
+}
+
+pub table whole_fleece_bonus(breed: Breed) -> Int {
+  :lamb => 10
+  :ewe  => 20
+  :ram  => 30
+}
+
+// What following the card pays. That takes every tuft, and leaves just the spare patience.
+pub fn par(breed: Breed) -> Int {
+  breed.grid().size() + breed.spare_patience + whole_fleece_bonus(breed)
+}
+
+pub fn Price.new(sheep: Sheep, shearing: Shearing, hints_taken: Size) -> Price {
+  spec wool = shearing.coat.wool
+  spec fleece = wool.count(kind => kind == :fleece)
+
+  // Each standing stroke is paid once, either as the card's or as the player's own.
+  claim result.card_words == shearing.coat.strokes.sum(stroke => {
+    if is_a_card_word(sheep, stroke) { stroke.size } else { 0 }
+  })
+
+  claim result.own_words == shearing.coat.strokes.sum(stroke => {
+    if is_a_card_word(sheep, stroke) { 0 } else { earned_by(stroke.size, false) }
+  })
+
+  claim result.scraps == -2 * wool.count(kind => kind == :scrap)
+  claim result.hints == -3 * hints_taken
+  claim result.patience == if 10 * fleece >= 9 * wool.size { shearing.patience } else { 0 }
+  claim result.whole_fleece
+    == if fleece == wool.size { [10, 20, 30][Int(sheep.tag.breed)] } else { 0 }
+
+  coat = shearing.coat
+  awarded = grade.of(coat)
+  Price {
+    card_words: earnings(sheep, coat, true),
+    own_words: earnings(sheep, coat, false),
+    patience: if awarded is :champion | :whole { shearing.patience } else { 0 },
+    whole_fleece: if awarded == :whole { whole_fleece_bonus(sheep.tag.breed) } else { 0 },
+    scraps: -scrap_cost * coat.count(:scrap),
+    hints: -hint_cost * hints_taken,
+  }
+}
+
+spec fn is_a_card_word(sheep: Sheep, stroke: [Int]) -> Bool {
+  any planned in cuts(sheep.pattern) { is_permutation(planned, stroke) }
+}
+
+// What the strokes on the card earn, or else what the others do.
+fn earnings(sheep: Sheep, coat: Coat, is_on_card: Bool) -> Int {
+  coat.strokes.sum(stroke => {
+    if sheep.has_on_card(stroke) == is_on_card { earned_by(stroke.size, is_on_card) } else { 0 }
+  })
+}
+
+pub fn Price.coins(self) -> Size {
+  spec total = @card_words + @own_words + @patience + @whole_fleece + @scraps + @hints
+  claim result == if total < 0 { 0 } else { total }
+
+  max(@card_words + @own_words + @patience + @whole_fleece + @scraps + @hints, 0)
+}
