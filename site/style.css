@@ -48,8 +48,12 @@ h1 { font-size: clamp(1.25rem, 4vw, 1.9rem) }
 .reading { display: grid; flex: 1; align-content: center; text-align: center }
 .reading strong { font-size: 1.6rem; line-height: 1.2; letter-spacing: 0.14em }
 .reading p { margin: 0; font-size: 1rem; line-height: 1.3; text-wrap: balance }
-.shears { display: flex; gap: 0.4rem }
-.rolling { display: grid; grid-template-columns: 1fr 1fr; gap: 0.3rem 0.4rem }
+.controls button > span { line-height: 1.15; text-align: start }
+.controls button small { display: block; color: inherit; font-size: 0.7rem; font-weight: 400 }
+.shears, .rolling { display: grid; gap: 0.3rem 0.4rem }
+.shears { grid-template-columns: repeat(3, auto) }
+.rolling { grid-template-columns: 1fr 1fr }
+.takings { display: flex; grid-column: 1 / -1; justify-content: space-between; margin: 0; font-size: 0.8rem }
 .patience { display: flex; grid-column: 1 / -1; align-items: center; gap: 2px; margin: 0 }
 .patience > :first-child { min-width: 4.9rem; font-size: 0.8rem; white-space: nowrap }
 .pip { flex: 1; height: 0.65rem; border-radius: 2px; background: #5aa457; transition: background 0.3s }
@@ -60,7 +64,11 @@ h1 { font-size: clamp(1.25rem, 4vw, 1.9rem) }
 .verdict hgroup { flex: 1 1 18rem }
 .verdict h2 { font-size: 1.7rem; outline: none }
 .verdict p { margin: 0 }
-.verdict .figures { color: inherit; font-weight: 600 }
+.verdict .summary { color: inherit; font-weight: 600 }
+.verdict .row { flex-basis: 100% }
+.bill { flex: 0 1 13rem; margin: 0; padding: 0; font-variant-numeric: tabular-nums }
+.bill li { display: flex; justify-content: space-between; margin: 0 }
+.bill li + li { border-top: 1px solid var(--rule) }
 
 /* The sidebar */
 
@@ -139,9 +147,9 @@ dialog h2 { font-size: 1.35rem }
 
 /* A narrow window. The message gets a row of its own, since the sheep would move if the bar grew. */
 
-@media (max-width: 70rem) {
+@media (max-width: 79rem) {
   .controls { flex-wrap: wrap; justify-content: space-between; align-items: start }
-  .reading { flex-basis: 100%; order: -1; min-height: 3.5rem }
+  .reading { flex-basis: 100%; order: -1; min-height: 4.75rem }
 }
 
 /* A phone */
@@ -152,10 +160,10 @@ dialog h2 { font-size: 1.35rem }
   aside { padding: 0 0.75rem }
   .growing { min-height: 12rem }
   .controls.verdict { gap: 0.75rem; padding-top: 0.75rem }
-  .verdict .row { flex: 1 1 18rem }
+  .bill { flex-grow: 1 }
   .verdict button { flex: 1 1 40% }
   .board { border-inline: none; border-radius: 0 }
   .board > canvas { flex: none; height: min(84vw, 72dvh) }
-  .controls { gap: 0.25rem; padding: 0 0.75rem 0.75rem }
-  .reading { min-height: 4.75rem }
+  .controls { gap: 0.5rem 1rem; padding: 0 0.75rem 0.75rem }
+  .shears, .rolling { flex: auto }
 }

@@ -9,7 +9,7 @@ test "a word on the card turns gold, is cut on release, and moves the blue edge"
   tab = open_lamb()
   expect dyed(tab, :edge) == [15, 20, 25, 30, 35]
   hold(tab, thread)
-  expect reading(tab) == ["THREAD", "That's on the card!"]
+  expect reading(tab) == ["THREAD", "That's on the card! It earns 6 coins."]
   expect dyed(tab, :planned) == thread.sorted()
   tab.pointer_up()
   expect reading(tab) == ["THREAD came away cleanly."]
@@ -20,7 +20,8 @@ test "a word on the card turns gold, is cut on release, and moves the blue edge"
 test "any other word waits for Cut, and shows its scraps first" {
   tab = open_lamb()
   drag(tab, had)
-  expect reading(tab) == ["HAD", "Careful: this would leave 1 scrap."]
+  expect reading(tab)
+    == ["HAD", "A find of your own! It earns 3 coins. Careful: this would leave 1 scrap."]
   expect dyed(tab, :word) == had and dyed(tab, :scrap) == [20]
   tab.click("Cut")
   expect reading(tab) == ["HAD left 1 scrap."] and tab.is_disabled("Cut")
@@ -53,7 +54,7 @@ test "taps add a letter, take one back, go back and start afresh" {
   tap_each(tab, [15])
   expect reading(tab)[0] == "TH"
   tap_each(tab, [35, 31, 30])
-  expect reading(tab) == ["LAW", "A word, but not a stroke on the card. Cut it anyway?"]
+  expect reading(tab) == ["LAW", "A find of your own! It earns 3 coins. Press Cut to take it."]
   tab.click("Clear")
   expect tab.is_disabled("Clear") and tab.is_disabled("Cut")
 }
@@ -103,7 +104,7 @@ test "at any width, the sheep stays where it is whatever the page says" {
   tab = open_lamb()
   playing.enter(tab, "thread")
   playing.enter(tab, "shawl")
-  for width in [320, 600, 896, 897, 940, 1000, 1060, 1120, 1121, 1180, 1280, 1600] {
+  for width in [320, 600, 896, 897, 940, 1000, 1060, 1120, 1121, 1180, 1264, 1265, 1280, 1600] {
     tab.resize(width, 700)
     before = tab.bounding_box(css("#sheep"))
 
@@ -135,7 +136,7 @@ test "at any width, the sheep stays where it is when the word about lost moves g
   ]
 
   playing.save_elsewhere(tab, [Progress { tag: playing.lamb(1), moves }])
-  for width in [320, 897, 1121, 1280] {
+  for width in [320, 897, 1121, 1265, 1280] {
     tab.resize(width, 700)
     tab.reload()
 

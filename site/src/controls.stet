@@ -1,6 +1,8 @@
 // The bar under the sheep.
 import icons { Icon }
 import ./game
+import ./price
+import ./wording
 
 pub view Controls() {
   <div class="controls">
@@ -9,15 +11,24 @@ pub view Controls() {
       if not game.word.is_empty() { <strong>{game.word.upper_ascii()}</strong> }
       <p>{game.message()}</p>
     </div>
-    <div class="shears">
-      <button aria-label="Hint" on.click={game.take_hint()}>
-        <Icon name={icons.lightbulb}/><span class="wide-only">"Hint"</span>
-      </button>
-      <button disabled={game.word.is_empty()} on.click={game.clear()}>"Clear"</button>
-      <button class="primary" disabled={not game.prospect.can_cut()} on.click={game.cut()}>
-        <Icon name={icons.scissors}/>"Cut"
-      </button>
-    </div>
+    <Shears/>
+  </div>
+}
+
+view Shears() {
+  <div class="shears">
+    <button aria-label="Hint" aria-describedby="hint-cost" on.click={game.take_hint()}>
+      <Icon name={icons.lightbulb}/>
+      <span>"Hint"<small id="hint-cost">"−{wording.coins(price.hint_cost)}"</small></span>
+    </button>
+    <button disabled={game.word.is_empty()} on.click={game.clear()}>"Clear"</button>
+    <button class="primary" disabled={not game.prospect.can_cut()} on.click={game.cut()}>
+      <Icon name={icons.scissors}/>"Cut"
+    </button>
+    <p class="takings">
+      <span class="price">"Price "<b>{wording.coins(game.bill.coins())}</b></span>
+      <span class="par">"Par {game.par}"</span>
+    </p>
   </div>
 }
 

@@ -33,3 +33,17 @@ test "each roll costs patience, and a sheep with none can be shorn but not rolle
   drag(tab, thread)
   expect reading(tab) == ["THREAD came away cleanly."]
 }
+
+test "the bar shows par, what a hint costs, and the price that spreading now would fetch" {
+  tab = open_lamb()
+  expect tab.texts(css(".takings > *")) == ["Price 0 coins", "Par 56"]
+  expect tab.texts(css("#hint-cost")) == ["−3 coins"]
+  playing.enter(tab, "thread")
+  expect playing.price_of(tab) == 6
+  tab.click("Hint")
+  tab.click("Hint")
+  expect playing.price_of(tab) == 3
+
+  tab.visit("/?sheep=ram-1")
+  expect tab.texts(css(".takings > *")) == ["Price 0 coins", "Par 130"]
+}

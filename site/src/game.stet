@@ -6,6 +6,7 @@ import ./card
 import ./coat { Stroke }
 import ./flock
 import ./grid { Tuft }
+import ./price { Price }
 import ./prospect { Prospect, best_route, route_after }
 import ./saves { Progress, Saves }
 import ./shearing { Direction, Move }
@@ -50,6 +51,8 @@ pub live prospect = Prospect(@sheep, @shearing, @trace.tufts)
 pub live word: Text = @typing?.word else @prospect.word
 pub live can_cut_more = advice.can_cut_more(@shearing)
 pub live next_entry = card.next(@sheep, @shearing)
+pub live bill = Price(@sheep, @shearing, @hints_taken)
+pub live par = price.par(@sheep.tag.breed)
 
 live nudge = if @hint is some(move) {
   wording.hint(move, @shearing)

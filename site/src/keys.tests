@@ -27,7 +27,7 @@ test "a letter that doesn't join on blocks the cut until it's taken back" {
   tab.press("enter")
   expect reading(tab) == ["HADQ", "Those letters don't join up on this side of the sheep."]
   tab.press("backspace")
-  expect reading(tab) == ["HAD", "Careful: this would leave 1 scrap."]
+  expect reading(tab) == ["HAD", "A find of your own! It earns 3 coins. Careful: this would leave 1 scrap."]
   tab.press_in("Clear", "enter")
   expect tab.texts(css(".tally b")) == ["0", "0", "40"] and tab.is_disabled("Clear")
 }

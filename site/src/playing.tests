@@ -107,6 +107,15 @@ pub fn enter(tab: BrowserTab, word: Str) {
 // The traced word, if there is one, and the message.
 pub fn reading(tab: BrowserTab) -> List<Text> { tab.texts(css(".reading > *")) }
 
+// The price that's shown while shearing.
+pub fn price_of(tab: BrowserTab) -> Int {
+  tab.texts(css(".price b"))[0].cut(' ').0.to_int() else panic("a price is a number")
+}
+
+pub fn summary(tab: BrowserTab) -> Text { tab.texts(css(".summary"))[0] }
+
+pub fn bill(tab: BrowserTab) -> List<Text> { tab.texts(css(".bill li")) }
+
 pub fn color_at(tab: BrowserTab, canvas: Str, pixel: Point) -> Text {
   color = tab.color_at(css(canvas), pixel.x, pixel.y)
   "#{color.r.hex(2)}{color.g.hex(2)}{color.b.hex(2)}"

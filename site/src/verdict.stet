@@ -4,6 +4,7 @@ import widgets/dialog
 import ./flock
 import ./game
 import ./grade { Grade }
+import ./wording
 
 action ask_to_start_over() {
   skip if running
@@ -28,7 +29,7 @@ pub view Verdict() {
   action share() {
     restart if running
 
-    text = "I sheared {game.sheep.name()} the {game.sheep.tag.breed.name}: {figures()}"
+    text = "I sheared {game.sheep.name()} the {game.sheep.tag.breed.name}: {figures()} {takings()}"
     is_copied = await Clipboard.write("{text}\n{window.location.href}")
     @share_label = if is_copied { "Copied" } else { "Couldn't copy" }
     await sleep(3s)
@@ -39,8 +40,9 @@ pub view Verdict() {
     <hgroup>
       <h2 tabindex="-1" autofocus>{@awarded.title}</h2>
       <p>{@awarded.remark}</p>
-      <p class="figures">{figures()}</p>
+      <p class="summary"><span class="figures">{figures()}</span>" {takings()}"</p>
     </hgroup>
+    <Bill/>
     <div class="row">
       if game.can_cut_more {
         <button on.click={game.keep_shearing()}>"Keep shearing"</button>
@@ -62,6 +64,32 @@ fn figures() -> Text {
   }
 
   "{grade.percent(coat)}% of the coat, in {words}, with {hints}."
+}
+
+fn takings() -> Text {
+  "It fetched {wording.coins(game.bill.coins())}. Par is {game.par}."
+}
+
+view Bill() {
+  <ul class="bill" aria-label="The price">
+    <Item title="Card words" coins={game.bill.card_words}/>
+    <Item title="Your own words" coins={game.bill.own_words}/>
+    <Item title="Patience left" coins={game.bill.patience}/>
+    <Item title="Whole fleece" coins={game.bill.whole_fleece}/>
+    <Item title="Scraps" coins={game.bill.scraps}/>
+    <Item title="Hints" coins={game.bill.hints}/>
+  </ul>
+}
+
+view Item(title: Str, coins: Int) {
+  if coins != 0 {
+    <li>
+      <span>"{title} "</span>
+      <b>
+        if coins < 0 { "−{-coins}" } else { "+{coins}" }
+      </b>
+    </li>
+  }
 }
 
 pub view GradeScale() {

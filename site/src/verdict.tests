@@ -1,7 +1,9 @@
 import test_tabs { BrowserTab, css, wait }
 import ./coat { Stroke }
 import ./drawing/point { Point }
-import ./playing { color_at, drag, had, open_at, open_lamb, reading, shear_whole_lamb }
+import ./playing {
+  bill, color_at, drag, had, open_at, open_lamb, reading, shear_whole_lamb, summary,
+}
 import ./saves { Progress }
 import ./tag { Breed }
 
@@ -52,7 +54,9 @@ test "a fleece that's spread early is graded as it is, and can be taken up again
 
   tab.click("Share")
   shared = (tab.copied() else "").lines()
-  expect shared[0] == "I sheared Clover the lamb: 7% of the coat, in 1 word, with 1 hint."
+  expect shared[0]
+    == "I sheared Clover the lamb: 7% of the coat, in 1 word, with 1 hint. "
+      + "It fetched 0 coins. Par is 56."
   expect shared[1].starts_with("http") and shared[1].ends_with("/?sheep=lamb-1")
 
   tab.click("Keep shearing")
@@ -155,6 +159,7 @@ test "a ewe can be shorn to one whole fleece" {
   wait(2s)
   expect tab.texts(css(".verdict h2")) == ["One whole fleece!"]
   expect tab.texts(css(".figures")) == ["100% of the coat, in 13 words, with no hints."]
+  expect summary(tab).ends_with("It fetched 96 coins. Par is 96.")
   expect tab.texts(css(".is-cut .clue")) == ewe_card.map(((_, word, _)) => "{word}")
 }
 
@@ -169,6 +174,7 @@ test "so can a ram, on a phone, and its fleece outlasts a reload" {
   expect tab.texts(css(".verdict h2")) == ["One whole fleece!"]
   tab.reload()
   expect tab.texts(css(".figures")) == ["100% of the coat, in 18 words, with no hints."]
+  expect summary(tab).ends_with("It fetched 130 coins. Par is 130.")
   expect tab.texts(css(".is-cut .clue")) == ram_card.map(((_, word, _)) => "{word}")
 }
 
@@ -196,7 +202,8 @@ test "hints from before starting over count in the verdict, and in what's shared
   expect tab.texts(css(".figures")) == ["100% of the coat, in 7 words, with 2 hints."]
   tab.click("Share")
   expect (tab.copied() else "").lines()[0]
-    == "I sheared Clover the lamb: 100% of the coat, in 7 words, with 2 hints."
+    == "I sheared Clover the lamb: 100% of the coat, in 7 words, with 2 hints. "
+      + "It fetched 50 coins. Par is 56."
 }
 
 test "starting over drops a standing hint, so asking again counts as a new one" {
@@ -217,4 +224,44 @@ test "with no hints taken, the question says nothing of them" {
   expect not question.lower_ascii().contains("hint")
   tab.click("Spread the fleece")
   expect tab.texts(css(".figures")) == ["0% of the coat, in 0 words, with no hints."]
+}
+
+test "the verdict itemizes the price, and what's shared gives it with par" {
+  set_time_limit(120s)
+  tab = open_lamb()
+  shear_whole_lamb(tab)
+  wait(2s)
+  expect bill(tab) == ["Card words +40", "Patience left +6", "Whole fleece +10"]
+  expect summary(tab)
+    == "100% of the coat, in 7 words, with no hints. It fetched 56 coins. Par is 56."
+
+  tab.click("Share")
+  expect (tab.copied() else "").lines()[0] == "I sheared Clover the lamb: {summary(tab)}"
+
+  tab.click("Start over")
+  tab.click("Discard the fleece")
+  tab.click("Hint")
+  playing.enter(tab, "thread")
+  tab.click("Spread the fleece")
+  expect bill(tab) == ["Card words +6", "Hints −3"]
+  expect summary(tab).ends_with("It fetched 3 coins. Par is 56.")
+}
+
+test "a fleece can fetch a single coin or none, and an empty one has nothing to itemize" {
+  tab = open_lamb()
+  tab.click("Spread the fleece")
+  expect bill(tab).is_empty() and summary(tab).ends_with("It fetched 0 coins. Par is 56.")
+  tab.click("Keep shearing")
+  playing.enter(tab, "had")
+  tab.click("Spread the fleece")
+  expect bill(tab) == ["Your own words +3", "Scraps −2"]
+  expect summary(tab).ends_with("It fetched 1 coin. Par is 56.")
+}
+
+test "a save with the most hints that one can hold still opens, and fetches nothing" {
+  saved = `{"recent":[{"tag":{"breed":"lamb","number":1},"hints_taken":72057594037927935}]}`
+  tab = playing.open_with(saved, "/?sheep=lamb-1")
+  tab.click("Spread the fleece")
+  expect bill(tab) == ["Hints −216172782113783805"]
+  expect summary(tab).ends_with("It fetched 0 coins. Par is 56.")
 }

@@ -2,6 +2,7 @@
 import ./advice
 import ./card
 import ./coat { Coat }
+import ./price
 import ./prospect { Prospect }
 import ./shearing { Move, Refusal, Shearing }
 import ./sheep { Sheep }
@@ -12,16 +13,16 @@ pub fn before_cut(prospect: Prospect) -> Text {
   }
 
   if prospect.refusal is some(refusal) { return reason(refusal) }
-  if not prospect.stranded.is_empty() {
-    return "Careful: this would leave {prospect.stranded.size.with_noun("scrap", "scraps")}."
+  greeting = if prospect.is_planned { "That's on the card!" } else { "A find of your own!" }
+  offer = "{greeting} It earns {coins(price.earned_by(prospect.word.size, prospect.is_planned))}."
+  if prospect.stranded.is_empty() {
+    return if prospect.is_planned { offer } else { "{offer} Press Cut to take it." }
   }
 
-  if prospect.is_planned {
-    "That's on the card!"
-  } else {
-    "A word, but not a stroke on the card. Cut it anyway?"
-  }
+  "{offer} Careful: this would leave {prospect.stranded.size.with_noun("scrap", "scraps")}."
 }
+
+pub fn coins(count: Int) -> Text { count.with_noun("coin", "coins") }
 
 pub table reason(refusal: Refusal) -> Str {
   :not_a_path     => "Go from tuft to neighboring tuft."
