@@ -31,8 +31,9 @@ pub fn next(sheep: Sheep, shearing: Shearing) -> Entry? {
   })
 }
 
+// Only a word that's been cut is spelled out. If a spoiled one were, an undo would let it be read.
 pub fn Entry.clue(self, letters_given: Int) -> Text {
-  shown = if @status == :waiting { letters_given } else { @word.size }
+  shown = if @status == :cut { @word.size } else { letters_given }
   @word.first_bytes(shown).upper_ascii().pad_end(@word.size, fill: '_')
 }
 

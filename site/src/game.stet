@@ -50,6 +50,7 @@ pub live edge = @grid.tufts().filter(tuft => @shearing.coat.is_on_edge(tuft))
 pub live prospect = Prospect(@sheep, @shearing, @trace.tufts)
 pub live word: Text = @typing?.word else @prospect.word
 pub live can_cut_more = advice.can_cut_more(@shearing)
+pub live is_final = @is_spread and not @can_cut_more
 pub live next_entry = card.next(@sheep, @shearing)
 pub live bill = Price(@sheep, @shearing, @hints_taken)
 pub live par = price.par(@sheep.tag.breed)

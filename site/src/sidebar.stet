@@ -4,11 +4,19 @@ import ./coat { Wool }
 import ./game
 
 pub view Card() {
+  live entries = card.entries(game.sheep, game.shearing)
+
   <section class="panel word-card">
     <hgroup><p>"The shearer's card"</p><h2>{game.sheep.theme}</h2></hgroup>
-    <p class="muted">"Cut these in order for one whole fleece."</p>
+    <p class="muted">
+      if @entries.any(entry => entry.status == :spoiled) {
+        "The struck-out words are spoiled."
+      } else {
+        "Cut these in order for one whole fleece."
+      }
+    </p>
     <ol>
-      for entry in card.entries(game.sheep, game.shearing) { <Line entry={entry}/> }
+      for entry in @entries { <Line entry={entry}/> }
     </ol>
   </section>
 }
@@ -17,10 +25,10 @@ view Line(entry: Entry) {
   live is_next = game.next_entry == entry
 
   // The words that were missed are given away once there's no going back for them.
-  live letters_given = if game.can_cut_more {
-    game.sheep.tag.breed.letters_given
-  } else {
+  live letters_given = if game.is_final {
     entry.word.size
+  } else {
+    game.sheep.tag.breed.letters_given
   }
 
   <li class="is-{entry.status.name}" aria-current={if @is_next { "step" } else { none }}>

@@ -1,5 +1,9 @@
-import test_tabs { css }
-import ./playing { drag, dyed, had, open_lamb, reading, shawl, thread }
+import test_tabs { BrowserTab, css }
+import ./advice
+import ./playing { drag, dyed, enter, had, open_at, open_lamb, reading, shawl, thread }
+import ./saves { Progress }
+import ./sheep { Sheep }
+import ./tag { Breed, Tag }
 
 with test_tabs
 
@@ -33,4 +37,50 @@ test "a hint names the next word and marks where it starts, until the next move"
   drag(tab, shawl)
   tab.click("Hint")
   expect reading(tab) == ["Try rolling up."]
+}
+
+fn promises_whole_fleece(tab: BrowserTab) -> Bool {
+  tab.has_text(css(".word-card"), "whole fleece")
+}
+
+test "a spoiled word keeps its clue, even when the fleece is spread early" {
+  tab = open_at("/?sheep=ewe-1")
+  expect promises_whole_fleece(tab)
+  drag(tab, [57, 63, 56, 49], top_row: 5, breed: :ewe)
+  tab.click("Cut")
+  expect playing.price_of(tab) == 6 and not promises_whole_fleece(tab)
+  expect tab.texts(css(".is-spoiled .clue")) == ["D____", "P_____"]
+  tab.click("Spread the fleece")
+  expect tab.texts(css(".is-spoiled .clue")) == ["D____", "P_____"]
+  expect tab.texts(css(".clue"))[..3] == ["D____", "P_____", "R______"]
+}
+
+// Cuts words that aren't on the card for as long as there are any in view, with no patience left.
+fn dead_end(sheep: Sheep) -> Progress {
+  var shearing = copy sheep.unshorn
+  while shearing.play(:roll(:up)) { _ = shearing.play(:roll(:down)) }
+  while advice.cuttable(shearing).min_by(stroke => sheep.has_on_card(stroke)) is some(stroke) {
+    expect shearing.play(:cut(stroke))
+  }
+
+  Progress { tag: sheep.tag, moves: shearing.moves }
+}
+
+test "missed words are given away only by spreading a fleece with no more words to cut" {
+  sheep = Sheep(Tag { breed: each(Breed.ewe, Breed.ram), number: 1 })
+  tab = open_at("/?sheep={sheep.tag.code()}")
+  clues = tab.texts(css(".clue"))
+  playing.save_elsewhere(tab, [dead_end(sheep)])
+  expect reading(tab)[0].starts_with("No more words can be cut")
+  expect tab.count(css(".is-spoiled")) > 0 and tab.count(css(".is-waiting")) > 0
+  expect tab.texts(css(".clue")) == clues
+
+  tab.click("Spread the fleece")
+  expect tab.texts(css(".clue"))
+    == sheep.strokes().map(stroke => sheep.unshorn.spelling(stroke).upper_ascii())
+
+  expect not tab.is_visible("Keep shearing")
+  tab.click("Start over")
+  tab.click("Discard the fleece")
+  expect tab.texts(css(".clue")) == clues and promises_whole_fleece(tab)
 }

@@ -44,7 +44,7 @@ pub view Verdict() {
     </hgroup>
     <Bill/>
     <div class="row">
-      if game.can_cut_more {
+      if not game.is_final {
         <button on.click={game.keep_shearing()}>"Keep shearing"</button>
       }
       <button on.click={ask_to_start_over()}>"Start over"</button>
