@@ -1,7 +1,8 @@
 // What a fleece fetches, in coins.
-import ./coat { Coat }
+import ./card
+import ./coat { Coat, Stroke }
 import ./grade
-import ./shearing { Shearing, cuts }
+import ./shearing { Move, Shearing, cuts }
 import ./sheep { Sheep }
 import ./tag { Breed }
 
@@ -83,4 +84,24 @@ pub fn Price.coins(self) -> Size {
   claim result == if total < 0 { 0 } else { total }
 
   max(@card_words + @own_words + @patience + @whole_fleece + @scraps + @hints, 0)
+}
+
+// Undo is no way to gain anything: not wool, not a word of the card, and not a coin.
+pub proof fn undoing_a_cut_only_costs_patience(
+  sheep: Sheep,
+  before: Shearing,
+  stroke: Stroke,
+  hints_taken: Size,
+) {
+  require before.allows(:cut(stroke)) and before.patience > 0
+
+  spec after = played(played(before, :cut(stroke)), :undo)
+  claim after.coat == before.coat and after.patience == before.patience - 1
+  claim card.entries(sheep, after) == card.entries(sheep, before)
+  claim Price(sheep, after, hints_taken).coins() <= Price(sheep, before, hints_taken).coins()
+}
+
+fn played(take shearing: Shearing, move: Move) -> Shearing {
+  _ = shearing.play(move)
+  shearing
 }

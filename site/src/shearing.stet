@@ -1,4 +1,4 @@
-// The rules of play: strokes have to spell words in view, and rolling costs patience.
+// The rules of play: strokes have to spell words in view, and rolling and undoing cost patience.
 import ./coat { Coat, Stroke, borders_the_fleece, winds_through_wool }
 import ./grid { Grid, Tuft, faces_the_shearer, rows_in_view }
 import ./words
@@ -9,7 +9,7 @@ pub table Direction | rows: Int {
   down              | -1
 }
 
-pub type Move = cut(Stroke) | roll(Direction)
+pub type Move = cut(Stroke) | roll(Direction) | undo
 
 pub type Refusal = not_a_path | out_of_view | too_short | not_a_word | away_from_edge
 
@@ -20,13 +20,22 @@ pub type Shearing {
   pub readonly full_patience: Size,
   pub readonly patience: Int,
   pub readonly moves: List<Move>,
+
+  // The coat as it was before each of the strokes that stand.
+  pub readonly earlier_coats: List<Coat>,
 }
-  // Every roll has been paid for, and the sheep is never rolled more than it will put up with.
-  claim @patience >= 0 and @patience == @full_patience - rolls(@moves, :up) - rolls(@moves, :down)
+  // Every roll and undo has been paid for, and there are never more than the sheep will put up
+  // with.
+  claim @patience >= 0
+  claim @patience == @full_patience - rolls(@moves, :up) - rolls(@moves, :down) - undos(@moves)
   // The view has turned by those rolls, a row for each, and by nothing else.
   claim @top_row == @coat.grid.rows - 5 + rolls(@moves, :up) - rolls(@moves, :down)
-  // The moves, which are all that's saved, have every stroke that was cut.
-  claim @coat.strokes == cuts(@moves)
+  // The moves, which are all that's saved, have every stroke that stands.
+  claim @coat.strokes == standing(@moves)
+  claim @earlier_coats.size == @coat.strokes.size
+  claim every at, earlier in @earlier_coats {
+    earlier.grid == @coat.grid and earlier.strokes == @coat.strokes[..at]
+  }
   claim @letters.size == @coat.wool.size
 
 pub spec fn rolls(moves: [Move], direction: Direction) -> Int {
@@ -35,6 +44,19 @@ pub spec fn rolls(moves: [Move], direction: Direction) -> Int {
 
 pub spec fn cuts(moves: [Move]) -> [Stroke] {
   moves.flat_map(move => if move is :cut(stroke) { [stroke] } else { [] })
+}
+
+spec fn undos(moves: [Move]) -> Int { moves.count(move => move == :undo) }
+
+// The strokes that were cut, and haven't been undone.
+spec fn standing(moves: [Move]) -> [Stroke] {
+  last = moves.last() else return []
+  before = standing(moves[..moves.size - 1])
+  match last {
+    :cut(stroke) => before + [stroke]
+    :roll(_) => before
+    :undo => before[..max(before.size - 1, 0)]
+  }
 }
 
 pub fn count_rolls(moves: [Move]) -> Int { moves.count(move => move is :roll(_)) }
@@ -48,7 +70,15 @@ pub fn Shearing.new(grid: Grid, letters: [u8], patience: Size) -> Shearing {
   claim result.moves.is_empty() and every wool in result.coat.wool { wool == :uncut }
 
   top_row = first_top_row(grid)
-  Shearing { coat: Coat(grid), letters, top_row, full_patience: patience, patience, moves: [] }
+  Shearing {
+    coat: Coat(grid),
+    letters,
+    top_row,
+    full_patience: patience,
+    patience,
+    moves: [],
+    earlier_coats: [],
+  }
 }
 
 // The share of the sheep's patience that has been used up.
@@ -82,6 +112,7 @@ pub fn Shearing.allows(self, move: Move) -> Bool {
   match move {
     :cut(stroke) => @refusal(stroke) is none
     :roll(_) => @patience > 0
+    :undo => @patience > 0 and not @coat.strokes.is_empty()
   }
 }
 
@@ -90,6 +121,7 @@ pub fn Shearing.play(edit self, move: Move) -> Bool {
   claim result == match move {
     :cut(stroke) => is_fair(old self, stroke)
     :roll(_) => old @patience > 0
+    :undo => old @patience > 0 and old @coat.strokes.size > 0
   }
 
   claim if result { @moves == old @moves + [move] } else { identical(self, old self) }
@@ -97,21 +129,41 @@ pub fn Shearing.play(edit self, move: Move) -> Bool {
 
   // A cut takes just its stroke, and costs nothing.
   claim if result and move is :cut(stroke) {
-    @coat == (old @coat).after(stroke) and @top_row == old @top_row and @patience == old @patience
+    @coat == (old @coat).after(stroke)
+      and @earlier_coats == old @earlier_coats + [old @coat]
+      and @top_row == old @top_row
+      and @patience == old @patience
   }
 
   // A roll costs one patience, turns the sheep by one row, and leaves the wool alone.
   claim if result and move is :roll(direction) {
     @coat == old @coat
+      and @earlier_coats == old @earlier_coats
       and @patience == old @patience - 1
       and @top_row == old @top_row + if direction == :up { 1 } else { -1 }
   }
 
+  // An undo costs one patience, brings back the coat from before the latest stroke that stands, and
+  // leaves the view alone.
+  claim if result and move == :undo {
+    @earlier_coats + [@coat] == old @earlier_coats
+      and @coat.strokes == (old @coat.strokes)[..old @coat.strokes.size - 1]
+      and @patience == old @patience - 1
+      and @top_row == old @top_row
+  }
+
   if not @allows(move) { return false }
   match move {
-    :cut(stroke) => @coat = @coat.after(stroke)
+    :cut(stroke) => {
+      @earlier_coats.push(@coat)
+      @coat = @coat.after(stroke)
+    }
     :roll(direction) => {
       @top_row += direction.rows
+      @patience -= 1
+    }
+    :undo => {
+      @coat = @earlier_coats.pop() else panic("each stroke has an earlier coat")
       @patience -= 1
     }
   }
@@ -145,6 +197,7 @@ pub fn Shearing.as_far_as_allowed(take self, moves: [Move]) -> Shearing {
     match next {
       :cut(stroke) => not is_fair(result, stroke)
       :roll(_) => result.patience == 0
+      :undo => result.patience == 0 or result.coat.strokes.is_empty()
     }
   }
 

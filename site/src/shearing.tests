@@ -68,3 +68,40 @@ test "a long game replays to where it was played, unless one of its moves is ref
   expect sample(patience: 80).as_far_as_allowed(damaged)
     == sample(patience: 80).after(played.moves[..kept])
 }
+
+test "an undo needs a stroke and patience, and leaves the view where it is" {
+  expect sample().after([:undo]) is none
+  expect sample().after([:roll(:up), :undo]) is none
+  expect sample().after([:cut(cat), :undo, :undo]) is none
+  expect sample(patience: 1).after([:cut(cat), :roll(:up), :undo]) is none
+
+  undone = sample().after([:cut(cat), :roll(:up), :undo]) else panic("the moves are allowed")
+  expect undone.coat == sample().coat
+  expect undone.patience == 1 and undone.top_row == sample().top_row + 1
+}
+
+test "after any cuts, rolls and undos, the coat is what the standing strokes alone would give" (
+  seed: u32,
+) {
+  var played = sample(patience: 30), rng = random.new(seed), strokes = List<Stroke>()
+  while played.patience > 0 {
+    var choices: List<Move> = [:undo, :undo, :roll(:up), :roll(:down)]
+    choices.extend(rng.sample(advice.cuttable(played), 4).map(stroke => Move.cut(stroke)))
+    move = choices[rng.below(choices.size)]
+    is_allowed = match move {
+      :cut(stroke) => {
+        strokes.push(stroke)
+        true
+      }
+      :roll(_) => true
+      :undo => strokes.pop() is not none
+    }
+
+    expect played.play(move) == is_allowed
+    var model = Coat(played.coat.grid)
+    for stroke in strokes { model = model.after(stroke) }
+    expect played.coat == model
+  }
+
+  expect sample(patience: 30).after(played.moves) == played
+}

@@ -43,6 +43,7 @@ fn description(sheep: Sheep) -> Text {
   moves = sheep.pattern.map(move => match move {
     :cut(stroke) => stroke.map(tuft => "{tuft}").join(",")
     :roll(direction) => "{direction.name}"
+    :undo => "undo"
   })
 
   unshorn = sheep.unshorn

@@ -54,6 +54,7 @@ pub fn hint(move: Move, shearing: Shearing) -> Text {
   match move {
     :cut(stroke) => "Look for {shearing.spelling(stroke).upper_ascii()}, from the orange tuft."
     :roll(way) => "Try rolling {way.name}."
+    :undo => "Try undoing a word."
   }
 }
 
