@@ -11,7 +11,7 @@ import ./sound { SoundSwitch }
 import ./verdict { GradeScale, Verdict }
 import ./wool_table { GrowingFleece, JudgedFleece }
 
-// There's no undo, so a game is only thrown away once the player has agreed to that.
+// Starting over can't be undone, so a game is only thrown away once the player has agreed to that.
 claim before game.start_over() { dialog.confirm returned true }
 
 // On a phone, the button that spreads the fleece is a long way below the picture.

@@ -42,6 +42,17 @@ view Rolling() {
     <button aria-label="Roll down" disabled={@patience == 0} on.click={game.roll(:down)}>
       <Icon name={icons.arrow_down}/>"Roll"
     </button>
+    // A held Enter would press the button again and again.
+    <button
+      aria-label="Undo"
+      aria-describedby="undo-cost"
+      disabled={not game.can_undo}
+      on.click={game.undo()}
+      on.keydown.enter={if event.repeat { event.prevent_default() }}
+    >
+      <Icon name={icons.undo_2}/>
+      <span>"Undo"<small id="undo-cost">"−1 patience"</small></span>
+    </button>
     <p class="patience" class.low={@patience <= 2}>
       <span>"Patience {@patience}"</span>
       for pip in 0..game.shearing.full_patience {

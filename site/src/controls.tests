@@ -1,5 +1,5 @@
 import test_tabs { css, wait }
-import ./playing { drag, dyed, had, open_lamb, reading, shawl, thread }
+import ./playing { drag, dyed, enter, figures_of, had, open_lamb, reading, shawl, thread }
 
 with test_tabs
 
@@ -38,7 +38,7 @@ test "the bar shows par, what a hint costs, and the price that spreading now wou
   tab = open_lamb()
   expect tab.texts(css(".takings > *")) == ["Price 0 coins", "Par 56"]
   expect tab.texts(css("#hint-cost")) == ["−3 coins"]
-  playing.enter(tab, "thread")
+  enter(tab, "thread")
   expect playing.price_of(tab) == 6
   tab.click("Hint")
   tab.click("Hint")
@@ -46,4 +46,59 @@ test "the bar shows par, what a hint costs, and the price that spreading now wou
 
   tab.visit("/?sheep=ram-1")
   expect tab.texts(css(".takings > *")) == ["Price 0 coins", "Par 130"]
+}
+
+test "Undo puts a word and its scrap back, and the card can then be followed for a coin less" {
+  set_time_limit(120s)
+  tab = open_lamb()
+  expect tab.is_disabled("Undo") and tab.texts(css("#undo-cost")) == ["−1 patience"]
+  drag(tab, had)
+  tab.click("Cut")
+  expect figures_of(tab) == [3, 1, 36, 12, 1]
+  expect not tab.has_text(css(".word-card"), "whole fleece")
+
+  tab.click("Undo")
+  expect figures_of(tab) == [0, 0, 40, 11, 0] and reading(tab) == ["HAD is back on the sheep."]
+  expect dyed(tab, :edge) == [15, 20, 25, 30, 35] and tab.count(css(".is-spoiled")) == 0
+  expect tab.is_disabled("Undo") and tab.name_of(css("#fleece")) == "An empty table"
+
+  playing.shear_whole_lamb(tab)
+  wait(2s)
+  expect playing.summary(tab)
+    == "100% of the coat, in 7 words, with no hints. It fetched 55 coins. Par is 56."
+}
+
+test "an undo drops the trace and the hint, leaves the view alone, and outlasts a reload" {
+  tab = open_lamb()
+  for word in ["thread", "shawl"] { enter(tab, word) }
+  tab.click("Roll up")
+  tab.click("Hint")
+  playing.spell(tab, "pl")
+  tab.press("ctrl+z")
+  expect figures_of(tab) == [6, 0, 34, 10, 3] and reading(tab) == ["SHAWL is back on the sheep."]
+
+  tab.click("Undo")
+  tab.reload()
+  expect figures_of(tab) == [0, 0, 40, 9, 0]
+  enter(tab, "thread")
+  expect figures_of(tab) == [0, 0, 40, 9, 0]
+  tab.click("Roll down")
+  enter(tab, "thread")
+  expect figures_of(tab) == [6, 0, 34, 8, 3]
+}
+
+test "with no patience there's no undo, and a save that has one anyway loses it" {
+  tab = open_lamb()
+  for word in ["thread", "shawl"] { enter(tab, word) }
+  for _ in 0..11 { tab.click("Roll up") }
+  tab.click("Undo")
+  expect figures_of(tab) == [6, 0, 34, 0, 6] and tab.is_disabled("Undo")
+  saved = tab.stored(:local, "saves") else ""
+  tab.press("ctrl+z")
+  expect figures_of(tab) == [6, 0, 34, 0, 6] and tab.stored(:local, "saves") == saved
+
+  tab.store(:local, "saves", saved.replace(`"undo"]`, `"undo","undo"]`))
+  tab.reload()
+  expect figures_of(tab) == [6, 0, 34, 0, 6]
+  expect reading(tab)[0].starts_with("Some saved moves couldn't be replayed.")
 }

@@ -50,6 +50,7 @@ pub live edge = @grid.tufts().filter(tuft => @shearing.coat.is_on_edge(tuft))
 pub live prospect = Prospect(@sheep, @shearing, @trace.tufts)
 pub live word: Text = @typing?.word else @prospect.word
 pub live can_cut_more = advice.can_cut_more(@shearing)
+pub live can_undo = @shearing.allows(:undo)
 pub live is_final = @is_spread and not @can_cut_more
 pub live next_entry = card.next(@sheep, @shearing)
 pub live bill = Price(@sheep, @shearing, @hints_taken)
@@ -148,6 +149,13 @@ pub fn roll(direction: Direction) {
   if @shearing.patience == 0 {
     @news = "{@sheep.name()} has had enough, and won't roll again."
   }
+}
+
+pub fn undo() {
+  stroke = copy @shearing.coat.strokes.last() else return
+  if not play(:undo) { return }
+  @news = "{@shearing.spelling(stroke).upper_ascii()} is back on the sheep."
+  sound.bleat(@shearing.temper())
 }
 
 pub fn take_hint() {

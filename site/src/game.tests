@@ -47,7 +47,8 @@ fn take_step(tab: BrowserTab, step: Step) {
 const long_game: List<Step> = [
   :click("Spread the fleece"), :click("Keep shearing"), :click("Hint"), :click("Hint"),
   :click("Spread the fleece"), :click("Keep shearing"), :enter("had"), :enter("shawl"),
-  :click("Hint"), :click("Roll up"), :click("Roll down"), :click("Hint"),
+  :click("Hint"), :click("Roll up"), :click("Roll down"), :click("Hint"), :click("Undo"),
+  :click("Undo"), :enter("had"), :enter("shawl"),
 ]
 
 test "after every step, a second tab shows the same page, and so does a reload" {
@@ -301,6 +302,7 @@ test "whatever is wrong with an entry, and wherever it is, the others are kept i
 // Each of these saves, and ends with the sheep ready for the next.
 const saving_steps: List<List<Step>> = [
   [:enter("thread")],
+  [:enter("thread"), :click("Undo")],
   [:click("Hint")],
   [:click("Roll up")],
   [:click("Spread the fleece"), :click("Keep shearing")],

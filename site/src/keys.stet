@@ -3,11 +3,12 @@
 import widgets/shortcuts { Command, Listener }
 import ./game
 
-pub type Action = roll_up | roll_down | next_route | erase | clear
+pub type Action = roll_up | roll_down | undo | next_route | erase | clear
 
 pub const commands: List<Command<Action>> = [
   Command { id: Action.roll_up, label: "Roll up", keys: "up" },
   Command { id: Action.roll_down, label: "Roll down", keys: "down" },
+  Command { id: Action.undo, label: "Undo a stroke", keys: "mod+z" },
   Command { id: Action.next_route, label: "Spell the word with other tufts", keys: "right" },
   Command { id: Action.erase, label: "Take back a letter", keys: "backspace" },
   Command { id: Action.clear, label: "Clear the word", keys: "escape" },
@@ -23,10 +24,11 @@ pub fn press(event: KeyEvent) {
     return game.spell(game.word + event.key.lower_ascii())
   }
 
-  // A held arrow rolls just once, or it would use up all the sheep's patience in a moment.
+  // A held key rolls or undoes just once, or it would use up all the sheep's patience in a moment.
   match @listener.press(event, commands) {
     some(:roll_up) if not event.repeat => game.roll(:up)
     some(:roll_down) if not event.repeat => game.roll(:down)
+    some(:undo) if not event.repeat => game.undo()
     some(:next_route) => game.pick_next_route()
     some(:erase) => game.spell(game.word.first_bytes(max(game.word.size - 1, 0)))
     some(:clear) => game.clear()

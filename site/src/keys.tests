@@ -27,7 +27,8 @@ test "a letter that doesn't join on blocks the cut until it's taken back" {
   tab.press("enter")
   expect reading(tab) == ["HADQ", "Those letters don't join up on this side of the sheep."]
   tab.press("backspace")
-  expect reading(tab) == ["HAD", "A find of your own! It earns 3 coins. Careful: this would leave 1 scrap."]
+  expect reading(tab)
+    == ["HAD", "A find of your own! It earns 3 coins. Careful: this would leave 1 scrap."]
   tab.press_in("Clear", "enter")
   expect tab.texts(css(".tally b")) == ["0", "0", "40"] and tab.is_disabled("Clear")
 }
@@ -125,4 +126,25 @@ test "a shearer's own words can be cut" {
   tab = open_at("/?sheep=lamb-{number}")
   enter(tab, word)
   expect tab.texts(css(".tally b")) == [fleece, "0", uncut]
+}
+
+test "Ctrl+Z and Cmd+Z undo once however long they're held, as does Enter on the button" {
+  tab = open_lamb()
+  for word in ["thread", "shawl"] { enter(tab, word) }
+  tab.focus("Undo")
+  keys = each("ctrl z", "meta z", "enter").words().list()
+  for name in keys { tab.key_down(name) }
+  tab.key_repeat(keys[keys.size - 1])
+  for name in reverse keys { tab.key_up(name) }
+  expect playing.figures_of(tab) == [6, 0, 34, 11, 6]
+}
+
+test "Ctrl+Z does nothing while the fleece is spread or a dialog is open" {
+  tab = open_lamb()
+  enter(tab, "thread")
+  (open, close) = each(("Spread the fleece", "Keep shearing"), ("New sheep", "Close"))
+  tab.click(open)
+  tab.press("ctrl+z")
+  tab.click(close)
+  expect playing.figures_of(tab) == [6, 0, 34, 12, 6]
 }

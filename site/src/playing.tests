@@ -112,6 +112,12 @@ pub fn price_of(tab: BrowserTab) -> Int {
   tab.texts(css(".price b"))[0].cut(' ').0.to_int() else panic("a price is a number")
 }
 
+// The fleece, the scraps, the uncut wool, the patience and the price.
+pub fn figures_of(tab: BrowserTab) -> List<Int> {
+  counts = tab.texts(css(".tally b")) + [tab.texts(css(".patience"))[0].replace("Patience ", "")]
+  counts.map(count => count.to_int() else panic("a count is a number")) + [price_of(tab)]
+}
+
 pub fn summary(tab: BrowserTab) -> Text { tab.texts(css(".summary"))[0] }
 
 pub fn bill(tab: BrowserTab) -> List<Text> { tab.texts(css(".bill li")) }

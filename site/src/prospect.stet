@@ -1,4 +1,4 @@
-// What would come of cutting a stroke. There's no undo, so the player is told beforehand.
+// What would come of cutting a stroke. Undoing it costs patience, so the player is told beforehand.
 import ./coat { Stroke }
 import ./grid { Tuft }
 import ./routes

@@ -43,7 +43,7 @@ fn promises_whole_fleece(tab: BrowserTab) -> Bool {
   tab.has_text(css(".word-card"), "whole fleece")
 }
 
-test "a spoiled word keeps its clue, even when the fleece is spread early" {
+test "a spoiled word keeps its clue, even if it's spread early, and an undone word goes back to it" {
   tab = open_at("/?sheep=ewe-1")
   expect promises_whole_fleece(tab)
   drag(tab, [57, 63, 56, 49], top_row: 5, breed: :ewe)
@@ -53,6 +53,14 @@ test "a spoiled word keeps its clue, even when the fleece is spread early" {
   tab.click("Spread the fleece")
   expect tab.texts(css(".is-spoiled .clue")) == ["D____", "P_____"]
   expect tab.texts(css(".clue"))[..3] == ["D____", "P_____", "R______"]
+
+  tab.click("Keep shearing")
+  tab.click("Undo")
+  enter(tab, "daisy")
+  expect playing.price_of(tab) == 5 and tab.texts(css(".clue"))[0] == "DAISY"
+  tab.click("Undo")
+  expect tab.texts(css(".clue"))[0] == "D____" and promises_whole_fleece(tab)
+  expect tab.is_visible("Patience 14") and playing.price_of(tab) == 0
 }
 
 // Cuts words that aren't on the card for as long as there are any in view, with no patience left.

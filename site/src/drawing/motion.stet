@@ -29,5 +29,8 @@ pub fn Motion.advance(edit self, shearing: Shearing, seconds: F64) {
 
   strokes = shearing.coat.strokes.size
   @seconds_since_cut = if strokes > @strokes_seen { 0.0 } else { @seconds_since_cut + seconds }
+
+  // After an undo, the stroke before it mustn't be seen to come off again.
+  if strokes < @strokes_seen { @seconds_since_cut = long_ago }
   @strokes_seen = strokes
 }
