@@ -177,10 +177,13 @@ pub fn keep_shearing() {
   save()
 }
 
+// With scraps, the player may want to take a stroke back and do better.
+live is_done = @shearing.coat.count(:uncut) == 0 and (@shearing.is_whole_fleece() or not @can_undo)
+
 // The pause lets the last stroke be seen to come off. Spreading saves, so a save that has lost
 // moves is left for the player to spread.
 task spread_when_bare {
-  run while @shearing.coat.count(:uncut) == 0 and not @is_spread and not @has_lost_moves
+  run while @is_done and not @is_spread and not @has_lost_moves
 
   await sleep(1500ms)
   spread_fleece()

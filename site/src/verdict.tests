@@ -265,3 +265,51 @@ test "a save with the most hints that one can hold still opens, and fetches noth
   expect bill(tab) == ["Hints −216172782113783805"]
   expect summary(tab).ends_with("It fetched 0 coins. Par is 56.")
 }
+
+test "with no more words to cut, the player can undo, or else spread the fleece for good" {
+  set_time_limit(120s)
+  tab = open_at("/?sheep=lamb-3")
+  var top_row = 3
+  for at, move in playing.own_words_on_lamb_3 {
+    if at == 3 { expect playing.price_of(tab) == 52 }
+    if move is :cut(stroke) {
+      wait(1s)
+      drag(tab, stroke, top_row: top_row)
+      tab.click("Cut")
+    } else {
+      tab.click("Roll up")
+      top_row += 1
+    }
+  }
+
+  expect playing.figures_of(tab) == [36, 1, 3, 6, 97]
+  expect reading(tab)[0].ends_with("No more words can be cut. Undo a word, or spread the fleece.")
+  tab.click("Undo")
+  expect playing.figures_of(tab) == [29, 1, 10, 5, 70]
+
+  drag(tab, [4, 38, 3, 8, 9, 14, 18], top_row: top_row)
+  tab.click("Cut")
+  tab.click("Spread the fleece")
+  expect tab.texts(css(".verdict h2")) == ["Champion"] and not tab.is_visible("Keep shearing")
+  expect summary(tab)
+    == "90% of the coat, in 6 words, with no hints. It fetched 96 coins. Par is 56."
+
+  expect bill(tab) == ["Your own words +93", "Patience left +5", "Scraps −2"]
+}
+
+test "a bare sheep with scraps waits for as long as a stroke can be undone" {
+  tab = open_lamb()
+
+  // RAY, in place of YARN, leaves the N as a scrap.
+  for word in ["thread", "shawl", "", "plaid", "thimble", "ray", "", "", "", "button", "blanket"] {
+    if word.is_empty() { tab.click("Roll up") } else { playing.enter(tab, word) }
+  }
+
+  wait(3s)
+  expect playing.figures_of(tab) == [39, 1, 0, 8, 45]
+  expect reading(tab)[0].ends_with("the last of the wool! Undo a word, or spread the fleece.")
+
+  for _ in 0..8 { tab.click("Roll up") }
+  wait(2s)
+  expect summary(tab).ends_with("It fetched 37 coins. Par is 56.")
+}

@@ -45,9 +45,15 @@ pub fn nudge(sheep: Sheep, shearing: Shearing) -> Text? {
   }
 
   if advice.has_a_word(shearing) { return none }
-  if shearing.coat.count(:uncut) == 0 { return "That's the last of the wool!" }
-  if not advice.can_cut_more(shearing) { return "No more words can be cut, so spread the fleece." }
-  "No word can be cut from this side, so roll the sheep."
+  if advice.can_cut_more(shearing) { return "No word can be cut from this side, so roll the sheep." }
+  ending(shearing.coat.count(:uncut) == 0, shearing.allows(:undo))
+}
+
+table ending(is_bare: Bool, can_undo: Bool) -> Str {
+  true  | true  => "That's the last of the wool! Undo a word, or spread the fleece."
+  true  | false => "That's the last of the wool!"
+  false | true  => "No more words can be cut. Undo a word, or spread the fleece."
+  false | false => "No more words can be cut, so spread the fleece."
 }
 
 pub fn hint(move: Move, shearing: Shearing) -> Text {
