@@ -8,7 +8,7 @@ import ./flock
 import ./grid { Tuft }
 import ./price { Price }
 import ./prospect { Prospect, best_route, route_after }
-import ./saves { Progress, Saves }
+import ./saves { Progress, Saves, higher }
 import ./shearing { Direction, Move }
 import ./sheep { Sheep }
 import ./sound
@@ -26,6 +26,7 @@ pub var trace = Trace()
 pub var fresh_scraps: List<Tuft> = []
 pub var hints_taken: Size = 0
 pub var is_spread = false
+pub var best_price: Size? = none
 
 // Replaying the moves, which are what's saved, always gives the game on the screen.
 tested claim @sheep.unshorn.after(@shearing.moves) == @shearing
@@ -169,6 +170,7 @@ pub fn take_hint() {
 pub fn spread_fleece() {
   clear()
   @is_spread = true
+  @best_price = higher(@best_price, @bill.coins())
   save()
 }
 
@@ -201,18 +203,21 @@ fn progress() -> Progress {
     hints_taken: @hints_taken,
     has_hint: @hint is not none,
     is_spread: @is_spread,
+    best_price: @best_price,
   }
 }
 
 fn save() {
   latest = progress()
   @saves.change(it => it.record(latest))
-  count_saved_hints()
+  count_what_is_saved()
 }
 
-// Hints that another tab has taken count here too, even when its moves aren't followed.
-fn count_saved_hints() {
-  @hints_taken = max(@hints_taken, @saves.value.of(@sheep.tag).hints_taken)
+// Another tab's hints and best price count here too, even when its moves aren't followed.
+fn count_what_is_saved() {
+  saved = @saves.value.of(@sheep.tag)
+  @hints_taken = max(@hints_taken, saved.hints_taken)
+  @best_price = higher(@best_price, saved.best())
 }
 
 fn resume(saved: Progress) {
@@ -227,16 +232,22 @@ fn resume(saved: Progress) {
 // If the save has been dropped or can't be played in full, the game on the screen is kept.
 fn follow_other_tab() {
   saved = @saves.value.find(@sheep.tag) else return
-  if saved != progress() and @sheep.unshorn.after(saved.moves) is not none { resume(saved) }
-  count_saved_hints()
+  has_changed = Progress { ..saved, best_price: @best_price } != progress()
+  if has_changed and @sheep.unshorn.after(saved.moves) is not none { resume(saved) }
+  count_what_is_saved()
 }
 
 task follow_address {
   restart on flock.requested
 
   tag = wanted_sheep()
-  if tag != @sheep.tag { @sheep = Sheep(tag) }
+  if tag != @sheep.tag {
+    @sheep = Sheep(tag)
+    @best_price = none
+  }
+
   resume(@saves.value.of(tag))
+  count_what_is_saved()
   if flock.requested is none { router.replace(flock.address_of(tag)) }
 }
 

@@ -1,6 +1,8 @@
 import json
 import test_tabs { BrowserTab, css, wait }
-import ./playing { drag, lamb, open_lamb, open_with, reading, save_elsewhere, shawl, thread }
+import ./playing {
+  best_of, drag, lamb, open_lamb, open_with, reading, save_elsewhere, shawl, thread,
+}
 
 with test_tabs
 
@@ -329,4 +331,74 @@ test "every hint from any tab stays counted, whatever is done next" {
     expect tab.texts(css(".figures"))[0].ends_with("with {hints} hints.")
     tab.click("Keep shearing")
   }
+}
+
+test "two tabs follow each other's undos, and share a best price" {
+  set_time_limit(120s)
+  (first, second) = (open_lamb(), open_lamb())
+  for word in ["thread", "shawl"] { playing.enter(first, word) }
+  first.click("Spread the fleece")
+  expect playing.summary(first).contains("It fetched 11 coins.")
+  first.click("Keep shearing")
+  first.click("Undo")
+  expect playing.figures_of(second) == [6, 0, 34, 11, 6]
+
+  second.click("Spread the fleece")
+  expect playing.summary(second).contains("It fetched 6 coins.")
+  expect best_of(first) == 11 and best_of(second) == 11
+}
+
+test "only spreading sets a best price, and each sheep has its own" {
+  tab = open_lamb()
+  playing.enter(tab, "thread")
+  tab.click("Undo")
+  tab.click("Spread the fleece")
+  expect best_of(tab) == 0
+  tab.click("Keep shearing")
+  playing.enter(tab, "thread")
+  tab.click("Spread the fleece")
+  expect best_of(tab) == 6
+
+  for button in ["Next sheep", "Today's ewe", "Spread the fleece"] { tab.click(button) }
+  expect best_of(tab) == 0
+  tab.back()
+  expect best_of(tab) == 6
+}
+
+test "an older save that opens spread counts at its price, whatever is done next" {
+  set_time_limit(120s)
+  older = """
+    \{"recent":[\{"tag":\{"breed":"lamb","number":1},"moves":[\{"cut":[20,15,16,22,21,25]}],
+    "hints_taken":1,"is_spread":true}]}
+    """
+
+  tab = open_with(older, "/?sheep=lamb-1")
+  expect best_of(tab) == 3 and tab.stored(:local, "saves") == older
+  buttons = each("Keep shearing,Hint", "Keep shearing,Undo", "Start over,Discard the fleece")
+  for button in buttons.split(',') { tab.click(button) }
+  tab.reload()
+  tab.click("Spread the fleece")
+  expect playing.summary(tab).contains("It fetched 0 coins.") and best_of(tab) == 3
+}
+
+test "a best price outlasts lost moves, whether the tab opens them or keeps its own game" {
+  tab = open_lamb()
+  playing.enter(tab, "thread")
+  save_elsewhere(tab, [Progress { tag: lamb(1), moves: [:cut([])], best_price: 40 }])
+  if each(true, false) { tab.reload() }
+  tab.click("Spread the fleece")
+  expect best_of(tab) == 40
+  tab.reload()
+  expect best_of(tab) == 40
+}
+
+test "an open tab saves its best price again if the save has lost it" {
+  tab = open_lamb()
+  playing.enter(tab, "thread")
+  for button in ["Spread the fleece", "Keep shearing"] { tab.click(button) }
+  save_elsewhere(tab, [Progress { tag: lamb(each(1, 2)), moves: [:roll(:up)] }])
+  tab.click("Hint")
+  tab.reload()
+  tab.click("Spread the fleece")
+  expect best_of(tab) == 6
 }

@@ -120,6 +120,12 @@ pub fn figures_of(tab: BrowserTab) -> List<Int> {
 
 pub fn summary(tab: BrowserTab) -> Text { tab.texts(css(".summary"))[0] }
 
+// The best price that the verdict shows.
+pub fn best_of(tab: BrowserTab) -> Int? {
+  sentence = try tab.texts(css(".best")).first()
+  (try sentence.strip_prefix("Your best is ")).cut(' ').0.to_int()
+}
+
 pub fn bill(tab: BrowserTab) -> List<Text> { tab.texts(css(".bill li")) }
 
 pub fn color_at(tab: BrowserTab, canvas: Str, pixel: Point) -> Text {

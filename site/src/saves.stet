@@ -1,7 +1,9 @@
-// What's kept between visits. It's only the moves, which are played again by the rules on loading,
-// so a save that's damaged can't give a fleece that the rules wouldn't.
+// What's kept between visits. The moves are played again by the rules on loading, so a save that's
+// damaged can't give a fleece that the rules wouldn't.
 import json { Json, RawJson }
+import ./price { Price }
 import ./shearing { Move }
+import ./sheep { Sheep }
 import ./tag { Tag }
 
 const most_sheep_kept = 30
@@ -12,9 +14,30 @@ pub data Progress {
   hints_taken: Size = 0,
   has_hint: Bool = false,
   is_spread: Bool = false,
+  best_price: Size? = none,
 }
 
 pub Progress is Json
+
+// The highest price at which the sheep has been spread. A save from before there were prices has
+// none written in it, but counts at its price if it opens spread.
+pub fn Progress.best(self) -> Size? {
+  claim if @best_price is not none or not @is_spread { result == @best_price }
+
+  if @best_price is not none or not @is_spread { return @best_price }
+  sheep = Sheep(@tag)
+  Price(sheep, try sheep.unshorn.after(@moves), @hints_taken).coins()
+}
+
+pub fn higher(one: Size?, other: Size?) -> Size? {
+  claim result == one or result == other
+  claim is_at_least(result, one) and is_at_least(result, other)
+
+  max(one else return other, other else return one)
+}
+
+// Any price at all, even 0, is better than never having been spread.
+spec fn is_at_least(best: Size?, other: Size?) -> Bool { (best else -1) >= (other else -1) }
 
 // The sheep that was played last comes first.
 pub data Saves { recent: List<Progress> = [] }
@@ -54,20 +77,28 @@ pub fn Saves.of(self, tag: Tag) -> Progress {
 
 pub fn Saves.record(edit self, progress: Progress) {
   spec most_hints = max(progress.hints_taken, (old self).of(progress.tag).hints_taken)
-  claim @of(progress.tag) == Progress { ..progress, hints_taken: most_hints }
+  spec best = higher(progress.best(), (old self).of(progress.tag).best())
+  claim @of(progress.tag) == Progress { ..progress, hints_taken: most_hints, best_price: best }
 
   // Whatever is recorded, no sheep that's kept has fewer hints than it had.
   claim every tag: Tag {
     if @find(tag) is some(kept) { kept.hints_taken >= (old self).of(tag).hints_taken }
   }
 
+  // Nor has any a lower best price, even if it was saved before there were prices.
+  claim every tag: Tag {
+    if @find(tag) is some(kept) { is_at_least(kept.best(), (old self).of(tag).best()) }
+  }
+
   // The other sheep stay as they were, and in order, until there's no room for the oldest.
   spec others = (old @recent).filter(other => other.tag != progress.tag)
   claim @recent[1..] == others[..min(others.size, 29)]
 
-  hints_taken = max(progress.hints_taken, @of(progress.tag).hints_taken)
+  earlier = @of(progress.tag)
+  hints_taken = max(progress.hints_taken, earlier.hints_taken)
+  best_price = higher(progress.best(), earlier.best())
   @recent.retain(other => other.tag != progress.tag)
-  @recent.insert(0, Progress { ..progress, hints_taken })
+  @recent.insert(0, Progress { ..progress, hints_taken, best_price })
   @recent.truncate(min(@recent.size, most_sheep_kept))
 }
 

@@ -37,3 +37,15 @@ test "an entry that's any other JSON is left out, and no other is" (
 }
 
 expect Saves.from_text(each("", "[]", `{"recent":7}`, `{"recent":[{"tag":`)) is none
+
+test "an older save counts at its price only if it opens spread, and recording keeps that" {
+  tag = Tag { breed: :lamb, number: 1 }
+  older = Progress { tag, moves: Sheep(tag).pattern, hints_taken: 2, is_spread: true }
+  expect older.best() == 50
+  expect Progress { ..older, is_spread: false }.best() is none
+  expect Progress { ..older, moves: older.moves + [:cut([])] }.best() is none
+
+  var saves = Saves { recent: [older] }
+  saves.record(Progress { tag, hints_taken: 9, best_price: 1 })
+  expect saves.of(tag).best_price == 50
+}

@@ -61,6 +61,8 @@ test "a spoiled word keeps its clue, even if it's spread early, and an undone wo
   tab.click("Undo")
   expect tab.texts(css(".clue"))[0] == "D____" and promises_whole_fleece(tab)
   expect tab.is_visible("Patience 14") and playing.price_of(tab) == 0
+  tab.click("Spread the fleece")
+  expect playing.best_of(tab) == 6
 }
 
 // Cuts words that aren't on the card for as long as there are any in view, with no patience left.

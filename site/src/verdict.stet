@@ -41,6 +41,7 @@ pub view Verdict() {
       <h2 tabindex="-1" autofocus>{@awarded.title}</h2>
       <p>{@awarded.remark}</p>
       <p class="summary"><span class="figures">{figures()}</span>" {takings()}"</p>
+      if game.best_price is some(best) { <p class="best">"Your best is {wording.coins(best)}."</p> }
     </hgroup>
     <Bill/>
     <div class="row">

@@ -226,7 +226,7 @@ test "with no hints taken, the question says nothing of them" {
   expect tab.texts(css(".figures")) == ["0% of the coat, in 0 words, with no hints."]
 }
 
-test "the verdict itemizes the price, and what's shared gives it with par" {
+test "the verdict itemizes the price, and keeps the best after starting over" {
   set_time_limit(120s)
   tab = open_lamb()
   shear_whole_lamb(tab)
@@ -245,6 +245,9 @@ test "the verdict itemizes the price, and what's shared gives it with par" {
   tab.click("Spread the fleece")
   expect bill(tab) == ["Card words +6", "Hints −3"]
   expect summary(tab).ends_with("It fetched 3 coins. Par is 56.")
+  expect tab.texts(css(".best")) == ["Your best is 56 coins."]
+  tab.reload()
+  expect summary(tab).ends_with("It fetched 3 coins. Par is 56.") and playing.best_of(tab) == 56
 }
 
 test "a fleece can fetch a single coin or none, and an empty one has nothing to itemize" {

@@ -45,7 +45,10 @@ pub fn nudge(sheep: Sheep, shearing: Shearing) -> Text? {
   }
 
   if advice.has_a_word(shearing) { return none }
-  if advice.can_cut_more(shearing) { return "No word can be cut from this side, so roll the sheep." }
+  if advice.can_cut_more(shearing) {
+    return "No word can be cut from this side, so roll the sheep."
+  }
+
   ending(shearing.coat.count(:uncut) == 0, shearing.allows(:undo))
 }
 
