@@ -142,6 +142,9 @@ dialog h2 { font-size: 1.35rem }
 .breeds small { font-weight: 400; color: var(--muted-foreground) }
 .breeds p { margin: 0 }
 .breeds button { min-width: 6.9rem }
+.kept { margin: 0; padding: 0; list-style: none }
+.kept li { margin: 0; border-top: 1px solid var(--rule) }
+.kept button { flex-wrap: wrap; justify-content: space-between; gap: 0 0.5rem; width: 100%; height: auto; min-height: 2.75rem; padding-inline: 0.25rem }
 
 /* A narrow window. The message gets a row of its own, since the sheep would move if the bar grew. */
 

@@ -59,7 +59,7 @@ view Page() {
         </section>
       }
     </aside>
-    <Chooser/>
+    <Chooser kept={game.kept_sheep}/>
     <dialog.ConfirmDialog/>
   </main>
 }

@@ -2,7 +2,10 @@
 import locale
 import router
 import widgets/dialog
+import ./saves { Progress }
+import ./sheep
 import ./tag { Breed, Tag, flock_size }
+import ./wording
 
 pub live requested = Tag.parse(router.query("sheep") else "")
 
@@ -28,13 +31,19 @@ table blurb(breed: Breed) -> (Str, Str) {
   :ram  => ("Ram", "The card shows only lengths, and you judge when to roll.")
 }
 
-pub view Chooser() {
+pub view Chooser(kept: List<Progress>) {
   if @is_choosing {
     <dialog.Dialog aria-label="Choose a sheep" on.close={@is_choosing = false}>
       <h2>"Choose a sheep"</h2>
       <ul class="breeds">
         for breed in Breed.all { <Choice breed={breed}/> }
       </ul>
+      if not kept.is_empty() {
+        <h3>"Your sheep"</h3>
+        <ul class="kept">
+          for at, progress in kept key at { <Kept progress={progress}/> }
+        </ul>
+      }
       <footer><button on.click={@is_choosing = false}>"Close"</button></footer>
     </dialog.Dialog>
   }
@@ -51,6 +60,19 @@ view Choice(breed: Breed) {
     <button class="primary" on.click={choose(todays(breed))}>"Today's {breed.name}"</button>
     <button on.click={choose(Tag { breed, number: Random.below(flock_size) + 1 })}>
       "Any {breed.name}"
+    </button>
+  </li>
+}
+
+view Kept(progress: Progress) {
+  tag = progress.tag
+
+  <li>
+    <button class="ghost" on.click={choose(tag)}>
+      <span>"{sheep.name_of(tag)} the {tag.breed.name}, no. {tag.number} "</span>
+      <span class="muted">
+        if progress.best() is some(best) { "best {wording.coins(best)}" } else { "not yet spread" }
+      </span>
     </button>
   </li>
 }

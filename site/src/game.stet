@@ -46,6 +46,7 @@ var news: Text? = none
 // Only part of the save could be replayed. The player is told so until the next trace or move.
 var has_lost_moves = false
 
+pub live kept_sheep = @saves.value.recent
 pub live grid = @shearing.coat.grid
 pub live edge = @grid.tufts().filter(tuft => @shearing.coat.is_on_edge(tuft))
 pub live prospect = Prospect(@sheep, @shearing, @trace.tufts)

@@ -103,4 +103,6 @@ pub fn Sheep.has_on_card(self, stroke: [Tuft]) -> Bool {
   @strokes().any(planned => routes.have_same_tufts(planned, stroke))
 }
 
-pub fn Sheep.name(self) -> Text { names[(@tag.number + 7 * Int(@tag.breed)) % names.size] }
+pub fn name_of(tag: Tag) -> Text { names[(tag.number + 7 * Int(tag.breed)) % names.size] }
+
+pub fn Sheep.name(self) -> Text { name_of(@tag) }
