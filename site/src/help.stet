@@ -29,15 +29,36 @@ view Rules() {
       "alongside the wool that you've cut."
     </Rule>
     <Rule color="#ffdf75" title="Trust the card.">
-      "Its words turn gold, and in order they take off everything. Any other word turns green and "
-      "waits for you to press Cut. It will spoil some of the card, and there's no undo."
+      "Its words turn gold, and earn 1 coin a tuft. In order they take off everything, and pay "
+      "par: 56 for a lamb, 96 for a ewe and 130 for a ram."
+    </Rule>
+    <Rule color="#c5ebb4" title="Or find your own.">
+      "Any other word turns green, and waits for you to press Cut. It earns 3, 6, 10, 15, 21 or 28 "
+      "coins, for three to eight letters, but spoils some of the card. A spoiled word keeps its "
+      "clue, struck out."
     </Rule>
     <Rule color="#b9aa9c" title="Mind the scraps.">
       "If a cut splits the coat, only the largest piece stays on. The wool that you'd lose turns "
-      "brown before you cut."
+      "brown before you cut. Each scrap costs 2 coins."
     </Rule>
     <Rule color="#efe4cd" title="Roll with care.">
       "The coat goes all the way round. Each roll shows a new row, and costs one patience."
+    </Rule>
+    <Rule color="#fffaf0" title="Undo a slip.">
+      "Undo puts your latest word back on the sheep, with its scraps, for one patience. You can go "
+      "all the way back, but rolls are never undone."
+    </Rule>
+    <Rule color="#ffb877" title="Pay for hints.">
+      "Each costs 3 coins, even after you start over."
+    </Rule>
+    <Rule color="#edb92e" title="Spread the fleece.">
+      "At Champion (90%) or better, each patience left earns 1 coin. A whole fleece adds 10 for a "
+      "lamb, 20 for a ewe and 30 for a ram, and no fleece fetches less than 0. If no more words "
+      "can be cut, spreading is final, and the card gives away the words that you missed."
+    </Rule>
+    <Rule color="#4f8fd6" title="Beat your best.">
+      "Each sheep remembers the highest price at which it's been spread, even if you start over. "
+      "New sheep lists your last 30."
     </Rule>
   </ul>
 }

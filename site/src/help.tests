@@ -5,6 +5,7 @@ test "keys don't reach the sheep while the rules are open" with test_tabs {
   tab = open_lamb()
   tab.click("How to play")
   expect tab.is_visible("Take back a letter")
+  expect tab.is_visible("Undo a stroke")
   tab.press("up")
   tab.press("t")
   tab.click("Got it")
