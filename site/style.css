@@ -45,7 +45,7 @@ h1 { font-size: clamp(1.25rem, 4vw, 1.9rem) }
 
 .controls { display: flex; align-items: center; gap: 0.5rem 1rem; min-height: 6rem; padding: 0.5rem 1rem }
 .controls button { min-height: 2.75rem }
-.reading { display: grid; flex: 1; align-content: center; text-align: center }
+.reading { display: grid; flex: 1; align-content: center; height: 5rem; text-align: center }
 .reading strong { font-size: 1.6rem; line-height: 1.2; letter-spacing: 0.14em }
 .reading p { margin: 0; font-size: 1rem; line-height: 1.3; text-wrap: balance }
 .controls button > span { line-height: 1.15; text-align: start }
@@ -136,21 +136,22 @@ dialog h2 { font-size: 1.35rem }
 .rules li { display: flex; gap: 0.75rem; margin: 0 }
 .swatch { flex: none; width: 2rem; height: 2rem; border: 2px solid #0003; border-radius: 50% }
 
+.chooser { width: 32rem }
 .breeds { margin: 0; padding: 0 }
 .breeds li { display: flex; flex-wrap: wrap; align-items: center; gap: 0.5rem; padding: 0.8rem 0; border-top: 1px solid var(--rule) }
 .breeds li > div { flex: 1 1 12rem }
 .breeds small { font-weight: 400; color: var(--muted-foreground) }
 .breeds p { margin: 0 }
 .breeds button { min-width: 6.9rem }
-.kept { margin: 0; padding: 0; list-style: none }
+.kept { max-height: 18.25rem; margin: 0; padding: 0; overflow-y: auto; list-style: none }
 .kept li { margin: 0; border-top: 1px solid var(--rule) }
-.kept button { flex-wrap: wrap; justify-content: space-between; gap: 0 0.5rem; width: 100%; height: auto; min-height: 2.75rem; padding-inline: 0.25rem }
+.kept button { flex-wrap: wrap; justify-content: space-between; gap: 0 0.5rem; width: 100%; height: auto; min-height: 2.75rem; padding: 0.25rem; outline-offset: -2px }
 
 /* A narrow window. The message gets a row of its own, since the sheep would move if the bar grew. */
 
 @media (max-width: 79rem) {
-  .controls { flex-wrap: wrap; justify-content: space-between; align-items: start }
-  .reading { flex-basis: 100%; order: -1; min-height: 4.75rem }
+  .controls { flex-wrap: wrap; justify-content: space-between; align-items: start; gap: 0.5rem }
+  .reading { flex-basis: 100%; order: -1; height: 4.75rem }
 }
 
 /* A phone */
@@ -166,5 +167,6 @@ dialog h2 { font-size: 1.35rem }
   .board { border-inline: none; border-radius: 0 }
   .board > canvas { flex: none; height: min(84vw, 72dvh) }
   .controls { gap: 0.5rem 1rem; padding: 0 0.75rem 0.75rem }
+  .reading { height: auto; min-height: 4.75rem }
   .shears, .rolling { flex: auto }
 }

@@ -151,3 +151,33 @@ test "at any width, the sheep stays where it is when the word about lost moves g
     expect (width, tab.bounding_box(css("#sheep"))) == (width, before)
   }
 }
+
+test "at any width, the sheep stays where it is through a find, a hint, a dead end and an undo" {
+  set_time_limit(120s)
+  tab = open_lamb()
+  for width in [320, 897, 1264, 1265] {
+    tab.resize(width, 700)
+
+    // The last move is refused, which gives the longest way to offer an undo.
+    moves = playing.own_words_on_lamb_3 + [Move.cut([])]
+    playing.save_elsewhere(tab, [Progress { tag: playing.lamb(3), moves }])
+    tab.visit("/?sheep=lamb-3")
+    drag(tab, [34], top_row: 7)
+    expect reading(tab)[0]
+      == "Some saved moves couldn't be replayed. That wool is out of reach. "
+        + "No more words can be cut. Undo a word, or spread the fleece."
+
+    before = tab.bounding_box(css("#sheep"))
+
+    for button in ["Undo", "Undo", "Undo", "Hint"] {
+      tab.click(button)
+      expect (width, tab.bounding_box(css("#sheep"))) == (width, before)
+    }
+
+    tab.visit("/?sheep=lamb-1")
+    playing.spell(tab, "had")
+    expect reading(tab)[1].contains("Careful")
+    expect (width, tab.bounding_box(css("#sheep"))) == (width, before)
+    expect not tab.overflows_horizontally(css("html"))
+  }
+}

@@ -33,7 +33,7 @@ table blurb(breed: Breed) -> (Str, Str) {
 
 pub view Chooser(kept: List<Progress>) {
   if @is_choosing {
-    <dialog.Dialog aria-label="Choose a sheep" on.close={@is_choosing = false}>
+    <dialog.Dialog class="chooser" aria-label="Choose a sheep" on.close={@is_choosing = false}>
       <h2>"Choose a sheep"</h2>
       <ul class="breeds">
         for breed in Breed.all { <Choice breed={breed}/> }
