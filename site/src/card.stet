@@ -32,7 +32,11 @@ pub fn next(sheep: Sheep, shearing: Shearing) -> Entry? {
 }
 
 // Only a word that's been cut is spelled out. If a spoiled one were, an undo would let it be read.
-pub fn Entry.clue(self, letters_given: Int) -> Text {
+pub fn Entry.clue(self, letters_given: Size) -> Text {
+  claim if @status != :cut {
+    every at in letters_given..result.size { result[at] == '_' }
+  }
+
   shown = if @status == :cut { @word.size } else { letters_given }
   @word.first_bytes(shown).upper_ascii().pad_end(@word.size, fill: '_')
 }

@@ -2,11 +2,11 @@
 import ./card
 import ./coat { Coat, Stroke }
 import ./grade
-import ./shearing { Move, Shearing, cuts }
+import ./shearing { Shearing, cuts }
 import ./sheep { Sheep }
 import ./tag { Breed }
 
-pub const scrap_cost = 2
+const scrap_cost = 2
 pub const hint_cost = 3
 
 // What each line of the bill adds. Scraps and hints add less than nothing.
@@ -26,7 +26,7 @@ pub fn earned_by(tufts: Size, is_on_card: Bool) -> Int {
   if is_on_card { tufts } else { tufts * (tufts - 1) / 2 }
 }
 
-pub table whole_fleece_bonus(breed: Breed) -> Int {
+table whole_fleece_bonus(breed: Breed) -> Int {
   :lamb => 10
   :ewe  => 20
   :ram  => 30
@@ -68,7 +68,7 @@ pub fn Price.new(sheep: Sheep, shearing: Shearing, hints_taken: Size) -> Price {
   }
 }
 
-spec fn is_a_card_word(sheep: Sheep, stroke: [Int]) -> Bool {
+spec fn is_a_card_word(sheep: Sheep, stroke: Stroke) -> Bool {
   any planned in cuts(sheep.pattern) { is_permutation(planned, stroke) }
 }
 
@@ -95,13 +95,23 @@ pub proof fn undoing_a_cut_only_costs_patience(
 ) {
   require before.allows(:cut(stroke)) and before.patience > 0
 
-  spec after = played(played(before, :cut(stroke)), :undo)
-  claim after.coat == before.coat and after.patience == before.patience - 1
-  claim card.entries(sheep, after) == card.entries(sheep, before)
-  claim Price(sheep, after, hints_taken).coins() <= Price(sheep, before, hints_taken).coins()
+  claim if cut_and_undone(before, stroke) returns after {
+    after.coat == before.coat and after.patience == before.patience - 1
+  }
+
+  claim if cut_and_undone(before, stroke) returns after
+      and card.entries(sheep, before) returns was {
+    if card.entries(sheep, after) returns now { now == was }
+  }
+
+  claim if cut_and_undone(before, stroke) returns after
+      and Price(sheep, before, hints_taken) returns was {
+    if Price(sheep, after, hints_taken) returns now { now.coins() <= was.coins() }
+  }
 }
 
-fn played(take shearing: Shearing, move: Move) -> Shearing {
-  _ = shearing.play(move)
+fn cut_and_undone(take shearing: Shearing, stroke: Stroke) -> Shearing {
+  _ = shearing.play(:cut(stroke))
+  _ = shearing.play(:undo)
   shearing
 }

@@ -100,6 +100,9 @@ pub fn Saves.record(edit self, progress: Progress) {
   @recent.retain(other => other.tag != progress.tag)
   @recent.insert(0, Progress { ..progress, hints_taken, best_price })
   @recent.truncate(min(@recent.size, most_sheep_kept))
+  prove every tag: Tag {
+    if tag != progress.tag and @find(tag) is some(kept) { identical(kept, (old self).of(tag)) }
+  }
 }
 
 // A visit goes on with a sheep that's half shorn, or else starts today's of the same breed.
