@@ -51,7 +51,7 @@ view Rolling() {
       on.keydown.enter={if event.repeat { event.prevent_default() }}
     >
       <Icon name={icons.undo_2}/>
-      <span>"Undo"<small id="undo-cost">"−1 patience"</small></span>
+      <span>"Undo"<small id="undo-cost">"−{game.shearing.undo_cost()} patience"</small></span>
     </button>
     <p class="patience" class.low={@patience <= 2}>
       <span>"Patience {@patience}"</span>

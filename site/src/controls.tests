@@ -1,5 +1,5 @@
 import test_tabs { css, wait }
-import ./playing { drag, dyed, enter, figures_of, had, open_lamb, reading, shawl, thread }
+import ./playing { drag, dyed, enter, figures_of, had, open_at, open_lamb, reading, shawl, thread }
 
 with test_tabs
 
@@ -101,4 +101,39 @@ test "with no patience there's no undo, and a save that has one anyway loses it"
   tab.reload()
   expect figures_of(tab) == [6, 0, 34, 0, 6]
   expect reading(tab)[0].starts_with("Some saved moves couldn't be replayed.")
+}
+
+test "a sheep with no patience rolls again once it's soothed, in any tab" {
+  tab = open_at("/?sheep=lamb-6")
+  for _ in 0..5 {
+    for button in ["Roll up", "Roll down"] { tab.click(button) }
+  }
+
+  expect tab.is_visible("Patience 0")
+    and tab.is_disabled("Roll up")
+    and tab.is_disabled("Roll down")
+  enter(tab, "banter")
+  expect playing.saved_moves(tab).last() == :cut(playing.banter)
+  expect tab.is_visible("Patience 1") and tab.is_enabled("Roll up") and tab.is_enabled("Roll down")
+  expect tab.count(css(".pip")) == 10 and tab.count(css(".pip.spent")) == 9
+
+  // Taking BANTER back would cost that patience, and one more.
+  tab.press("ctrl+z")
+  expect tab.is_disabled("Undo") and tab.texts(css("#undo-cost")) == ["−2 patience"]
+
+  tab.reload()
+  other = open_at("/?sheep=lamb-6")
+  expect tab.is_visible("Patience 1") and other.is_visible("Patience 1")
+  tab.click("Roll up")
+  expect tab.is_visible("Patience 0") and other.is_visible("Patience 0")
+}
+
+test "cutting a word that soothes and undoing it leaves one patience less, as Undo says" {
+  tab = open_lamb()
+  tab.click("Roll down")
+  enter(tab, "threaten")
+  expect figures_of(tab) == [8, 0, 32, 12, 28] and tab.texts(css("#undo-cost")) == ["−2 patience"]
+  if each(true, false) { tab.reload() }
+  tab.click("Undo")
+  expect figures_of(tab) == [0, 0, 40, 10, 0] and tab.texts(css("#undo-cost")) == ["−1 patience"]
 }

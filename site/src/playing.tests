@@ -26,6 +26,10 @@ pub const shawl: Stroke = [27, 26, 31, 30, 35]
 // This one isn't on the card, and as a first stroke it strands tuft 20.
 pub const had: Stroke = [15, 21, 25]
 
+// Nor are these, which are long enough to soothe. BANTER is on lamb no. 6.
+pub const threaten: Stroke = [20, 15, 16, 22, 23, 17, 13, 18]
+pub const banter: Stroke = [20, 15, 16, 21, 25, 26]
+
 // BUTTE, CUSTARD, BARRING, MOLAR, ROUND and FULCRUM, none of which is on the card. They leave one
 // scrap, and three tufts that make no word.
 pub const own_words_on_lamb_3: List<Move> = [

@@ -86,7 +86,7 @@ pub fn Price.coins(self) -> Size {
   max(@card_words + @own_words + @patience + @whole_fleece + @scraps + @hints, 0)
 }
 
-// Undo is no way to gain anything: not wool, not a word of the card, and not a coin.
+// Undo is no way to gain anything: not wool, not a word of the card, not patience and not a coin.
 pub proof fn undoing_a_cut_only_costs_patience(
   sheep: Sheep,
   before: Shearing,

@@ -26,7 +26,7 @@ test "scraps and hints are taken off, but never below nothing" {
 test "patience is paid for from exactly 90%, and not below it" {
   champion = price_after(lamb(3), own_words_on_lamb_3)
   expect champion
-    == Price { card_words: 0, own_words: 93, patience: 6, whole_fleece: 0, scraps: -2, hints: 0 }
+    == Price { card_words: 0, own_words: 93, patience: 9, whole_fleece: 0, scraps: -2, hints: 0 }
 
   fair = price_after(lamb(3), own_words_on_lamb_3[..own_words_on_lamb_3.size - 1])
   expect fair.patience == 0 and fair.coins() == 70

@@ -10,5 +10,5 @@ import ./shearing { Shearing }
 // a   t   z   z        16  17  18  19
 //   p   e   n   z        20  21  22  23
 pub fn sample(patience: Size = 3) -> Shearing {
-  Shearing(Grid { columns: 4, rows: 6 }, "sheawolroxamcqbsatzzpenz", patience)
+  Shearing(Grid { columns: 4, rows: 6 }, "sheawolroxamcqbsatzzpenz", [], patience)
 }

@@ -1,7 +1,11 @@
-// The rules of play: strokes have to spell words in view, and rolling and undoing cost patience.
+// The rules of play: strokes have to spell words in view, rolling and undoing cost patience, and a
+// long find wins some back.
 import ./coat { Coat, Stroke, borders_the_fleece, winds_through_wool }
 import ./grid { Grid, Tuft, faces_the_shearer, rows_in_view }
+import ./routes { have_same_tufts }
 import ./words
+
+const shortest_soothing_word = 5
 
 // Rolling up moves the wool up the screen, and brings in a row from below.
 pub table Direction | rows: Int {
@@ -16,6 +20,7 @@ pub type Refusal = not_a_path | out_of_view | too_short | not_a_word | away_from
 pub type Shearing {
   pub readonly coat: Coat,
   pub readonly letters: List<u8>,
+  pub readonly card: List<Stroke>,
   pub readonly top_row: Int,
   pub readonly full_patience: Size,
   pub readonly patience: Int,
@@ -23,11 +28,23 @@ pub type Shearing {
 
   // The coat as it was before each of the strokes that stand.
   pub readonly earlier_coats: List<Coat>,
+
+  // Whether each of those strokes soothed the sheep.
+  pub readonly did_soothe: List<Bool>,
 }
   // Every roll and undo has been paid for, and there are never more than the sheep will put up
-  // with.
-  claim @patience >= 0
-  claim @patience == @full_patience - rolls(@moves, :up) - rolls(@moves, :down) - undos(@moves)
+  // with. Only a stroke that stands has won any back, and never beyond what the sheep started with.
+  claim 0 <= @patience <= @full_patience
+  claim @patience
+    == @full_patience
+      - rolls(@moves, :up)
+      - rolls(@moves, :down)
+      - undos(@moves)
+      + @did_soothe.count(soothed => soothed)
+  claim @did_soothe.size == @coat.strokes.size
+  claim every at, soothed in @did_soothe {
+    if soothed { is_a_long_find(@card, @coat.strokes[at]) }
+  }
   // The view has turned by those rolls, a row for each, and by nothing else.
   claim @top_row == @coat.grid.rows - 5 + rolls(@moves, :up) - rolls(@moves, :down)
   // The moves, which are all that's saved, have every stroke that stands.
@@ -59,25 +76,37 @@ spec fn standing(moves: [Move]) -> [Stroke] {
   }
 }
 
+pub spec fn is_a_long_find(card: [Stroke], stroke: [Tuft]) -> Bool {
+  stroke.size >= 5 and every planned in card { not is_permutation(planned, stroke) }
+}
+
+// The patience that an undo needs: one, and one more if the stroke that it takes back won one.
+spec fn needed_to_undo(shearing: Shearing) -> Int {
+  if shearing.did_soothe.last() == true { 2 } else { 1 }
+}
+
 pub fn count_rolls(moves: [Move]) -> Int { moves.count(move => move is :roll(_)) }
 
 // A sheep starts on its feet, with the seam under its belly, just below the rows in view.
 pub fn first_top_row(grid: Grid) -> Int { grid.rows - rows_in_view }
 
-pub fn Shearing.new(grid: Grid, letters: [u8], patience: Size) -> Shearing {
+pub fn Shearing.new(grid: Grid, letters: [u8], card: [Stroke], patience: Size) -> Shearing {
   require letters.size == grid.size()
   claim result.coat.grid == grid and result.letters == letters and result.patience == patience
+  claim result.card == card
   claim result.moves.is_empty() and every wool in result.coat.wool { wool == :uncut }
 
   top_row = first_top_row(grid)
   Shearing {
     coat: Coat(grid),
     letters,
+    card,
     top_row,
     full_patience: patience,
     patience,
     moves: [],
     earlier_coats: [],
+    did_soothe: [],
   }
 }
 
@@ -108,11 +137,30 @@ pub fn Shearing.refusal(self, stroke: [Tuft]) -> Refusal? {
   none
 }
 
+// A stroke is on the card if it takes the very tufts of a word that is, in any order.
+pub fn Shearing.has_on_card(self, stroke: [Tuft]) -> Bool {
+  claim result == any planned in @card { is_permutation(planned, stroke) }
+
+  @card.any(planned => have_same_tufts(planned, stroke))
+}
+
+// Whether cutting a stroke would win back one patience.
+pub fn Shearing.is_soothed_by(self, stroke: [Tuft]) -> Bool {
+  claim result == (is_a_long_find(@card, stroke) and @patience < @full_patience)
+
+  @patience < @full_patience and stroke.size >= shortest_soothing_word and not @has_on_card(stroke)
+}
+
+// An undone stroke counts as never cut, so any patience that it won has to be given back too.
+pub fn Shearing.undo_cost(self) -> Int {
+  if @did_soothe.last() == true { 2 } else { 1 }
+}
+
 pub fn Shearing.allows(self, move: Move) -> Bool {
   match move {
     :cut(stroke) => @refusal(stroke) is none
     :roll(_) => @patience > 0
-    :undo => @patience > 0 and not @coat.strokes.is_empty()
+    :undo => @patience >= @undo_cost() and not @coat.strokes.is_empty()
   }
 }
 
@@ -121,40 +169,47 @@ pub fn Shearing.play(edit self, move: Move) -> Bool {
   claim result == match move {
     :cut(stroke) => is_fair(old self, stroke)
     :roll(_) => old @patience > 0
-    :undo => old @patience > 0 and old @coat.strokes.size > 0
+    :undo => old @patience >= needed_to_undo(old self) and old @coat.strokes.size > 0
   }
 
   claim if result { @moves == old @moves + [move] } else { identical(self, old self) }
-  claim @letters == old @letters and @full_patience == old @full_patience
+  claim @letters == old @letters and @card == old @card and @full_patience == old @full_patience
 
-  // A cut takes just its stroke, and costs nothing.
+  // A cut takes just its stroke. A long find wins back one patience, if any has been lost.
   claim if result and move is :cut(stroke) {
+    soothes = is_a_long_find(@card, stroke) and old @patience < @full_patience
     @coat == (old @coat).after(stroke)
       and @earlier_coats == old @earlier_coats + [old @coat]
       and @top_row == old @top_row
-      and @patience == old @patience
+      and @did_soothe == old @did_soothe + [soothes]
+      and @patience == old @patience + if soothes { 1 } else { 0 }
   }
 
   // A roll costs one patience, turns the sheep by one row, and leaves the wool alone.
   claim if result and move is :roll(direction) {
     @coat == old @coat
       and @earlier_coats == old @earlier_coats
+      and @did_soothe == old @did_soothe
       and @patience == old @patience - 1
       and @top_row == old @top_row + if direction == :up { 1 } else { -1 }
   }
 
-  // An undo costs one patience, brings back the coat from before the latest stroke that stands, and
-  // leaves the view alone.
+  // An undo brings back the coat from before the latest stroke that stands, and leaves the view
+  // alone. It costs one patience, and takes back any that the stroke won.
   claim if result and move == :undo {
     @earlier_coats + [@coat] == old @earlier_coats
       and @coat.strokes == (old @coat.strokes)[..old @coat.strokes.size - 1]
-      and @patience == old @patience - 1
+      and @did_soothe == (old @did_soothe)[..old @did_soothe.size - 1]
+      and @patience == old @patience - needed_to_undo(old self)
       and @top_row == old @top_row
   }
 
   if not @allows(move) { return false }
   match move {
     :cut(stroke) => {
+      soothes = @is_soothed_by(stroke)
+      if soothes { @patience += 1 }
+      @did_soothe.push(soothes)
       @earlier_coats.push(@coat)
       @coat = @coat.after(stroke)
     }
@@ -163,8 +218,9 @@ pub fn Shearing.play(edit self, move: Move) -> Bool {
       @patience -= 1
     }
     :undo => {
+      @patience -= @undo_cost()
+      _ = @did_soothe.pop()
       @coat = @earlier_coats.pop() else panic("each stroke has an earlier coat")
-      @patience -= 1
     }
   }
 
@@ -197,18 +253,20 @@ pub fn Shearing.as_far_as_allowed(take self, moves: [Move]) -> Shearing {
     match next {
       :cut(stroke) => not is_fair(result, stroke)
       :roll(_) => result.patience == 0
-      :undo => result.patience == 0 or result.coat.strokes.is_empty()
+      :undo => result.patience < needed_to_undo(result) or result.coat.strokes.is_empty()
     }
   }
 
   claim result.coat.grid == old @coat.grid
     and result.letters == old @letters
+    and result.card == old @card
     and result.full_patience == old @full_patience
 
   for at, move in moves {
     invariant @moves == old @moves + moves[..at]
     invariant @coat.grid == old @coat.grid
       and @letters == old @letters
+      and @card == old @card
       and @full_patience == old @full_patience
 
     if not @play(move) { break }
@@ -226,6 +284,7 @@ pub fn Shearing.after(take self, moves: [Move]) -> Shearing? {
     end.moves == old @moves + moves
       and end.coat.grid == old @coat.grid
       and end.letters == old @letters
+      and end.card == old @card
       and end.full_patience == old @full_patience
   }
 

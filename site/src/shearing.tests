@@ -1,6 +1,9 @@
 import random
 import ./advice
+import ./playing { banter, lamb, threaten }
 import ./samples { sample }
+import ./sheep { Sheep }
+import ./tag { Number, Tag }
 
 const wool: Stroke = [4, 8, 5, 6]
 const cat: Stroke = [12, 16, 17]
@@ -84,6 +87,7 @@ test "after any cuts, rolls and undos, the coat is what the standing strokes alo
   seed: u32,
 ) {
   var played = sample(patience: 30), rng = random.new(seed), strokes = List<Stroke>()
+  var soothed = List<Bool>()
   while played.patience > 0 {
     var choices: List<Move> = [:undo, :undo, :roll(:up), :roll(:down)]
     choices.extend(rng.sample(advice.cuttable(played), 4).map(stroke => Move.cut(stroke)))
@@ -91,10 +95,12 @@ test "after any cuts, rolls and undos, the coat is what the standing strokes alo
     is_allowed = match move {
       :cut(stroke) => {
         strokes.push(stroke)
+        soothed.push(stroke.size >= 5 and played.patience < 30)
         true
       }
       :roll(_) => true
-      :undo => strokes.pop() is not none
+      :undo if soothed.last() == true and played.patience == 1 => false
+      :undo => soothed.pop() is not none and strokes.pop() is not none
     }
 
     expect played.play(move) == is_allowed
@@ -104,4 +110,69 @@ test "after any cuts, rolls and undos, the coat is what the standing strokes alo
   }
 
   expect sample(patience: 30).after(played.moves) == played
+}
+
+fn patience_after(tag: Tag, moves: [Move]) -> Int? { Sheep(tag).unshorn.after(moves)?.patience }
+
+fn up_and_down(times: Size) -> List<Move> {
+  List.filled_by(2 * times, at => Move.roll(if at % 2 == 0 { :up } else { :down }))
+}
+
+test "a long find soothes, but not while the sheep has all its patience" {
+  expect patience_after(lamb(1), [:roll(:down), :cut(threaten)]) == 12
+  expect patience_after(lamb(6), [:cut(banter)]) == 10
+  expect patience_after(lamb(6), [:cut(banter), :roll(:up)]) == 9
+}
+
+test "a find of four letters doesn't soothe, and nor does a stroke on the card" {
+  // These are PLOD, and WARTS through the tufts of the card's STRAW.
+  expect patience_after(Tag { breed: :ewe, number: 1 }, up_and_down(1) + [:cut([57, 63, 56, 49])])
+    == 14
+
+  expect patience_after(lamb(12), up_and_down(1) + [:cut([15, 20, 25, 30, 35])])
+    == patience_after(lamb(12), up_and_down(1))
+
+  expect patience_after(lamb(1), Sheep(lamb(1)).pattern) == 6
+}
+
+test "undoing a find takes back just the patience that it won, and needs enough for that" {
+  expect patience_after(lamb(6), up_and_down(1) + [:cut(banter), :undo]) == 7
+  expect patience_after(lamb(6), [:cut(banter), :roll(:up), :undo]) == 8
+  expect patience_after(lamb(6), up_and_down(4) + [:cut(banter), :roll(:up), :undo]) == 0
+  expect patience_after(lamb(6), up_and_down(5) + [:cut(banter), :undo]) is none
+}
+
+test "after any cuts, rolls and undos, patience is what a plain model says" (
+  number: Number,
+  seed: u32,
+) {
+  set_time_limit(120s)
+  sheep = Sheep(lamb(number))
+  card = sheep.strokes().map(stroke => stroke.sorted())
+  var played = copy sheep.unshorn, rng = random.new(seed)
+  var patience = sheep.unshorn.patience, won = List<Int>()
+  for _ in 0..20 {
+    strokes = advice.cuttable(played)
+    long = strokes.filter(stroke => stroke.size >= 5)
+    var choices: List<Move> = [:undo, :undo, :roll(:up), :roll(:down)]
+    choices.extend((rng.sample(strokes, 1) + rng.sample(long, 3)).map(stroke => Move.cut(stroke)))
+    move = choices[rng.below(choices.size)]
+    change = match move {
+      :cut(stroke) if stroke.size < 5 or card.has(stroke.sorted()) => 0
+      :cut(_) => min(sheep.unshorn.patience - patience, 1)
+      :roll(_) => -1
+      :undo => -1 - (won.last() else 0)
+    }
+
+    is_allowed = patience + change >= 0 and not (move == :undo and won.is_empty())
+    expect played.play(move) == is_allowed
+    if not is_allowed { continue }
+
+    patience += change
+    if move is :cut(_) { won.push(change) }
+    if move == :undo { _ = won.pop() }
+    expect played.patience == patience
+  }
+
+  expect sheep.unshorn.after(played.moves) == played
 }

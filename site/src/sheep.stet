@@ -23,6 +23,7 @@ pub type Sheep {
   // It starts with its breed's full coat, and hasn't been rolled.
   claim @unshorn.coat.grid == Grid { columns: @tag.breed.columns, rows: @tag.breed.rows }
   claim @unshorn.moves.is_empty() and every wool in @unshorn.coat.wool { wool == :uncut }
+  claim @unshorn.card == cuts(@pattern)
   // It has all its patience, which is enough for the pattern with some to spare.
   claim @unshorn.patience == @unshorn.full_patience
   claim @unshorn.patience
@@ -52,8 +53,9 @@ pub fn Sheep.new(tag: Tag) -> Sheep {
 fn attempt(tag: Tag, theme: Theme, edit rng: Rng) -> Sheep? {
   grid = tag.breed.grid()
   moves = try pattern.carve(grid, edit rng)
-  letters = try lettering(grid, strokes_of(moves), theme, edit rng)
-  unshorn = Shearing(grid, letters, count_rolls(moves) + tag.breed.spare_patience)
+  card = strokes_of(moves)
+  letters = try lettering(grid, card, theme, edit rng)
+  unshorn = Shearing(grid, letters, card, count_rolls(moves) + tag.breed.spare_patience)
   if not gives_whole_fleece(unshorn, moves) { return none }
   Sheep { tag, theme: theme.title, unshorn, pattern: moves }
 }
@@ -96,11 +98,10 @@ pub fn Sheep.strokes(self) -> List<Stroke> {
   strokes_of(@pattern)
 }
 
-// A stroke is on the card if it takes the very tufts of a word that is, in any order.
 pub fn Sheep.has_on_card(self, stroke: [Tuft]) -> Bool {
   claim result == any planned in cuts(@pattern) { is_permutation(planned, stroke) }
 
-  @strokes().any(planned => routes.have_same_tufts(planned, stroke))
+  @unshorn.has_on_card(stroke)
 }
 
 pub fn name_of(tag: Tag) -> Text { names[(tag.number + 7 * Int(tag.breed)) % names.size] }

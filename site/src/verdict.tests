@@ -285,19 +285,19 @@ test "with no more words to cut, the player can undo, or else spread the fleece 
     }
   }
 
-  expect playing.figures_of(tab) == [36, 1, 3, 6, 97]
+  expect playing.figures_of(tab) == [36, 1, 3, 9, 100]
   expect reading(tab)[0].ends_with("No more words can be cut. Undo a word, or spread the fleece.")
   tab.click("Undo")
-  expect playing.figures_of(tab) == [29, 1, 10, 5, 70]
+  expect playing.figures_of(tab) == [29, 1, 10, 7, 70]
 
   drag(tab, [4, 38, 3, 8, 9, 14, 18], top_row: top_row)
   tab.click("Cut")
   tab.click("Spread the fleece")
   expect tab.texts(css(".verdict h2")) == ["Champion"] and not tab.is_visible("Keep shearing")
   expect summary(tab)
-    == "90% of the coat, in 6 words, with no hints. It fetched 96 coins. Par is 56."
+    == "90% of the coat, in 6 words, with no hints. It fetched 99 coins. Par is 56."
 
-  expect bill(tab) == ["Your own words +93", "Patience left +5", "Scraps −2"]
+  expect bill(tab) == ["Your own words +93", "Patience left +8", "Scraps −2"]
 }
 
 test "a bare sheep with scraps waits for as long as a stroke can be undone" {
