@@ -27,7 +27,7 @@ test "each roll costs patience, and a sheep with none can be shorn but not rolle
   for _ in 0..5 { tab.click("Roll down") }
   for _ in 0..6 { tab.click("Roll up") }
   expect tab.is_disabled("Roll up") and tab.is_disabled("Roll down")
-  expect reading(tab) == ["Clover has had enough, and won't roll again."]
+  expect reading(tab) == ["Clover has had enough of rolling."]
 
   wait(2s)
   drag(tab, thread)
@@ -93,6 +93,8 @@ test "with no patience there's no undo, and a save that has one anyway loses it"
   for _ in 0..11 { tab.click("Roll up") }
   tab.click("Undo")
   expect figures_of(tab) == [6, 0, 34, 0, 6] and tab.is_disabled("Undo")
+  expect reading(tab)[0]
+    .starts_with("SHAWL is back on the sheep. Clover has had enough of rolling.")
   saved = tab.stored(:local, "saves") else ""
   tab.press("ctrl+z")
   expect figures_of(tab) == [6, 0, 34, 0, 6] and tab.stored(:local, "saves") == saved
@@ -112,6 +114,7 @@ test "a sheep with no patience rolls again once it's soothed, in any tab" {
   expect tab.is_visible("Patience 0")
     and tab.is_disabled("Roll up")
     and tab.is_disabled("Roll down")
+  expect reading(tab)[0].starts_with("Parsnip has had enough of rolling.")
   enter(tab, "banter")
   expect playing.saved_moves(tab).last() == :cut(playing.banter)
   expect tab.is_visible("Patience 1") and tab.is_enabled("Roll up") and tab.is_enabled("Roll down")

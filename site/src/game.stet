@@ -69,7 +69,10 @@ pub fn message() -> Text {
     return "Those letters don't join up on this side of the sheep."
   }
 
-  if not @trace.tufts.is_empty() { return @news else wording.before_cut(@prospect) }
+  if not @trace.tufts.is_empty() {
+    return @news else wording.before_cut(@prospect, @sheep.name())
+  }
+
   loss: Text? = if @has_lost_moves { "Some saved moves couldn't be replayed." } else { none }
   sentences = [loss, @news, @nudge].filter_map(sentence => sentence)
   if sentences.is_empty() { wording.invitation(@shearing.coat) } else { sentences.join(" ") }
@@ -123,7 +126,7 @@ pub fn release() {
   if @prospect.is_sure() and gesture != :second_tap {
     cut()
   } else if gesture == :drag and not @prospect.can_cut() {
-    @news = wording.before_cut(@prospect)
+    @news = wording.before_cut(@prospect, @sheep.name())
     @trace = Trace()
   }
 }
@@ -140,7 +143,7 @@ fn play(move: Move) -> Bool {
 pub fn cut() {
   outcome = copy @prospect
   if not play(:cut(@trace.tufts)) { return }
-  @news = wording.after_cut(outcome)
+  @news = wording.after_cut(outcome, @sheep.name())
   sound.snip(outcome.word.size)
   @fresh_scraps = outcome.stranded
 }
@@ -148,15 +151,14 @@ pub fn cut() {
 pub fn roll(direction: Direction) {
   if not play(:roll(direction)) { return }
   sound.bleat(@shearing.temper())
-  if @shearing.patience == 0 {
-    @news = "{@sheep.name()} has had enough, and won't roll again."
-  }
+  if @shearing.patience == 0 { @news = wording.out_of_patience(@sheep.name()) }
 }
 
 pub fn undo() {
   stroke = copy @shearing.coat.strokes.last() else return
   if not play(:undo) { return }
-  @news = "{@shearing.spelling(stroke).upper_ascii()} is back on the sheep."
+  protest = if @shearing.patience == 0 { " {wording.out_of_patience(@sheep.name())}" } else { "" }
+  @news = "{@shearing.spelling(stroke).upper_ascii()} is back on the sheep.{protest}"
   sound.bleat(@shearing.temper())
 }
 

@@ -11,6 +11,7 @@ pub data Prospect {
   refusal: Refusal? = none,
   is_planned: Bool = false,
   stranded: List<Tuft> = [],
+  soothes: Bool = false,
 }
 
 pub fn Prospect.new(sheep: Sheep, shearing: Shearing, stroke: [Tuft]) -> Prospect {
@@ -27,10 +28,14 @@ pub fn Prospect.new(sheep: Sheep, shearing: Shearing, stroke: [Tuft]) -> Prospec
     }
   }
 
+  // Soothing is promised exactly when the cut would win back patience.
+  claim result.soothes == (result.refusal is none and shearing.is_soothed_by(stroke))
+
   word = shearing.spelling(stroke)
   is_planned = sheep.has_on_card(stroke)
   if shearing.refusal(stroke) is some(refusal) { return Prospect { word, is_planned, refusal } }
-  Prospect { word, is_planned, stranded: shearing.coat.stranded_by(stroke) }
+  stranded = shearing.coat.stranded_by(stroke)
+  Prospect { word, is_planned, stranded, soothes: shearing.is_soothed_by(stroke) }
 }
 
 pub fn Prospect.can_cut(self) -> Bool { @refusal is none }

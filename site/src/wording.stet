@@ -7,14 +7,16 @@ import ./prospect { Prospect }
 import ./shearing { Move, Refusal, Shearing }
 import ./sheep { Sheep }
 
-pub fn before_cut(prospect: Prospect) -> Text {
+pub fn before_cut(prospect: Prospect, name: Str) -> Text {
   if prospect.refusal == :away_from_edge and prospect.is_planned {
     return "That's on the card, but the edge hasn't reached it yet."
   }
 
   if prospect.refusal is some(refusal) { return reason(refusal) }
   greeting = if prospect.is_planned { "That's on the card!" } else { "A find of your own!" }
-  offer = "{greeting} It earns {coins(price.earned_by(prospect.word.size, prospect.is_planned))}."
+  earned = coins(price.earned_by(prospect.word.size, prospect.is_planned))
+  soothing = if prospect.soothes { ", and soothes {name}" } else { "" }
+  offer = "{greeting} It earns {earned}{soothing}."
   if prospect.stranded.is_empty() {
     return if prospect.is_planned { offer } else { "{offer} Press Cut to take it." }
   }
@@ -32,11 +34,14 @@ pub table reason(refusal: Refusal) -> Str {
   :away_from_edge => "A word has to use at least two blue tufts."
 }
 
-pub fn after_cut(prospect: Prospect) -> Text {
+pub fn after_cut(prospect: Prospect, name: Str) -> Text {
   word = prospect.word.upper_ascii()
-  if prospect.stranded.is_empty() { return "{word} came away cleanly." }
-  "{word} left {prospect.stranded.size.with_noun("scrap", "scraps")}."
+  soothing = if prospect.soothes { " {name} is soothed." } else { "" }
+  if prospect.stranded.is_empty() { return "{word} came away cleanly.{soothing}" }
+  "{word} left {prospect.stranded.size.with_noun("scrap", "scraps")}.{soothing}"
 }
+
+pub fn out_of_patience(name: Str) -> Text { "{name} has had enough of rolling." }
 
 // What the player should do next, if it's something other than tracing a word.
 pub fn nudge(sheep: Sheep, shearing: Shearing) -> Text? {

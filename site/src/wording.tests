@@ -1,3 +1,5 @@
+import test_tabs { css, wait }
+import ./playing { drag, enter, figures_of, open_at, open_lamb, reading, spell }
 import ./tag { Tag }
 
 fn nudge_after(sheep: Sheep, moves: [Move]) -> Text? {
@@ -26,4 +28,76 @@ test "with no word in view, the advice is to roll, or to stop once patience has 
   expect nudge_after(lamb, moves) == "No word can be cut from this side, so roll the sheep."
   moves.extend([:roll(:up), :roll(:down)])
   expect nudge_after(lamb, moves) == "No more words can be cut, so spread the fleece."
+}
+
+test "a find that soothes says so before and after the cut" with test_tabs {
+  tab = open_lamb()
+  tab.click("Roll down")
+  wait(2s)
+  drag(tab, playing.threaten, top_row: 2)
+  expect reading(tab) == [
+    "THREATEN",
+    "A find of your own! It earns 28 coins, and soothes Clover. Press Cut to take it.",
+  ]
+  expect tab.is_visible("Patience 11") and tab.count(css(".pip.spent")) == 1
+
+  tab.click("Cut")
+  expect figures_of(tab) == [8, 0, 32, 12, 28] and tab.count(css(".pip.spent")) == 0
+  expect reading(tab)[0].starts_with("THREATEN came away cleanly. Clover is soothed.")
+}
+
+test "nothing is said of soothing while the sheep has all its patience" with test_tabs {
+  tab = open_at("/?sheep=lamb-6")
+  drag(tab, playing.banter)
+  expect reading(tab) == ["BANTER", "A find of your own! It earns 15 coins. Press Cut to take it."]
+  tab.click("Cut")
+  expect tab.is_visible("Patience 10") and not reading(tab)[0].contains("sooth")
+  tab.click("Roll up")
+  expect tab.is_visible("Patience 9")
+}
+
+test "nor of a short find, or a long word on the card" with test_tabs {
+  (sheep, word, patience, offer) = each(
+    ("ewe-1", "plod", 14, "A find of your own! It earns 6 coins. Press Cut to take it."),
+    ("lamb-1", "thread", 10, "That's on the card! It earns 6 coins."),
+  )
+
+  tab = open_at("/?sheep={sheep}")
+  for button in ["Roll up", "Roll down"] { tab.click(button) }
+  spell(tab, word)
+  expect reading(tab)[1] == offer
+  tab.press("enter")
+  expect tab.is_visible("Patience {patience}")
+  advised = if word == "plod" { " Roll up for the next word on the card." } else { "" }
+  expect reading(tab) == ["{word.upper_ascii()} came away cleanly.{advised}"]
+}
+
+test "a find that leaves scraps soothes too, and the patience is paid for" with test_tabs {
+  set_time_limit(120s)
+  tab = open_at("/?sheep=lamb-3")
+  var top_row = 3, patience = List<Int>()
+  for move in playing.own_words_on_lamb_3 {
+    :cut(stroke) = move else {
+      tab.click("Roll up")
+      top_row += 1
+      continue
+    }
+
+    wait(1s)
+    drag(tab, stroke, top_row: top_row)
+    [word, offer] = reading(tab) else panic("a traced word has a message")
+    tab.click("Cut")
+    patience.push(figures_of(tab)[3])
+    if word == "ROUND" {
+      expect offer
+        == "A find of your own! It earns 10 coins, and soothes Nutmeg. "
+          + "Careful: this would leave 1 scrap."
+      expect reading(tab)[0].starts_with("ROUND left 1 scrap. Nutmeg is soothed.")
+    }
+  }
+
+  expect patience == [10, 10, 10, 8, 9, 9]
+  tab.click("Spread the fleece")
+  expect playing.summary(tab).ends_with("It fetched 100 coins. Par is 56.")
+  expect playing.bill(tab) == ["Your own words +93", "Patience left +9", "Scraps −2"]
 }
