@@ -91,3 +91,27 @@ test "a full list fits a small phone" {
   tab.click(css(".kept button", showing: "no. 9970"))
   expect tab.address() == "/?sheep=lamb-9970"
 }
+
+// This is written out as it was saved before there was soothing. Three of its words now soothe.
+const save_without_soothing = """
+  \{"recent":[\{"tag":\{"breed":"lamb","number":3},"moves":[\{"cut":[15,20,25,21,16]},
+  \{"cut":[30,35,31,26,27,22,17]},\{"cut":[19,24,23,28,33,32,37]},\{"roll":"up"},\{"roll":"up"},
+  \{"roll":"up"},\{"cut":[10,11,5,0,1]},\{"cut":[13,7,12,6,2]},\{"roll":"up"},
+  \{"cut":[4,38,3,8,9,14,18]}],"hints_taken":0,"has_hint":false,"is_spread":true,"best_price":97}]}
+  """
+
+test "a save from before soothing that now fetches more has that price as its best" {
+  nutmeg = "Nutmeg the lamb, no. 3 best 100 coins"
+  tab = open_with(save_without_soothing, "/?sheep=lamb-1")
+  expect listed(tab) == [nutmeg]
+  tab.visit("/?sheep=lamb-3")
+  expect playing.summary(tab).contains("It fetched 100 coins.") and best_of(tab) == 100
+  expect listed(tab) == [nutmeg] and tab.stored(:local, "saves") == save_without_soothing
+
+  for button in ["Start over", "Discard the fleece"] { tab.click(button) }
+  expect tab.is_visible("Patience 10") and listed(tab) == [nutmeg]
+  tab.reload()
+  expect tab.is_visible("Patience 10") and listed(tab) == [nutmeg]
+  tab.click("Spread the fleece")
+  expect best_of(tab) == 100
+}

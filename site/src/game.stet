@@ -235,7 +235,7 @@ fn resume(saved: Progress) {
 // If the save has been dropped or can't be played in full, the game on the screen is kept.
 fn follow_other_tab() {
   saved = @saves.value.find(@sheep.tag) else return
-  has_changed = Progress { ..saved, best_price: @best_price } != progress()
+  has_changed = Progress { ..saved, best_price: @best_price, is_priced: false } != progress()
   if has_changed and @sheep.unshorn.after(saved.moves) is not none { resume(saved) }
   count_what_is_saved()
 }

@@ -15,18 +15,24 @@ pub data Progress {
   has_hint: Bool = false,
   is_spread: Bool = false,
   best_price: Size? = none,
+
+  // The best price already counts this spread, soothing and all. Pricing it again means building
+  // the sheep, which is too slow to do for a whole list of them.
+  is_priced: Bool = false,
 }
 
 pub Progress is Json
 
-// The highest price at which the sheep has been spread. A save from before there were prices has
-// none written in it, but counts at its price if it opens spread.
+// The highest price at which the sheep has been spread. A save from before there were prices, or
+// before there was soothing, counts at what it fetches now if it opens spread.
 pub fn Progress.best(self) -> Size? {
-  claim if @best_price is not none or not @is_spread { result == @best_price }
+  claim is_at_least(result, @best_price)
+  claim if @is_priced or not @is_spread { result == @best_price }
 
-  if @best_price is not none or not @is_spread { return @best_price }
+  if @is_priced or not @is_spread { return @best_price }
   sheep = Sheep(@tag)
-  Price(sheep, try sheep.unshorn.after(@moves), @hints_taken).coins()
+  shorn = sheep.unshorn.after(@moves) else return @best_price
+  higher(@best_price, Price(sheep, shorn, @hints_taken).coins())
 }
 
 pub fn higher(one: Size?, other: Size?) -> Size? {
@@ -78,7 +84,12 @@ pub fn Saves.of(self, tag: Tag) -> Progress {
 pub fn Saves.record(edit self, progress: Progress) {
   spec most_hints = max(progress.hints_taken, (old self).of(progress.tag).hints_taken)
   spec best = higher(progress.best(), (old self).of(progress.tag).best())
-  claim @of(progress.tag) == Progress { ..progress, hints_taken: most_hints, best_price: best }
+  claim @of(progress.tag) == Progress {
+    ..progress,
+    hints_taken: most_hints,
+    best_price: best,
+    is_priced: progress.is_spread,
+  }
 
   // Whatever is recorded, no sheep that's kept has fewer hints than it had.
   claim every tag: Tag {
@@ -98,7 +109,7 @@ pub fn Saves.record(edit self, progress: Progress) {
   hints_taken = max(progress.hints_taken, earlier.hints_taken)
   best_price = higher(progress.best(), earlier.best())
   @recent.retain(other => other.tag != progress.tag)
-  @recent.insert(0, Progress { ..progress, hints_taken, best_price })
+  @recent.insert(0, Progress { ..progress, hints_taken, best_price, is_priced: progress.is_spread })
   @recent.truncate(min(@recent.size, most_sheep_kept))
   prove every tag: Tag {
     if tag != progress.tag and @find(tag) is some(kept) { identical(kept, (old self).of(tag)) }

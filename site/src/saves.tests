@@ -1,3 +1,5 @@
+import ./playing { lamb, own_words_on_lamb_3 }
+
 test "each sheep is kept once, and the one played longest ago is forgotten first" {
   var saves = Saves {}
   for number in 2..=31 {
@@ -48,4 +50,17 @@ test "an older save counts at its price only if it opens spread, and recording k
   var saves = Saves { recent: [older] }
   saves.record(Progress { tag, hints_taken: 9, best_price: 1 })
   expect saves.of(tag).best_price == 50
+}
+
+test "a save from before soothing raises its best only if it opens spread and now fetches more" {
+  older = Progress { tag: lamb(3), moves: own_words_on_lamb_3, is_spread: true, best_price: 97 }
+  expect older.best() == 100
+  expect Progress { ..older, best_price: 120 }.best() == 120
+  expect Progress { ..older, hints_taken: 2 }.best() == 97
+  expect Progress { ..older, is_spread: false }.best() == 97
+  expect Progress { ..older, moves: older.moves + [:cut([])] }.best() == 97
+
+  var saves = Saves {}
+  saves.record(older)
+  expect saves.of(lamb(3)) == Progress { ..older, best_price: 100, is_priced: true }
 }
