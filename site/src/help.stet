@@ -44,9 +44,13 @@ view Rules() {
     <Rule color="#efe4cd" title="Roll with care.">
       "The coat goes all the way round. Each roll shows a new row, and costs one patience."
     </Rule>
+    <Rule color="#5aa457" title="Soothe the sheep.">
+      "A word of your own, of five letters or more, wins back one patience, even if it leaves "
+      "scraps. The card's words never do, and a sheep can't have more than it started with."
+    </Rule>
     <Rule color="#fffaf0" title="Undo a slip.">
-      "Undo puts your latest word back on the sheep, with its scraps, for one patience. You can go "
-      "all the way back, but rolls are never undone."
+      "Undo puts your latest word back on the sheep, with its scraps, for one patience, or two if "
+      "the word soothed it. You can go all the way back, but rolls are never undone."
     </Rule>
     <Rule color="#ffb877" title="Pay for hints.">
       "Each costs 3 coins, even after you start over."

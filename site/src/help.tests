@@ -6,6 +6,7 @@ test "keys don't reach the sheep while the rules are open" with test_tabs {
   tab.click("How to play")
   expect tab.is_visible("Take back a letter")
   expect tab.is_visible("Undo a stroke")
+  expect tab.is_visible("Soothe the sheep.")
   tab.press("up")
   tab.press("t")
   tab.click("Got it")
