@@ -45,7 +45,7 @@ h1 { font-size: clamp(1.25rem, 4vw, 1.9rem) }
 
 .controls { display: flex; align-items: center; gap: 0.5rem 1rem; min-height: 6rem; padding: 0.5rem 1rem }
 .controls button { min-height: 2.75rem }
-.reading { display: grid; flex: 1; align-content: center; height: 5rem; text-align: center }
+.reading { display: grid; flex: 1; align-content: center; height: 6rem; text-align: center }
 .reading strong { font-size: 1.6rem; line-height: 1.2; letter-spacing: 0.14em }
 .reading p { margin: 0; font-size: 1rem; line-height: 1.3; text-wrap: balance }
 .controls button > span { line-height: 1.15; text-align: start }
@@ -169,4 +169,10 @@ dialog h2 { font-size: 1.35rem }
   .controls { gap: 0.5rem 1rem; padding: 0 0.75rem 0.75rem }
   .reading { height: auto; min-height: 4.75rem }
   .shears, .rolling { flex: auto }
+}
+
+/* A small phone, where the offer of a word that soothes takes three lines. */
+
+@media (max-width: 26rem) {
+  .reading { min-height: 6rem }
 }

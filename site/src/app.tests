@@ -181,3 +181,23 @@ test "at any width, the sheep stays where it is through a find, a hint, a dead e
     expect not tab.overflows_horizontally(css("html"))
   }
 }
+
+test "at any width, the longest offer fits its place, and moves neither the sheep nor Cut" {
+  set_time_limit(120s)
+  tab = playing.open_at("/?sheep=lamb-2819")
+  for button in ["Roll up", "Roll down"] { tab.click(button) }
+  for width in [320, 360, 390, 417, 897, 1264, 1265, 1280] {
+    tab.resize(width, 700)
+    tab.press("escape")
+    before = (tab.bounding_box(css("#sheep")), tab.bounding_box("Cut"))
+    playing.spell(tab, "leerier")
+    expect reading(tab)[1]
+      == "A find of your own! It earns 21 coins, and soothes Marzipan. "
+        + "Careful: this would leave 5 scraps."
+
+    expect (width, (tab.bounding_box(css("#sheep")), tab.bounding_box("Cut"))) == (width, before)
+    (place, offer) = (tab.bounding_box(css(".reading")), tab.bounding_box(css(".reading p")))
+    expect offer.y + offer.height <= place.y + place.height
+    expect not tab.overflows_horizontally(css("html"))
+  }
+}
