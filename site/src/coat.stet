@@ -26,6 +26,7 @@ pub type Coat {
       any stroke in @strokes { stroke.has(tuft) }
     }
   }
+  claim @wool.count(kind => kind == :fleece) == @strokes.sum(stroke => stroke.size)
   // No tuft is cut twice, whether by one stroke or by two.
   claim every stroke in @strokes {
     every a in 0..stroke.size {
@@ -181,6 +182,7 @@ pub fn Coat.after(self, stroke: [Tuft]) -> Coat {
   var strokes = copy @strokes
   strokes.push(stroke)
   proof joins_the_fleece(self, stroke)
+  proof grows_by_the_stroke(@wool, stroke, wool)
   prove identical(spared[..], spared_by(stroke, @wool))
   prove identical(remaining[..], on_sheep(wool))
   Coat { grid: @grid, wool, strokes }
@@ -190,6 +192,25 @@ proof fn joins_the_fleece(coat: Coat, stroke: [Tuft]) {
   require coat.runs_along_edge(stroke)
   claim coat.strokes.is_empty()
     or any earlier in 0..coat.strokes.size { are_joined(coat.grid, stroke, coat.strokes[earlier]) }
+}
+
+proof fn grows_by_the_stroke(before: [Wool], stroke: [Tuft], after: [Wool]) {
+  require after.size == before.size
+  require every tuft in stroke { before.get(tuft) == :uncut }
+  require every later in 0..stroke.size {
+    every earlier in 0..later { stroke[earlier] != stroke[later] }
+  }
+
+  require every tuft in 0..before.size {
+    (after[tuft] == :fleece) == (before[tuft] == :fleece or stroke.has(tuft))
+  }
+
+  claim after.count(kind => kind == :fleece) == before.count(kind => kind == :fleece) + stroke.size
+
+  if stroke.size > 0 {
+    last = stroke.size - 1
+    grows_by_the_stroke(before, stroke[..last], after.with_item_at(stroke[last], :uncut))
+  }
 }
 
 table fate(before: Wool, is_in_stroke: Bool, remains: Bool) -> Wool {

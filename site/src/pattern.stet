@@ -17,10 +17,14 @@ type Carving { coat: Coat, top_row: Int, neighbors: List<List<Tuft>> }
 
 // Returns none if it works itself into a corner, which is cheaper to start over than to mend.
 pub fn carve(grid: Grid, edit rng: Rng) -> List<Move>? {
+  claim if result is some(pattern) { not pattern.has(:undo) }
+
   neighbors = grid.tufts().map(tuft => grid.neighbors(tuft))
   var carving = Carving { coat: Coat(grid), top_row: first_top_row(grid), neighbors }
   var moves = List<Move>()
   while carving.coat.count(:uncut) > 0 {
+    invariant not moves.has(:undo)
+
     if carving.needs_roll() {
       carving.top_row += 1
       moves.push(:roll(:up))

@@ -2,7 +2,7 @@
 import ./card
 import ./coat { Coat, Stroke }
 import ./grade
-import ./shearing { Shearing, cuts }
+import ./shearing { Shearing, cuts, every_cut_stands }
 import ./sheep { Sheep }
 import ./tag { Breed }
 
@@ -86,6 +86,18 @@ pub fn Price.coins(self) -> Size {
   max(@card_words + @own_words + @patience + @whole_fleece + @scraps + @hints, 0)
 }
 
+pub proof fn following_the_card_pays_par(sheep: Sheep, shorn: Shearing) {
+  require sheep.unshorn.after(sheep.pattern) == shorn
+  claim shorn.patience == sheep.tag.breed.spare_patience
+  claim if Price(sheep, shorn, 0) returns bill { bill.coins() == par(sheep.tag.breed) }
+
+  every_cut_stands(sheep.pattern)
+  prove shorn.coat.strokes == shorn.card
+  prove every at in 0..shorn.card.size { is_permutation(shorn.card[at], shorn.coat.strokes[at]) }
+  prove every soothed in shorn.did_soothe { not soothed }
+  prove every stroke in shorn.coat.strokes { is_a_card_word(sheep, stroke) }
+}
+
 // Undo is no way to gain anything: not wool, not a word of the card, not patience and not a coin.
 pub proof fn undoing_a_cut_only_costs_patience(
   sheep: Sheep,
@@ -107,6 +119,15 @@ pub proof fn undoing_a_cut_only_costs_patience(
   claim if cut_and_undone(before, stroke) returns after
       and Price(sheep, before, hints_taken) returns was {
     if Price(sheep, after, hints_taken) returns now { now.coins() <= was.coins() }
+  }
+}
+
+// Nor is it free to a sheep with no patience, even if the cut soothes it.
+pub proof fn no_patience_means_no_undo(before: Shearing, stroke: Stroke) {
+  require before.allows(:cut(stroke)) and before.patience == 0
+
+  claim if cut_and_undone(before, stroke) returns after {
+    after.moves == before.moves + [:cut(stroke)]
   }
 }
 

@@ -76,6 +76,13 @@ spec fn standing(moves: [Move]) -> [Stroke] {
   }
 }
 
+pub proof fn every_cut_stands(moves: [Move]) {
+  require not moves.has(:undo)
+  claim standing(moves) == cuts(moves) and undos(moves) == 0
+
+  if moves.size > 0 { every_cut_stands(moves[..moves.size - 1]) }
+}
+
 pub spec fn is_a_long_find(card: [Stroke], stroke: [Tuft]) -> Bool {
   stroke.size >= 5 and every planned in card { not is_permutation(planned, stroke) }
 }
@@ -226,6 +233,16 @@ pub fn Shearing.play(edit self, move: Move) -> Bool {
 
   @moves.push(move)
   true
+}
+
+// Soothing takes nothing from a game that was saved without it: not patience, and not a move.
+pub proof fn soothing_costs_no_move(game: Shearing, direction: Direction) {
+  spec unsoothed =
+    game.full_patience - rolls(game.moves, :up) - rolls(game.moves, :down) - undos(game.moves)
+
+  claim game.patience >= unsoothed
+  claim if unsoothed > 0 { game.allows(:roll(direction)) }
+  claim if unsoothed > 0 and game.coat.strokes.size > 0 { game.allows(:undo) }
 }
 
 // The rules for a stroke. They're stated afresh, so that a slip in a check can't change them too.

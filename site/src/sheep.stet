@@ -23,7 +23,8 @@ pub type Sheep {
   // It starts with its breed's full coat, and hasn't been rolled.
   claim @unshorn.coat.grid == Grid { columns: @tag.breed.columns, rows: @tag.breed.rows }
   claim @unshorn.moves.is_empty() and every wool in @unshorn.coat.wool { wool == :uncut }
-  claim @unshorn.card == cuts(@pattern)
+  // Its card is the strokes of its pattern, which undoes none of them.
+  claim @unshorn.card == cuts(@pattern) and not @pattern.has(:undo)
   // It has all its patience, which is enough for the pattern with some to spare.
   claim @unshorn.patience == @unshorn.full_patience
   claim @unshorn.patience
@@ -89,6 +90,8 @@ fn written(before: [u8], stroke: [Tuft], word: Str) -> List<u8> {
 }
 
 fn strokes_of(moves: [Move]) -> List<Stroke> {
+  claim result == cuts(moves)
+
   moves.filter_map(move => if move is :cut(stroke) { stroke } else { none })
 }
 
