@@ -66,11 +66,13 @@ test "a spoiled word keeps its clue, even if it's spread early, and an undone wo
 }
 
 // Cuts words that aren't on the card for as long as there are any in view, with no patience left.
-fn dead_end(sheep: Sheep) -> Progress {
+// Any that's won back goes on a roll, unless the game is from before there was soothing.
+fn dead_end(sheep: Sheep, is_older: Bool = false) -> Progress {
   var shearing = copy sheep.unshorn
   while shearing.play(:roll(:up)) { _ = shearing.play(:roll(:down)) }
   while advice.cuttable(shearing).min_by(stroke => sheep.has_on_card(stroke)) is some(stroke) {
     expect shearing.play(:cut(stroke))
+    if not is_older { _ = shearing.play(:roll(:up)) }
   }
 
   Progress { tag: sheep.tag, moves: shearing.moves }
@@ -93,4 +95,15 @@ test "missed words are given away only by spreading a fleece with no more words 
   tab.click("Start over")
   tab.click("Discard the fleece")
   expect tab.texts(css(".clue")) == clues and promises_whole_fleece(tab)
+}
+
+test "an older save's spread is no longer final if soothing brings a word within reach" {
+  tab = open_at("/?sheep=ewe-1")
+  clues = tab.texts(css(".clue"))
+  older = dead_end(Sheep(Tag { breed: :ewe, number: 1 }), is_older: true)
+  playing.save_elsewhere(tab, [Progress { ..older, is_spread: true }])
+  expect tab.texts(css(".clue")) == clues
+  tab.click("Keep shearing")
+  expect tab.is_visible("Patience 1")
+  expect reading(tab) == ["No word can be cut from this side, so roll the sheep."]
 }
