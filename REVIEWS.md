@@ -38,3 +38,35 @@ These were in the built site, in Chromium, and showed no fault.
 - Going back to a page after another tab had played on, odd addresses, held keys, keys in a dialog, a double click, a drag that ends off the canvas, and windows from 320 to 1280 px wide.
 
 Sound, real touch and other browsers weren't tried.
+
+## 2027-01-09, again, at 27f4f0f
+
+This looked where the review above didn't. The code hasn't changed since, so its bug and its questions still stand.
+
+### Bug: a press on the outer part of a tuft in view is refused, and loses the word
+
+- **Input.** With nothing saved, open `?sheep=lamb-1` in a window of 1280 by 800. Click the blue T (tuft 20). Then click the blue H (tuft 15) at (400, 190), which is on its blue wool, between the letter and the tuft's top edge.
+- **Right answer.** The trace reads TH. That tuft is drawn there, it's in view, and it touches the T. README.md says that a word is traced by tapping through neighboring tufts.
+- **What it did.** It dropped the T, and said "That wool is out of reach." A drag that starts on that spot traces nothing.
+
+It happens on the outer side of the top and bottom rows, and is worst near the neck and the tail. I saw it on 7 of the 13 tufts in the top rows of lamb 1 and ram 9, and on the bottom blue tuft of each. The top blue tuft of a lamb, a ewe or a ram refuses about 30% of the blue in its upper half. On a phone of 375 by 667, a touch 11 px above the middle of the H is enough. It costs only the word being traced, and no coins or patience.
+
+### For the owner to decide
+
+1. **A card's word can be traced through the wrong tufts, and then it spoils itself.** On lamb 3, drag CUSTARD (30, 35, 31, 26, 27, 22, 17) and cut it. The page says "CUSTARD came away cleanly.", and the card strikes out CUSTARD and BUTTER. The only warning is "A find of your own!" The ticket's case 5 depends on such a stroke, but README.md lists as tested "that no word of the sequence can be traced through the wrong tufts". That holds only for the word whose turn it is. In a model of the rules, a later word had such a route along the card on 105 lambs, 180 ewes and 200 rams, of the first 300 of each.
+2. **The card promises a whole fleece when it can no longer be followed.** On lamb 1, roll up and down six times, and cut THREAD and SHAWL. Patience is 0, and four of the five words that are left are out of view. The card still says "Cut these in order for one whole fleece.", and marks PLAID as next. Only a word that spoils the card could win back a roll.
+3. **Some plain words are still refused.** SPILT gets "That isn't in the word list." on lamb 215 and ewe 237. LEARNT and SPOILT are missing too, though SPELT, BURNT and DREAMT are there.
+
+### What else was tried
+
+These showed no fault. They were in the built site, in Chromium, unless a model is named.
+
+- Emulated touch: drags, taps, a second finger, a canceled touch, and a double tap on Keep shearing, which has Hint beneath it on a phone.
+- 3,600 random pointer moves, presses and keys on three sheep, with keys in the middle of drags. None crashed, and each sheep's figures were the same after a reload.
+- The page from before soothing, rebuilt with today's toolchain. A save that it made of case 5 went from 97 to 100 in today's page. Left open beside today's page, it said that it couldn't save, and harmed nothing.
+- Blocked storage, going back while Start over is asking, "New sheep" while another tab reorders it, the shared text, and the sheep of the day on both sides of the date line.
+- Four of the longest messages, put into the bar at eight widths from 320 to 1280 px. None overflowed, or moved the sheep or Cut. I also looked at a phone on its side, and at the verdict in dark mode with reduced motion.
+- A snip and a bleat, rendered to samples. Neither is silent or clipped, and Mute lasts through a reload.
+- In the model, cutting any one card word early, where it leaves no scraps, on those 900 sheep. Following the card from there always gave a whole fleece. A straight drag between two neighbors never picks up a third tuft.
+
+Nobody has listened to the sound, and a real touch screen and other browsers still weren't tried.
