@@ -1,5 +1,7 @@
 import test_tabs { css }
-import ./playing { drag, dyed, had, hold, open_lamb, pixel_of, reading, tap_each, thread }
+import ./playing {
+  drag, dyed, figures_of, had, hold, open_at, open_lamb, pixel_of, reading, tap_each, thread,
+}
 import ./saves { Progress }
 import ./shearing { Move }
 
@@ -59,6 +61,31 @@ test "taps add a letter, take one back, go back and start afresh" {
   expect tab.is_disabled("Clear") and tab.is_disabled("Cut")
 }
 
+// On lamb no. 15, BATTER is on the card, and tuft 31 is an S.
+const batter = [25, 20, 15, 16, 21, 26]
+
+test "a card word that's tapped out waits for Cut, so a longer word can be tapped through it" {
+  tab = open_at("/?sheep=lamb-15")
+  waiting: List<Text> = ["BATTER", "That's on the card! It earns 6 coins. Press Cut to take it."]
+  tap_each(tab, batter)
+  expect reading(tab) == waiting and figures_of(tab)[0] == 0
+  tap_each(tab, [31])
+  expect reading(tab) == ["BATTERS", "A find of your own! It earns 21 coins. Press Cut to take it."]
+  tap_each(tab, [26])
+  expect reading(tab) == waiting and figures_of(tab)[0] == 0
+  tap_each(tab, [31])
+  tab.click("Cut")
+  expect figures_of(tab) == [7, 0, 33, 9, 21]
+}
+
+test "a drag that ends on a card word cuts it, even if taps began it" {
+  tab = open_at("/?sheep=lamb-15")
+  tapped = each(0, 3)
+  tap_each(tab, batter[..tapped])
+  drag(tab, batter[tapped..])
+  expect reading(tab) == ["BATTER came away cleanly."] and figures_of(tab) == [6, 0, 34, 9, 6]
+}
+
 test "a quick drag picks up the tufts that it passes over, but no bare skin" {
   tab = open_lamb()
   drag(tab, thread)
@@ -83,7 +110,7 @@ test "a second finger is ignored, and an interrupted touch cuts nothing" {
 }
 
 test "the page fits a small phone, and shows the fleece when it's spread" {
-  tab = playing.open_at("/?sheep=ram-1")
+  tab = open_at("/?sheep=ram-1")
   tab.resize(320, 640)
   expect not tab.overflows_horizontally(css("html"))
   tab.click("Spread the fleece")
@@ -184,7 +211,7 @@ test "at any width, the sheep stays where it is through a find, a hint, a dead e
 
 test "at any width, the longest offer fits its place, and moves neither the sheep nor Cut" {
   set_time_limit(120s)
-  tab = playing.open_at("/?sheep=lamb-2819")
+  tab = open_at("/?sheep=lamb-2819")
   for button in ["Roll up", "Roll down"] { tab.click(button) }
   for width in [320, 360, 390, 417, 897, 1264, 1265, 1280] {
     tab.resize(width, 700)
