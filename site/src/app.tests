@@ -86,6 +86,21 @@ test "a drag that ends on a card word cuts it, even if taps began it" {
   expect reading(tab) == ["BATTER came away cleanly."] and figures_of(tab) == [6, 0, 34, 9, 6]
 }
 
+test "a finger that wobbles toward the next tuft is still tapping, and cuts nothing" {
+  set_time_limit(120s)
+  tab = open_lamb()
+  tab.resize(375, 667)
+  for step in 1..thread.size {
+    (tapped, next) = (pixel_of(tab, thread[step - 1]), pixel_of(tab, thread[step]))
+    down = tapped.toward(next, 0.46)
+    up = down.toward(next, 7.0 / down.distance_to(next))
+    tab.finger_down(css("#sheep"), down.x, down.y)
+    tab.finger_move(css("#sheep"), up.x, up.y)
+    tab.finger_up()
+    expect reading(tab)[0] == "THREAD".first_bytes(step) and figures_of(tab)[0] == 0
+  }
+}
+
 test "a quick drag picks up the tufts that it passes over, but no bare skin" {
   tab = open_lamb()
   drag(tab, thread)
