@@ -70,7 +70,8 @@ pub fn message() -> Text {
   }
 
   if not @trace.tufts.is_empty() {
-    return @news else wording.before_cut(@prospect, @sheep.name())
+    is_dragging = @trace.gesture == :drag
+    return @news else wording.before_cut(@prospect, @sheep.name(), is_dragging: is_dragging)
   }
 
   loss: Text? = if @has_lost_moves { "Some saved moves couldn't be replayed." } else { none }
@@ -119,13 +120,14 @@ pub fn slide(tuft: Tuft) {
   if @shearing.can_reach(tuft) { @trace.slide(@grid, tuft) }
 }
 
-// A sure stroke is cut at once, and any other word waits for the Cut button. A drag that can't be
-// cut is dropped, so that the next drag doesn't join on to it.
+// A tap never cuts, since it may be on the way to a longer word. A drag cuts a sure stroke at once,
+// and any other word waits for the Cut button. A drag that can't be cut is dropped, so that the
+// next drag doesn't join on to it.
 pub fn release() {
-  gesture = @trace.release() else return
-  if @prospect.is_sure() and gesture != :second_tap {
+  if @trace.release() != :drag { return }
+  if @prospect.is_sure() {
     cut()
-  } else if gesture == :drag and not @prospect.can_cut() {
+  } else if not @prospect.can_cut() {
     @news = wording.before_cut(@prospect, @sheep.name())
     @trace = Trace()
   }

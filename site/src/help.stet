@@ -22,15 +22,17 @@ pub view Help() {
 view Rules() {
   <ul class="rules">
     <Rule color="#e6d6f7" title="Trace a word.">
-      "Drag or tap through three to eight neighboring tufts, or type it and press Enter."
+      "Drag or tap through three to eight neighboring tufts, or type it. A word that's tapped or "
+      "typed always waits for you to press Cut or Enter."
     </Rule>
     <Rule color="#cfe7fa" title="Follow the edge.">
       "Each word has to use at least two blue tufts. They start at the neck, and then lie "
       "alongside the wool that you've cut."
     </Rule>
     <Rule color="#ffdf75" title="Trust the card.">
-      "Its words turn gold, and earn 1 coin a tuft. In order they take off everything, and pay "
-      "par: 56 for a lamb, 96 for a ewe and 130 for a ram."
+      "Its words turn gold, and earn 1 coin a tuft. Drag one and it's cut when you let go, unless "
+      "it would leave scraps. In order they take off everything, and pay par: 56 for a lamb, 96 "
+      "for a ewe and 130 for a ram."
     </Rule>
     <Rule color="#c5ebb4" title="Or find your own.">
       "Any other word turns green, and waits for you to press Cut. It earns 3, 6, 10, 15, 21 or 28 "

@@ -16,8 +16,11 @@ const drag_reach = 40.0
 
 const pixels_per_sample = 6.0
 
+// A finger wobbles as it taps. Until it has gone this many pixels, it isn't dragging.
+const wobble = 8.0
+
 // The pointer that's tracing. Any other finger is ignored until it lifts.
-data Grip { id: Int, position: Point }
+data Grip { id: Int, position: Point, has_moved: Bool = false }
 
 var grip: Grip? = none
 var motion = Motion(game.shearing)
@@ -49,13 +52,16 @@ fn drag(event: PointerEvent) {
   if held.id != event.id { return }
 
   (position, stage) = (Point(event.x, event.y), stage_of(Point(event.width, event.height)))
-  samples = (position.distance_to(held.position) / pixels_per_sample).to_int_clamped(1, 200)
+  distance = position.distance_to(held.position)
+  if not held.has_moved and distance < wobble { return }
+
+  samples = (distance / pixels_per_sample).to_int_clamped(1, 200)
   for sample in 1..=samples {
     passed = held.position.toward(position, F64(sample) / F64(samples))
     if stage.tuft_at(passed, drag_reach) is some(tuft) { game.slide(tuft) }
   }
 
-  @grip = Grip { id: event.id, position }
+  @grip = Grip { id: event.id, position, has_moved: true }
 }
 
 fn lift(event: PointerEvent, is_interrupted: Bool) {

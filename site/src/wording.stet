@@ -7,7 +7,7 @@ import ./prospect { Prospect }
 import ./shearing { Move, Refusal, Shearing }
 import ./sheep { Sheep }
 
-pub fn before_cut(prospect: Prospect, name: Str) -> Text {
+pub fn before_cut(prospect: Prospect, name: Str, is_dragging: Bool = false) -> Text {
   if prospect.refusal == :away_from_edge and prospect.is_planned {
     return "That's on the card, but the edge hasn't reached it yet."
   }
@@ -17,10 +17,10 @@ pub fn before_cut(prospect: Prospect, name: Str) -> Text {
   earned = coins(price.earned_by(prospect.word.size, prospect.is_planned))
   soothing = if prospect.soothes { ", and soothes {name}" } else { "" }
   offer = "{greeting} It earns {earned}{soothing}."
-  if prospect.stranded.is_empty() {
-    return if prospect.is_planned { offer } else { "{offer} Press Cut to take it." }
-  }
 
+  // Letting go will cut it.
+  if is_dragging and prospect.is_sure() { return offer }
+  if prospect.stranded.is_empty() { return "{offer} Press Cut to take it." }
   "{offer} Careful: this would leave {prospect.stranded.size.with_noun("scrap", "scraps")}."
 }
 

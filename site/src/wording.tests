@@ -59,7 +59,7 @@ test "nothing is said of soothing while the sheep has all its patience" with tes
 test "nor of a short find, or a long word on the card" with test_tabs {
   (sheep, word, patience, offer) = each(
     ("ewe-1", "plod", 14, "A find of your own! It earns 6 coins. Press Cut to take it."),
-    ("lamb-1", "thread", 10, "That's on the card! It earns 6 coins."),
+    ("lamb-1", "thread", 10, "That's on the card! It earns 6 coins. Press Cut to take it."),
   )
 
   tab = open_at("/?sheep={sheep}")
