@@ -5,7 +5,7 @@ import ./advice
 import ./drawing/shapes { ink }
 import ./drawing/tufts { Dye }
 import ./grid { Tuft }
-import ./playing { color_at, had, open_at, open_lamb, reading, stage_in }
+import ./playing { color_at, had, open_at, open_lamb, pixel_of, reading, stage_in, tap_each }
 import ./sheep { Sheep }
 import ./tag { Breed, Tag }
 
@@ -72,4 +72,60 @@ test "no taps cut a word, whether they spell it, go past it or come back to it" 
     expect tab.stored(:local, "saves") is none and tab.texts(css(".tally b"))[0] == "0"
     tab.press("escape")
   }
+}
+
+// The point is measured from the window's top left corner.
+fn press_at(tab: BrowserTab, x: F64, y: F64) {
+  box = tab.bounding_box(css("#sheep"))
+  tab.point_at(css("#sheep"), x - box.x, y - box.y)
+  tab.pointer_down()
+}
+
+test "a click on the outer wool of the top or bottom row picks its tuft, but not one beyond it" {
+  tab = open_lamb()
+  for (first, x, y, expected) in [
+    (20, 400.0, 190.0, "TH"),
+    (30, 400.0, 489.0, "WL"),
+    (20, 515.0, 155.0, "That wool is out of reach."),
+  ] {
+    tab.press("escape")
+    tap_each(tab, [first])
+    press_at(tab, x, y)
+    tab.pointer_up()
+    expect reading(tab)[0] == expected
+  }
+}
+
+test "a drag can start on the outer wool of a tuft" {
+  tab = open_lamb()
+  press_at(tab, 400.0, 190.0)
+  for tuft in had[1..] {
+    tab.point_at(css("#sheep"), pixel_of(tab, tuft).x, pixel_of(tab, tuft).y)
+  }
+
+  tab.pointer_up()
+  expect reading(tab)[0] == "HAD"
+}
+
+test "on a phone, a touch above the middle of a tuft in the top row picks it" {
+  tab = open_lamb()
+  tab.resize(375, 667)
+  for pixel in [pixel_of(tab, 20), pixel_of(tab, 15) - Point(0.0, 11.0)] {
+    tab.finger_down(css("#sheep"), pixel.x, pixel.y)
+    tab.finger_up()
+  }
+
+  expect reading(tab)[0] == "TH"
+}
+
+test "a drag passes by a tuft whose corner it only clips" {
+  tab = open_lamb()
+  (from, corner, to) = (pixel_of(tab, 20), pixel_of(tab, 21), pixel_of(tab, 25))
+
+  // This is on the wool of the A, which is tuft 21.
+  clipped = corner.toward(from.toward(to, 0.5), 0.5)
+  expect color_at(tab, "#sheep", clipped) == Dye.natural.fill
+  playing.hold(tab, [20])
+  for pixel in [clipped, to] { tab.point_at(css("#sheep"), pixel.x, pixel.y) }
+  expect reading(tab)[0] == "TD"
 }
