@@ -1,3 +1,4 @@
+import json
 import math { tau }
 import random
 import test_tabs { BrowserTab, css, wait }
@@ -6,6 +7,7 @@ import ./drawing/shapes { ink }
 import ./drawing/tufts { Dye }
 import ./grid { Tuft }
 import ./playing { color_at, had, open_at, open_lamb, pixel_of, reading, stage_in, tap_each }
+import ./saves { Progress, Saves }
 import ./sheep { Sheep }
 import ./tag { Breed, Tag }
 
@@ -128,4 +130,48 @@ test "a drag passes by a tuft whose corner it only clips" {
   playing.hold(tab, [20])
   for pixel in [clipped, to] { tab.point_at(css("#sheep"), pixel.x, pixel.y) }
   expect reading(tab)[0] == "TD"
+}
+
+// The picture says what's right here, by its color under the pointer.
+test "a press on lettered wool picks its tuft, and one on unlettered wool is out of reach" {
+  set_time_limit(120s)
+  (breed, width, words_cut) = each((Breed.lamb, 1280, 2), (Breed.ewe, 375, 1), (Breed.ram, 1280, 0))
+  sheep = Sheep(Tag { breed, number: 1 })
+  moves = sheep.pattern[..words_cut]
+  shearing = sheep.unshorn.after(moves) else panic("the card's moves are allowed")
+  saved = json.encode(Saves { recent: [Progress { tag: sheep.tag, moves }] })
+  tab = playing.open_with(saved, "/?sheep={sheep.tag.code()}")
+  tab.resize(width, 800)
+  wait(2s)
+
+  // These are near the rims of the tufts, where a press is most likely to go astray.
+  stage = stage_in(tab, shearing.top_row, breed: breed)
+  var rng = random.new(width + words_cut), samples = List<(Point, Text)>()
+  for tuft in shearing.coat.tufts(:uncut).filter(tuft => stage.facing(tuft) > 0.4) {
+    for _ in 0..if stage.facing(tuft) < 0.8 { 2 } else { 1 } {
+      angle = rng.float() * tau
+      rim = Point(angle.cos(), angle.sin() * stage.facing(tuft)) * (40.0 + 8.0 * rng.float())
+      pixel = stage.pixel(tuft) + rim * stage.scale()
+      samples.push((pixel, color_at(tab, "#sheep", pixel)))
+    }
+  }
+
+  lettered = [Dye.natural, Dye.edge].flat_map(dye => [dye.fill, dye.border])
+  expect samples.count(((_, color)) => lettered.has(color)) >= 10
+  expect samples.count(((_, color)) => color == Dye.shaded.fill) >= 3
+  for (pixel, color) in samples {
+    if not lettered.has(color) and color != Dye.shaded.fill { continue }
+    tab.point_at(css("#sheep"), pixel.x, pixel.y)
+    tab.pointer_down()
+    tab.pointer_up()
+    if color == Dye.shaded.fill {
+      expect reading(tab)[0].starts_with("That wool is out of reach.")
+    } else {
+      under = shearing.reachable()
+        .filter(tuft => { stage.pixel(tuft).distance_to(pixel) < 54.0 * stage.scale() })
+
+      expect under.map(tuft => shearing.spelling([tuft]).upper_ascii()).has(reading(tab)[0])
+      tab.press("escape")
+    }
+  }
 }
