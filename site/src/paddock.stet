@@ -9,8 +9,8 @@ import ./game
 import ./grid { rows_in_view }
 import ./wording
 
-// How near a tuft's center the pointer has to be. A drag needs to come closer than a press, or it
-// would pick up each tuft whose corner it clipped.
+// How near a tuft's center a press has to be, if it's on no tuft's wool. A drag always has to come
+// closer, or it would pick up each tuft whose corner it clipped.
 const press_reach = 62.0
 const drag_reach = 40.0
 
@@ -41,9 +41,9 @@ fn stage_of(size: Point) -> Stage {
 
 fn press(event: PointerEvent) {
   if event.button != 0 or (@grip is some(held) and held.id != event.id) { return }
-  position = Point(event.x, event.y)
+  (position, stage) = (Point(event.x, event.y), stage_of(Point(event.width, event.height)))
   @grip = Grip { id: event.id, position }
-  game.press(stage_of(Point(event.width, event.height)).tuft_at(position, press_reach))
+  game.press(@scene.wool_at(stage, position) else stage.tuft_at(position, press_reach))
 }
 
 // A quick drag can jump a tuft between two events, so this visits the points in between.

@@ -45,11 +45,26 @@ fn Scene.gaze(self, stage: Stage) -> Point {
   Point(angle.cos(), angle.sin())
 }
 
-fn Scene.draw_coat(self, pen: Pen, stage: Stage) {
-  var near_side = stage.grid.tufts().filter(tuft => stage.facing(tuft) > 0.15)
+// The farthest rows come first, so that nearer ones overlap them.
+fn drawn_tufts(stage: Stage) -> List<Tuft> {
+  near_side = stage.grid.tufts().filter(tuft => stage.facing(tuft) > 0.15)
+  near_side.sorted_by(tuft => stage.facing(tuft))
+}
 
-  // The farthest rows come first, so that nearer ones overlap them.
-  near_side.sort_by(tuft => stage.facing(tuft))
+// The tuft whose wool is drawn at a pixel. Where two overlap, it's the one with a letter, or else
+// the nearer.
+pub fn Scene.wool_at(self, stage: Stage, pixel: Point) -> Tuft? {
+  point = (pixel - stage.origin()) / stage.scale()
+  covering = drawn_tufts(stage).filter(tuft => {
+    @shearing.coat.is_uncut(tuft)
+      and tufts.is_on_wool(point, stage.center(tuft), tuft, height_of(stage, tuft))
+  })
+
+  covering.min_by(tuft => (not @shearing.is_in_view(tuft), stage.center(tuft).distance_to(point)))
+}
+
+fn Scene.draw_coat(self, pen: Pen, stage: Stage) {
+  near_side = drawn_tufts(stage)
   woolly = near_side.filter(tuft => @shearing.coat.is_uncut(tuft))
 
   for tuft in near_side { draw_stubble(pen, stage.center(tuft) * 0.9) }

@@ -42,19 +42,38 @@ pub fn outline(pen: Pen, width: F64, color: Str) {
   pen.stroke()
 }
 
+const usual_scallops = 9
+const turn_per_seed = 2.4
+
+// A scallop curves from one dip to the next, and is pulled toward a bulge between them. These are
+// shares of the oval's radii.
+const dip_radius = 0.88
+const bulge_radius = 1.2
+
 // An oval with a scalloped edge. Each seed turns the scallops a little differently.
-pub fn puff(pen: Pen, center: Point, radii: Point, color: Str, seed: Int = 0, scallops: Int = 9) {
+pub fn puff(pen: Pen, center: Point, radii: Point, color: Str, seed: Int = 0, scallops: Int = usual_scallops) {
   step = tau / F64(scallops)
   pen.begin_path()
   for index in 0..=scallops {
-    angle = F64(seed) * 2.4 + F64(index) * step
-    dip = on_oval(center, radii * 0.88, angle)
-    bulge = if index == 0 { dip } else { on_oval(center, radii * 1.2, angle - step / 2.0) }
+    angle = F64(seed) * turn_per_seed + F64(index) * step
+    dip = on_oval(center, radii * dip_radius, angle)
+    bulge = if index == 0 { dip } else { on_oval(center, radii * bulge_radius, angle - step / 2.0) }
     pen.quadratic_curve_to(bulge.x, bulge.y, dip.x, dip.y)
   }
 
   pen.fill_style = color
   pen.fill()
+}
+
+pub fn is_in_puff(point: Point, center: Point, radii: Point, seed: Int) -> Bool {
+  (x, y) = ((point.x - center.x) / radii.x, (point.y - center.y) / radii.y)
+  step = tau / F64(usual_scallops)
+
+  // Turned so that it bulges along the x axis, the nearest scallop is a parabola.
+  angle = (y.atan2(x) - F64(seed) * turn_per_seed).floor_mod(step) - step / 2.0
+  turned = Point(angle.cos(), angle.sin()) * x.hypot(y)
+  dip = Point((step / 2.0).cos(), (step / 2.0).sin()) * dip_radius
+  turned.x <= dip.x + (bulge_radius - dip.x) / 2.0 * (1.0 - (turned.y / dip.y).powi(2))
 }
 
 fn on_oval(center: Point, radii: Point, angle: F64) -> Point {

@@ -1,7 +1,7 @@
 // One tuft of wool, with its letter.
 import browser
 import ./point { Point }
-import ./shapes { Pen, ink, label, outline, puff }
+import ./shapes { Pen, ink, is_in_puff, label, outline, puff }
 
 pub table Dye | fill: Str | border: Str {
   natural     | "#fffaf0" | "#d9cbb0"
@@ -14,10 +14,20 @@ pub table Dye | fill: Str | border: Str {
   hinted      | "#ffb877" | "#d9691b"
 }
 
+const radius = 50.0
+const border_width = 3.5
+
 // `height` is 1 for a tuft that's face on, and less for one that curves away.
 pub fn draw_wool(pen: Pen, center: Point, dye: Dye, seed: Int, height: F64 = 1.0) {
-  puff(pen, center, Point(50.0, 50.0 * height), dye.fill, seed: seed)
-  outline(pen, 3.5, dye.border)
+  puff(pen, center, Point(radius, radius * height), dye.fill, seed: seed)
+  outline(pen, border_width, dye.border)
+}
+
+// Whether a point is on what `draw_wool` draws, border and all.
+pub fn is_on_wool(point: Point, center: Point, seed: Int, height: F64) -> Bool {
+  // Half the border lies outside the puff, and it fills a little more of each dip.
+  margin = 0.7 * border_width
+  is_in_puff(point, center, Point(radius + margin, radius * height + margin), seed)
 }
 
 pub fn draw_letter(pen: Pen, center: Point, letter: u8, height: F64 = 1.0) {
