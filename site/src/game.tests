@@ -199,6 +199,20 @@ test "a save with a word that has left the list keeps the moves before it" {
   expect tab.texts(css(".figures")) == ["12% of the coat, in 1 word, with 2 hints."]
 }
 
+// Its one word is SMUT, which was in the list when this was saved.
+const spread_with_dropped_word = """
+  \{"recent":[\{"tag":\{"breed":"lamb","number":8},"moves":[\{"cut":[21,20,15,16]}],
+  "hints_taken":0,"has_hint":false,"is_spread":true,"best_price":6,"is_priced":true}]}
+  """
+
+test "a fleece whose word has left the list opens unspread, and keeps its best price" {
+  tab = open_with(spread_with_dropped_word, "/?sheep=lamb-8")
+  expect tab.is_visible("Spread the fleece") and tab.texts(css(".tally b")) == ["0", "0", "40"]
+  expect tells_of_lost_moves(tab)
+  tab.click("Spread the fleece")
+  expect playing.summary(tab).contains("It fetched 0 coins.") and best_of(tab) == 6
+}
+
 test "play goes on from the last move that could be replayed" {
   moves: List<Move> = [:cut(thread), :cut(shawl), :roll(:up), :cut([0, 1, 2]), :roll(:up)]
   tab = open_with(json.encode(Saves { recent: [Progress { tag: lamb(1), moves }] }), "/")

@@ -114,8 +114,18 @@ test "a held arrow rolls once, and no key does anything once the fleece is sprea
 }
 
 test "a crude word is refused like any other that isn't in the list" {
-  (number, word) = each((299, "turd"), (9, "crap"))
-  tab = open_at("/?sheep=lamb-{number}")
+  set_time_limit(120s)
+  (sheep, word) = each(
+    ("lamb-299", "turd"),
+    ("lamb-9", "crap"),
+    ("lamb-182", "nudes"),
+    ("lamb-8", "smut"),
+    ("ewe-75", "moron"),
+    ("ewe-383", "nonce"),
+    ("ewe-394", "sperm"),
+  )
+
+  tab = open_at("/?sheep={sheep}")
   spell(tab, word)
   expect reading(tab) == [word.upper_ascii(), "That isn't in the word list."]
   expect tab.is_disabled("Cut")
@@ -126,6 +136,13 @@ test "a shearer's own words can be cut" {
   tab = open_at("/?sheep=lamb-{number}")
   enter(tab, word)
   expect tab.texts(css(".tally b")) == [fleece, "0", uncut]
+}
+
+test "so can a past tense that ends in T, and a shearer's plural" {
+  (number, word, price) = each((215, "spilt", 10), (391, "learnt", 15), (41, "tups", 6))
+  tab = open_at("/?sheep=lamb-{number}")
+  enter(tab, word)
+  expect playing.figures_of(tab)[..2] == [word.size, 0] and playing.price_of(tab) == price
 }
 
 test "Ctrl+Z and Cmd+Z undo once however long they're held, as does Enter on the button" {
