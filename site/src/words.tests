@@ -25,29 +25,42 @@ test "slurs and crude words aren't words, and nor are their rude forms" {
 }
 
 expect is_word(each("pansy", "prick", "cockpit", "scrap"))
-expect is_word(each("shorn", "hewn", "sawn", "mown", "leapt", "spelt"))
-expect is_word(each("sty", "tup", "wether", "hogget"))
+expect is_word(each("kink", "sexton", "sextant"))
+expect is_word(each("shorn", "hewn", "sawn", "mown", "sty"))
+
+test "a past tense can end in T" {
+  tenses = "burnt dealt dreamt dwelt knelt leant leapt learnt meant smelt spelt spilt spoilt"
+  expect tenses.words().list().filter(word => not is_word(word)) == []
+}
+
+test "each name for a sheep has its plural" {
+  names = "ewe hogget lamb ram tup wether".words().list()
+  expect names.flat_map(name => ["{name}", "{name}s"]).filter(word => not is_word(word)) == []
+}
 
 // Slurs, crude words and explicit ones, from reading the list by hand. Add any that were missed.
 const rude_roots = """
   anal anus arse ass balls bastard bimbo boink bollix bollocks boner boob bordello brothel bugger
-  bunghole chink clitoral clitoris cock coital coitus condom copulate crap cripple cybersex dammit
-  damn douche dyke eff erotic erotica fagot fanny fart fatso fellatio floozy foreplay foreskin frig
-  genital gigolo gimp glans goddamn gringo gypster gypsy harelip harlot hooker horny hussy incest
-  jackass kraut labia limey mick midget milf molest mongol nooky nymphet nympho orgasm orgy paleface
-  papist pecker pederast peepshow penile penis perv phalli phallic phallus pimp pissoir pommy ponce
-  poof pubes pudenda pudendum pussy putz queer randy redneck schizo schmuck scrota scrotal scrotum
-  scumbag semen sexpot sexting shag sheeny sissy slapper slattern sodding sodomite sodomize sodomy
-  strumpet tarty testicle tit tosser trollop turd twink vagina vaginal vibrator vulva wazoo welsh
-  wench whoreish willy wuss
+  bunghole chink clitoral clitoris cock coital coitus coloreds condom copulate crap cripple cybersex
+  dammit damn douche dyke eff erectile erection erotic erotica fagot fanny fart fatso fellatio
+  fetish floozy foreplay foreskin frig genital gigolo gimp glans goddamn gringo gypster gypsy
+  harelip harlot hooker horny hussy incest jackass kinky kraut labia limey mick midget milf molest
+  mongol moron nonce nooky nude nymphet nympho orgasm orgy paleface papist pecker pederast peepshow
+  penile penis perv phalli phallic phallus pimp pissoir pommy ponce poof pubes pudenda pudendum
+  pussy putz queer randy redneck schizo schmuck scrota scrotal scrotum scumbag semen sexpot sexting
+  sexy shag sheeny sissy slapper slattern smut sodding sodomite sodomize sodomy sperm strumpet tarty
+  testicle tit tosser trollop turd twink vagina vaginal vibrator vulva wazoo welsh wench whoreish
+  willy wuss
   """
 
 // These are spelled like one of those, or like a form of it, but are mostly innocent.
 const innocent_forms = """
-  balls booby chinked chinking cocked cockier cockiest cocking cocky crape crapes crappies crippled
-  crippler damned damning pimply poof queer queered queerer queerest queering queerly shag shaggier
-  shaggy shags titter titters twinkly welsh willies
+  assist assists balls booby chinked chinking cocked cockier cockiest cockily cocking cocky crape
+  crapes crappies crippled crippler damned damning pimply poof queer queered queerer queerest
+  queering queerly shag shaggier shaggy shags titter titters twinkly welsh willies
   """
+
+const endings = "e ed er ers es est ic ier ies iest ily ing ings ism ist ists ity ly ness ry s y"
 
 // The root with each regular ending, however that might be joined on.
 fn forms_of(root: Str) -> List<Text> {
@@ -55,8 +68,7 @@ fn forms_of(root: Str) -> List<Text> {
   var stems: List<Text> = [root, "{root}{last}"]
   if last == 'e' { stems.push(head) }
   if last == 'y' { stems.push("{head}i") }
-  endings = "e ed er ers es est ic ier ies iest ing ings ly ry s y".words().list()
-  stems.flat_map(stem => endings.map(ending => "{stem}{ending}")) + ["{root}"]
+  stems.flat_map(stem => endings.words().list().map(ending => "{stem}{ending}")) + ["{root}"]
 }
 
 test "the list has no form of a rude word, apart from those that are mostly innocent" {
