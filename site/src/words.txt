@@ -6875,7 +6875,6 @@ colophon
 color
 colorant
 colored
-coloreds
 colorful
 coloring
 colorist
@@ -11560,9 +11559,7 @@ erbium
 ere
 erect
 erected
-erectile
 erecting
-erection
 erectly
 erector
 erectors
@@ -12525,8 +12522,6 @@ feted
 fetes
 fetid
 feting
-fetish
-fetishes
 fetlock
 fetlocks
 fetter
@@ -16674,6 +16669,7 @@ hogback
 hogbacks
 hogged
 hogget
+hoggets
 hogging
 hoggish
 hogs
@@ -18837,12 +18833,8 @@ kings
 kingship
 kink
 kinked
-kinkier
-kinkiest
-kinkily
 kinking
 kinks
-kinky
 kinsfolk
 kinship
 kinsman
@@ -19479,6 +19471,7 @@ leaning
 leanings
 leanness
 leans
+leant
 leap
 leaped
 leaper
@@ -19493,6 +19486,7 @@ learner
 learners
 learning
 learns
+learnt
 leas
 lease
 leased
@@ -22200,9 +22194,6 @@ morning
 mornings
 morns
 morocco
-moron
-moronic
-morons
 morose
 morosely
 morph
@@ -23151,7 +23142,6 @@ nonacid
 nonage
 nonages
 nonbasic
-nonce
 noncom
 noncoms
 nondairy
@@ -23324,18 +23314,10 @@ nucleoli
 nucleon
 nucleons
 nucleus
-nude
-nuder
-nudes
-nudest
 nudge
 nudged
 nudges
 nudging
-nudism
-nudist
-nudists
-nudity
 nugatory
 nugget
 nuggets
@@ -31102,10 +31084,6 @@ sews
 sex
 sexed
 sexes
-sexier
-sexiest
-sexily
-sexiness
 sexing
 sexism
 sexist
@@ -31120,7 +31098,6 @@ sexton
 sextons
 sexual
 sexually
-sexy
 shabbier
 shabbily
 shabby
@@ -32486,10 +32463,6 @@ smugly
 smugness
 smurf
 smurfs
-smut
-smuts
-smuttier
-smutty
 snack
 snacked
 snacking
@@ -33190,8 +33163,6 @@ spenders
 spending
 spends
 spent
-sperm
-sperms
 spew
 spewed
 spewer
@@ -33244,6 +33215,7 @@ spilled
 spilling
 spills
 spillway
+spilt
 spin
 spinach
 spinal
@@ -33345,6 +33317,7 @@ spoiler
 spoilers
 spoiling
 spoils
+spoilt
 spoke
 spoken
 spokes
@@ -37084,6 +37057,7 @@ tuple
 tuples
 tuppence
 tuppenny
+tups
 tuque
 tuques
 turban
@@ -39243,6 +39217,7 @@ westerns
 westward
 wet
 wether
+wethers
 wetland
 wetlands
 wetly
