@@ -1,4 +1,4 @@
-import test_tabs { css, wait }
+import test_tabs { BrowserTab, css, wait }
 import ./playing { drag, dyed, enter, figures_of, had, open_at, open_lamb, reading, shawl, thread }
 
 with test_tabs
@@ -46,6 +46,51 @@ test "the bar shows par, what a hint costs, and the price that spreading now wou
 
   tab.visit("/?sheep=ram-1")
   expect tab.texts(css(".takings > *")) == ["Price 0 coins", "Par 130"]
+}
+
+fn hint_cost(tab: BrowserTab) -> Text { tab.texts(css("#hint-cost"))[0] }
+
+test "a hint that repeats the page's way to roll is free, and the next one isn't" {
+  tab = open_lamb()
+  for word in ["thread", "shawl"] { enter(tab, word) }
+  expect hint_cost(tab) == "Free"
+  tab.click("Hint")
+  expect reading(tab) == ["Try rolling up."] and playing.price_of(tab) == 11
+  tab.reload()
+  expect reading(tab) == ["Try rolling up."] and playing.price_of(tab) == 11
+  expect hint_cost(tab) == "Free"
+
+  tab.click("Roll up")
+  expect hint_cost(tab) == "−3 coins"
+  tab.click("Hint")
+  expect reading(tab) == ["Look for PLAID, from the orange tuft."] and playing.price_of(tab) == 8
+  tab.click("Spread the fleece")
+  expect tab.texts(css(".figures")) == ["27% of the coat, in 2 words, with 1 hint."]
+}
+
+test "the way to roll a ewe is free, and the way to roll a ram is paid for" {
+  (sheep, is_named, cost, hints) =
+    each(("ewe-1", true, "Free", "no hints"), ("ram-2", false, "−3 coins", "1 hint"))
+
+  tab = open_at("/?sheep={sheep}")
+  tab.click("Roll up")
+  expect (reading(tab) == ["Roll down for the next word on the card."]) == is_named
+  expect hint_cost(tab) == cost
+  tab.click("Hint")
+  expect reading(tab) == ["Try rolling down."]
+  tab.click("Spread the fleece")
+  expect tab.texts(css(".figures")) == ["0% of the coat, in 0 words, with {hints}."]
+}
+
+test "a hint that was counted before it became free stays counted" {
+  saved = """
+    \{"recent":[\{"tag":\{"breed":"lamb","number":1},"moves":[\{"cut":[20,15,16,22,21,25]},
+    \{"cut":[27,26,31,30,35]}],"hints_taken":1,"has_hint":true}]}
+    """
+
+  tab = playing.open_with(saved, "/?sheep=lamb-1")
+  tab.click("Hint")
+  expect reading(tab) == ["Try rolling up."] and playing.price_of(tab) == 8
 }
 
 test "Undo puts a word and its scrap back, and the card can then be followed for a coin less" {
