@@ -1,5 +1,11 @@
+import random
 import test_tabs { BrowserTab, css, wait }
+import ./advice
 import ./playing { drag, dyed, enter, figures_of, had, open_at, open_lamb, reading, shawl, thread }
+import ./saves { Progress }
+import ./shearing { Direction, Move }
+import ./sheep { Sheep }
+import ./tag { Breed, Tag }
 
 with test_tabs
 
@@ -80,6 +86,34 @@ test "the way to roll a ewe is free, and the way to roll a ram is paid for" {
   expect reading(tab) == ["Try rolling down."]
   tab.click("Spread the fleece")
   expect tab.texts(css(".figures")) == ["0% of the coat, in 0 words, with {hints}."]
+}
+
+test "wherever a game has got to, a hint is free just when the page has named the way to roll" {
+  set_time_limit(120s)
+  breed = each(Breed.all)
+  var rng = random.new(Int(breed)), free = 0
+  sheep = Sheep(Tag { breed, number: rng.between(1, 9999) })
+  tab = open_at("/?sheep={sheep.tag.code()}")
+  var shearing = copy sheep.unshorn
+  for _ in 0..16 {
+    cuts = advice.cuttable(shearing).map(stroke => Move.cut(stroke))
+    moves = if rng.below(3) == 0 { cuts } else { [Move.roll(:up), Move.roll(:down), Move.undo] }
+    if not shearing.play(rng.choice(moves) else continue) { continue }
+
+    hints_taken = playing.saved_hints(tab)
+    playing.save_elsewhere(tab, [Progress { tag: sheep.tag, moves: shearing.moves, hints_taken }])
+    named = Direction.all.first_where(way => reading(tab)[0].contains("Roll {way.name}"))
+    expect hint_cost(tab) == if named is none { "−3 coins" } else { "Free" }
+    tab.click("Hint")
+    if named is some(way) {
+      free += 1
+      expect reading(tab) == ["Try rolling {way.name}."] and playing.saved_hints(tab) == hints_taken
+    } else if advice.can_cut_more(shearing) {
+      expect playing.saved_hints(tab) == hints_taken + 1
+    }
+  }
+
+  expect (free > 0) == (breed != :ram) and playing.saved_hints(tab) > 0
 }
 
 test "a hint that was counted before it became free stays counted" {

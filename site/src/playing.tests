@@ -74,6 +74,11 @@ pub fn saved_moves(tab: BrowserTab) -> List<Move> {
   json.decode<Saves>(tab.stored(:local, "saves") else "").recent[0].moves
 }
 
+// The hints that are counted against it, or 0 if nothing is saved.
+pub fn saved_hints(tab: BrowserTab) -> Size {
+  json.decode<Saves>(tab.stored(:local, "saves") else return 0).recent[0].hints_taken
+}
+
 pub fn stage_in(tab: BrowserTab, top_row: Int, breed: Breed = :lamb) -> Stage {
   box = tab.bounding_box(css("#sheep"))
   Stage { width: box.width, height: box.height, grid: breed.grid(), top_row: F64(top_row) }
