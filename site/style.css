@@ -50,6 +50,7 @@ h1 { font-size: clamp(1.25rem, 4vw, 1.9rem) }
 .reading p { margin: 0; font-size: 1rem; line-height: 1.3; text-wrap: balance }
 .controls button > span { line-height: 1.15; text-align: start }
 .controls button small { display: block; color: inherit; font-size: 0.7rem; font-weight: 400 }
+#hint-cost { min-width: 4em }
 .shears, .rolling { display: grid; grid-template-columns: repeat(3, auto); gap: 0.3rem 0.4rem }
 .takings { display: flex; grid-column: 1 / -1; justify-content: space-between; margin: 0; font-size: 0.8rem }
 .patience { display: flex; grid-column: 1 / -1; align-items: center; gap: 2px; margin: 0 }

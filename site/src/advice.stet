@@ -2,7 +2,7 @@
 import ./card
 import ./coat { Stroke }
 import ./routes { can_extend }
-import ./shearing { Move, Shearing }
+import ./shearing { Direction, Move, Shearing }
 import ./sheep { Sheep }
 import ./words
 
@@ -31,8 +31,16 @@ pub fn can_cut_more(shearing: Shearing) -> Bool {
   has_a_word(shearing) or shearing.shortest_way(has_a_word) is not none
 }
 
+// The way to roll that the page names without being asked.
+pub fn free_way(sheep: Sheep, shearing: Shearing) -> Direction? {
+  if sheep.tag.breed.is_guided { card.next(sheep, shearing)?.way_to(shearing) } else { none }
+}
+
 // A good move, which is from the card if possible. It's none when no more wool can be cut.
 pub fn hint(sheep: Sheep, shearing: Shearing) -> Move? {
+  // It never contradicts the page.
+  claim if free_way(sheep, shearing) returns some(way) { result == :roll(way) }
+
   if card.next(sheep, shearing) is some(entry) {
     if entry.is_in_view(shearing) { return :cut(entry.stroke) }
     if entry.way_to(shearing) is some(way) { return :roll(way) }

@@ -16,10 +16,16 @@ pub view Controls() {
 }
 
 view Shears() {
+  live hint_cost: Text = if game.is_hint_free {
+    "Free"
+  } else {
+    "−{wording.coins(price.hint_cost)}"
+  }
+
   <div class="shears">
     <button aria-label="Hint" aria-describedby="hint-cost" on.click={game.take_hint()}>
       <Icon name={icons.lightbulb}/>
-      <span>"Hint"<small id="hint-cost">"−{wording.coins(price.hint_cost)}"</small></span>
+      <span>"Hint"<small id="hint-cost">{@hint_cost}</small></span>
     </button>
     <button disabled={game.word.is_empty()} on.click={game.clear()}>"Clear"</button>
     <button class="primary" disabled={not game.prospect.can_cut()} on.click={game.cut()}>

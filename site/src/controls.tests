@@ -116,6 +116,15 @@ test "wherever a game has got to, a hint is free just when the page has named th
   expect (free > 0) == (breed != :ram) and playing.saved_hints(tab) > 0
 }
 
+test "no button moves when a hint becomes free" {
+  tab = open_lamb()
+  tab.resize(each(320, 1280), 700)
+  enter(tab, "thread")
+  before = tab.bounding_boxes(css(".controls button"))
+  enter(tab, "shawl")
+  expect hint_cost(tab) == "Free" and tab.bounding_boxes(css(".controls button")) == before
+}
+
 test "a hint that was counted before it became free stays counted" {
   saved = """
     \{"recent":[\{"tag":\{"breed":"lamb","number":1},"moves":[\{"cut":[20,15,16,22,21,25]},

@@ -55,6 +55,7 @@ pub live can_cut_more = advice.can_cut_more(@shearing)
 pub live can_undo = @shearing.allows(:undo)
 pub live is_final = @is_spread and not @can_cut_more
 pub live next_entry = card.next(@sheep, @shearing)
+pub live is_hint_free = advice.free_way(@sheep, @shearing) is not none
 pub live bill = Price(@sheep, @shearing, @hints_taken)
 pub live par = price.par(@sheep.tag.breed)
 
@@ -168,7 +169,7 @@ pub fn take_hint() {
   clear()
   if @hint is not none { return }
   @hint = advice.hint(@sheep, @shearing)
-  if @hint is not none { @hints_taken += 1 }
+  if @hint is not none and not @is_hint_free { @hints_taken += 1 }
   save()
 }
 

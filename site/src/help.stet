@@ -55,7 +55,8 @@ view Rules() {
       "the word soothed it. You can go all the way back, but rolls are never undone."
     </Rule>
     <Rule color="#ffb877" title="Pay for hints.">
-      "Each costs 3 coins, even after you start over."
+      "Each costs 3 coins, even after you start over. But when the page is telling you which way "
+      "to roll, a hint says the same, and is free."
     </Rule>
     <Rule color="#edb92e" title="Spread the fleece.">
       "At Champion (90%) or better, each patience left earns 1 coin. A whole fleece adds 10 for a "

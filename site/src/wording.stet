@@ -1,6 +1,5 @@
 // What the page says about a stroke, and about what to do next.
 import ./advice
-import ./card
 import ./coat { Coat }
 import ./price
 import ./prospect { Prospect }
@@ -45,7 +44,7 @@ pub fn out_of_patience(name: Str) -> Text { "{name} has had enough of rolling." 
 
 // What the player should do next, if it's something other than tracing a word.
 pub fn nudge(sheep: Sheep, shearing: Shearing) -> Text? {
-  if sheep.tag.breed.is_guided and card.next(sheep, shearing)?.way_to(shearing) is some(way) {
+  if advice.free_way(sheep, shearing) is some(way) {
     return "Roll {way.name} for the next word on the card."
   }
 
