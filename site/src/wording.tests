@@ -1,5 +1,6 @@
 import test_tabs { css, wait }
 import ./playing { drag, enter, figures_of, open_at, open_lamb, reading, spell }
+import ./shearing { Direction }
 import ./tag { Tag }
 
 fn nudge_after(sheep: Sheep, moves: [Move]) -> Text? {
@@ -28,6 +29,35 @@ test "with no word in view, the advice is to roll, or to stop once patience has 
   expect nudge_after(lamb, moves) == "No word can be cut from this side, so roll the sheep."
   moves.extend([:roll(:up), :roll(:down)])
   expect nudge_after(lamb, moves) == "No more words can be cut, so spread the fleece."
+}
+
+test "cutting the card's words, and rolling only as the page says, fetches par" with test_tabs {
+  set_time_limit(120s)
+  sheep = Sheep(playing.lamb(each(949, 542, 5286)))
+  tab = open_at("/?sheep={sheep.tag.code()}")
+  for stroke in sheep.strokes() {
+    while Direction.all.first_where(way => reading(tab)[0].contains("Roll {way.name}"))
+        is some(way) {
+      tab.click("Roll {way.name}")
+    }
+
+    enter(tab, sheep.unshorn.spelling(stroke))
+  }
+
+  expect figures_of(tab) == [40, 0, 0, 6, 56]
+  wait(2s)
+  expect playing.summary(tab).ends_with("It fetched 56 coins. Par is 56.")
+}
+
+test "a player who finds a shorter way round keeps the extra coins" with test_tabs {
+  set_time_limit(120s)
+  tab = open_at("/?sheep=lamb-5286")
+  for step in "soprano chord up tuba ukulele horn down down down harmony octave".words() {
+    if step is "up" | "down" { tab.click("Roll {step}") } else { enter(tab, step) }
+  }
+
+  wait(2s)
+  expect playing.summary(tab).ends_with("It fetched 58 coins. Par is 56.")
 }
 
 test "a find that soothes says so before and after the cut" with test_tabs {
