@@ -1,4 +1,5 @@
 import random
+import ./price { Price }
 import ./samples { sample }
 import ./shearing { Direction }
 import ./tag { Breed, Number, Tag }
@@ -6,6 +7,74 @@ import ./tag { Breed, Number, Tag }
 // Takes hints until there are none, and expects each to be allowed.
 fn follow_hints(sheep: Sheep, edit shearing: Shearing) {
   while hint(sheep, shearing) is some(move) { expect shearing.play(move) }
+}
+
+// What the card fetches, if each roll is the page's, or a hint's where the page names none.
+fn price_as_advised(sheep: Sheep) -> Int {
+  var shearing = copy sheep.unshorn
+  for stroke in sheep.strokes() {
+    while hint(sheep, shearing) is some(:roll(way)) {
+      expect not stroke.all(tuft => shearing.is_in_view(tuft))
+      expect free_way(sheep, shearing) == if sheep.tag.breed == :ram { none } else { way }
+      expect shearing.play(:roll(way))
+    }
+
+    expect free_way(sheep, shearing) is none and shearing.play(:cut(stroke))
+  }
+
+  Price(sheep, shearing, 0).coins()
+}
+
+// slow/every_sheep.sh checks the whole flock, in nine blocks.
+fn missing_par(breed: Breed, block: Int) -> List<Int> {
+  numbers = List.filled_by(1111, offset => 1111 * block + offset + 1)
+  numbers.filter(number => price_as_advised(Sheep(Tag { breed, number })) != price.par(breed))
+}
+
+// Only a lamb is small enough that the other way round is often the shorter.
+test "following the card, and rolling as advised, pays par on every lamb" {
+  set_time_limit(120s)
+  expect missing_par(:lamb, each(0..9)) == []
+}
+
+test "and on a sheep of any breed" (breed: Breed, number: Number) {
+  set_time_limit(120s)
+  expect price_as_advised(Sheep(Tag { breed, number })) == price.par(breed)
+}
+
+test "a player who strays is led to the next word, whenever there's the patience to reach it" (
+  number: Number,
+  seed: u32,
+) {
+  set_time_limit(120s)
+  var rng = random.new(seed)
+  sheep = Sheep(Tag { breed: if rng.below(4) == 0 { :ewe } else { :lamb }, number })
+  var shearing = copy sheep.unshorn
+  for _ in 0..24 {
+    move: Move? = match rng.below(8) {
+      0 => :roll(:up)
+      1 => :roll(:down)
+      2 => if rng.below(2) == 0 {
+        :undo
+      } else {
+        rng.choice(cuttable(shearing)).map(stroke => Move.cut(stroke))
+      }
+      else => hint(sheep, shearing)
+    }
+
+    _ = shearing.play(move else continue)
+    entry = card.next(sheep, shearing) else continue
+    is_within_reach = any rows in -shearing.patience..=shearing.patience {
+      entry.stroke.all(tuft => shearing.coat.grid.is_in_view(shearing.top_row + rows, tuft))
+    }
+
+    var led = copy shearing
+    while free_way(sheep, led) is some(way) {
+      expect is_within_reach and not entry.is_in_view(led) and led.play(:roll(way))
+    }
+
+    expect entry.is_in_view(led) == is_within_reach
+  }
 }
 
 test "hints alone lead to a whole fleece" (breed: Breed, number: Number) {
