@@ -11,7 +11,7 @@ stet eval --for 20m site/src/sheep.stet 'fingerprint(each(Breed.all), block(each
 # Following the card, and rolling as advised, has to pay par on them all.
 missed=$(stet eval --for 20m site/src/advice.stet 'missing_par(each(Breed.all), each(0..9))')
 echo "$missed"
-[ "$missed" = 'missing_par(each(Breed.all), each(0..9)) => []' ]
+[ "$missed" = 'missing_par(each(Breed.all), each(0..9)) => [] (all 27 cases)' ]
 
 # Tests run as native code, but players get JavaScript.
 stet test --js site/src/sheep.tests --only "same sheep"

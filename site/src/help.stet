@@ -31,8 +31,8 @@ view Rules() {
     </Rule>
     <Rule color="#ffdf75" title="Trust the card.">
       "Its words turn gold, and earn 1 coin a tuft. Drag one and it's cut when you let go, unless "
-      "it would leave scraps. In order they take off everything, and pay par: 56 for a lamb, 96 "
-      "for a ewe and 130 for a ram."
+      "it would leave scraps. In order they take off everything. Roll as the page or a hint says, "
+      "and they pay par, less any hints: 56 for a lamb, 96 for a ewe and 130 for a ram."
     </Rule>
     <Rule color="#c5ebb4" title="Or find your own.">
       "Any other word turns green, and waits for you to press Cut. It earns 3, 6, 10, 15, 21 or 28 "
