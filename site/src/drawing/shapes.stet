@@ -51,7 +51,14 @@ const dip_radius = 0.88
 const bulge_radius = 1.2
 
 // An oval with a scalloped edge. Each seed turns the scallops a little differently.
-pub fn puff(pen: Pen, center: Point, radii: Point, color: Str, seed: Int = 0, scallops: Int = usual_scallops) {
+pub fn puff(
+  pen: Pen,
+  center: Point,
+  radii: Point,
+  color: Str,
+  seed: Int = 0,
+  scallops: Int = usual_scallops,
+) {
   step = tau / F64(scallops)
   pen.begin_path()
   for index in 0..=scallops {
