@@ -1,6 +1,7 @@
 import test_tabs { css }
 import ./playing {
-  drag, dyed, figures_of, had, hold, open_at, open_lamb, pixel_of, reading, tap_each, thread,
+  Counts, counts, drag, dyed, enter, had, hold, lamb, open_at, open_lamb, own_words_on_lamb_3,
+  pixel_of, reading, save_elsewhere, spell, tap_each, thread,
 }
 import ./saves { Progress }
 import ./shearing { Move }
@@ -68,14 +69,14 @@ test "a card word that's tapped out waits for Cut, so a longer word can be tappe
   tab = open_at("/?sheep=lamb-15")
   waiting: List<Text> = ["BATTER", "That's on the card! It earns 6 coins. Press Cut to take it."]
   tap_each(tab, batter)
-  expect reading(tab) == waiting and figures_of(tab)[0] == 0
+  expect reading(tab) == waiting and counts(tab).fleece == 0
   tap_each(tab, [31])
   expect reading(tab) == ["BATTERS", "A find of your own! It earns 21 coins. Press Cut to take it."]
   tap_each(tab, [26])
-  expect reading(tab) == waiting and figures_of(tab)[0] == 0
+  expect reading(tab) == waiting and counts(tab).fleece == 0
   tap_each(tab, [31])
   tab.click("Cut")
-  expect figures_of(tab) == [7, 0, 33, 9, 21]
+  expect counts(tab) == Counts { fleece: 7, scraps: 0, uncut: 33, patience: 9, price: 21 }
 }
 
 test "a drag that ends on a card word cuts it, even if taps began it" {
@@ -83,7 +84,8 @@ test "a drag that ends on a card word cuts it, even if taps began it" {
   tapped = each(0, 3)
   tap_each(tab, batter[..tapped])
   drag(tab, batter[tapped..])
-  expect reading(tab) == ["BATTER came away cleanly."] and figures_of(tab) == [6, 0, 34, 9, 6]
+  expect reading(tab) == ["BATTER came away cleanly."]
+  expect counts(tab) == Counts { fleece: 6, scraps: 0, uncut: 34, patience: 9, price: 6 }
 }
 
 test "a finger that wobbles toward the next tuft is still tapping, and cuts nothing" {
@@ -97,7 +99,7 @@ test "a finger that wobbles toward the next tuft is still tapping, and cuts noth
     tab.finger_down(css("#sheep"), down.x, down.y)
     tab.finger_move(css("#sheep"), up.x, up.y)
     tab.finger_up()
-    expect reading(tab)[0] == "THREAD".first_bytes(step) and figures_of(tab)[0] == 0
+    expect reading(tab)[0] == "THREAD".first_bytes(step) and counts(tab).fleece == 0
   }
 }
 
@@ -144,8 +146,8 @@ test "the sheep stays where it is when a drag begins in a narrow window" {
 test "at any width, the sheep stays where it is whatever the page says" {
   set_time_limit(120s)
   tab = open_lamb()
-  playing.enter(tab, "thread")
-  playing.enter(tab, "shawl")
+  enter(tab, "thread")
+  enter(tab, "shawl")
   for width in [320, 600, 896, 897, 940, 1000, 1060, 1120, 1121, 1180, 1264, 1265, 1280, 1600] {
     tab.resize(width, 700)
     before = tab.bounding_box(css("#sheep"))
@@ -153,7 +155,7 @@ test "at any width, the sheep stays where it is whatever the page says" {
     // These give messages of all lengths, with and without a word above them.
     for word in ["t", "wwwwwwww", "yarn", ""] {
       tab.press("escape")
-      playing.spell(tab, word)
+      spell(tab, word)
       expect (width, tab.bounding_box(css("#sheep"))) == (width, before)
     }
   }
@@ -177,7 +179,7 @@ test "at any width, the sheep stays where it is when the word about lost moves g
     :cut([]),
   ]
 
-  playing.save_elsewhere(tab, [Progress { tag: playing.lamb(1), moves }])
+  save_elsewhere(tab, [Progress { tag: lamb(1), moves }])
   for width in [320, 897, 1121, 1265, 1280] {
     tab.resize(width, 700)
     tab.reload()
@@ -189,7 +191,7 @@ test "at any width, the sheep stays where it is when the word about lost moves g
         + "No word can be cut from this side, so roll the sheep."
 
     before = tab.bounding_box(css("#sheep"))
-    playing.spell(tab, "t")
+    spell(tab, "t")
     expect (width, tab.bounding_box(css("#sheep"))) == (width, before)
   }
 }
@@ -201,8 +203,8 @@ test "at any width, the sheep stays where it is through a find, a hint, a dead e
     tab.resize(width, 700)
 
     // The last move is refused, which gives the longest way to offer an undo.
-    moves = playing.own_words_on_lamb_3 + [Move.cut([])]
-    playing.save_elsewhere(tab, [Progress { tag: playing.lamb(3), moves }])
+    moves = own_words_on_lamb_3 + [Move.cut([])]
+    save_elsewhere(tab, [Progress { tag: lamb(3), moves }])
     tab.visit("/?sheep=lamb-3")
     drag(tab, [34], top_row: 7)
     expect reading(tab)[0]
@@ -217,7 +219,7 @@ test "at any width, the sheep stays where it is through a find, a hint, a dead e
     }
 
     tab.visit("/?sheep=lamb-1")
-    playing.spell(tab, "had")
+    spell(tab, "had")
     expect reading(tab)[1].contains("Careful")
     expect (width, tab.bounding_box(css("#sheep"))) == (width, before)
     expect not tab.overflows_horizontally(css("html"))
@@ -232,7 +234,7 @@ test "at any width, the longest offer fits its place, and moves neither the shee
     tab.resize(width, 700)
     tab.press("escape")
     before = (tab.bounding_box(css("#sheep")), tab.bounding_box("Cut"))
-    playing.spell(tab, "leerier")
+    spell(tab, "leerier")
     expect reading(tab)[1]
       == "A find of your own! It earns 21 coins, and soothes Marzipan. "
         + "Careful: this would leave 5 scraps."

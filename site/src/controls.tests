@@ -1,7 +1,11 @@
 import random
 import test_tabs { BrowserTab, css, wait }
 import ./advice
-import ./playing { drag, dyed, enter, figures_of, had, open_at, open_lamb, reading, shawl, thread }
+import ./playing {
+  Counts, banter, counts, drag, dyed, enter, had, open_at, open_lamb, open_with, reading,
+  save_elsewhere, saved_hints, saved_moves, shawl, shear_whole_lamb, spell, summary, thread,
+  verdict_figures,
+}
 import ./saves { Progress }
 import ./shearing { Direction, Move }
 import ./sheep { Sheep }
@@ -24,10 +28,10 @@ test "rolling shows a new row, and a word can be traced across the seam" {
 
 test "each roll costs patience, and a sheep with none can be shorn but not rolled" {
   tab = open_lamb()
-  expect tab.texts(css(".patience")) == ["Patience 12"]
+  expect counts(tab).patience == 12
   drag(tab, had)
   tab.click("Roll down")
-  expect tab.texts(css(".patience")) == ["Patience 11"] and tab.count(css(".pip.spent")) == 1
+  expect counts(tab).patience == 11 and tab.count(css(".pip.spent")) == 1
   expect tab.is_disabled("Cut")
 
   for _ in 0..5 { tab.click("Roll down") }
@@ -45,10 +49,10 @@ test "the bar shows par, what a hint costs, and the price that spreading now wou
   expect tab.texts(css(".takings > *")) == ["Price 0 coins", "Par 56"]
   expect tab.texts(css("#hint-cost")) == ["−3 coins"]
   enter(tab, "thread")
-  expect playing.price_of(tab) == 6
+  expect counts(tab).price == 6
   tab.click("Hint")
   tab.click("Hint")
-  expect playing.price_of(tab) == 3
+  expect counts(tab).price == 3
 
   tab.visit("/?sheep=ram-1")
   expect tab.texts(css(".takings > *")) == ["Price 0 coins", "Par 130"]
@@ -61,17 +65,17 @@ test "a hint that repeats the page's way to roll is free, and the next one isn't
   for word in ["thread", "shawl"] { enter(tab, word) }
   expect hint_cost(tab) == "Free"
   tab.click("Hint")
-  expect reading(tab) == ["Try rolling up."] and playing.price_of(tab) == 11
+  expect reading(tab) == ["Try rolling up."] and counts(tab).price == 11
   tab.reload()
-  expect reading(tab) == ["Try rolling up."] and playing.price_of(tab) == 11
+  expect reading(tab) == ["Try rolling up."] and counts(tab).price == 11
   expect hint_cost(tab) == "Free"
 
   tab.click("Roll up")
   expect hint_cost(tab) == "−3 coins"
   tab.click("Hint")
-  expect reading(tab) == ["Look for PLAID, from the orange tuft."] and playing.price_of(tab) == 8
+  expect reading(tab) == ["Look for PLAID, from the orange tuft."] and counts(tab).price == 8
   tab.click("Spread the fleece")
-  expect tab.texts(css(".figures")) == ["27% of the coat, in 2 words, with 1 hint."]
+  expect verdict_figures(tab) == "27% of the coat, in 2 words, with 1 hint."
 }
 
 test "the way to roll a ewe is free, and the way to roll a ram is paid for" {
@@ -85,7 +89,7 @@ test "the way to roll a ewe is free, and the way to roll a ram is paid for" {
   tab.click("Hint")
   expect reading(tab) == ["Try rolling down."]
   tab.click("Spread the fleece")
-  expect tab.texts(css(".figures")) == ["0% of the coat, in 0 words, with {hints}."]
+  expect verdict_figures(tab) == "0% of the coat, in 0 words, with {hints}."
 }
 
 test "wherever a game has got to, a hint is free just when the page has named the way to roll" {
@@ -100,20 +104,20 @@ test "wherever a game has got to, a hint is free just when the page has named th
     moves = if rng.below(3) == 0 { cuts } else { [Move.roll(:up), Move.roll(:down), Move.undo] }
     if not shearing.play(rng.choice(moves) else continue) { continue }
 
-    hints_taken = playing.saved_hints(tab)
-    playing.save_elsewhere(tab, [Progress { tag: sheep.tag, moves: shearing.moves, hints_taken }])
+    hints_taken = saved_hints(tab)
+    save_elsewhere(tab, [Progress { tag: sheep.tag, moves: shearing.moves, hints_taken }])
     named = Direction.all.first_where(way => reading(tab)[0].contains("Roll {way.name}"))
     expect hint_cost(tab) == if named is none { "−3 coins" } else { "Free" }
     tab.click("Hint")
     if named is some(way) {
       free += 1
-      expect reading(tab) == ["Try rolling {way.name}."] and playing.saved_hints(tab) == hints_taken
+      expect reading(tab) == ["Try rolling {way.name}."] and saved_hints(tab) == hints_taken
     } else if advice.can_cut_more(shearing) {
-      expect playing.saved_hints(tab) == hints_taken + 1
+      expect saved_hints(tab) == hints_taken + 1
     }
   }
 
-  expect (free > 0) == (breed != :ram) and playing.saved_hints(tab) > 0
+  expect (free > 0) == (breed != :ram) and saved_hints(tab) > 0
 }
 
 test "no button moves when a hint becomes free" {
@@ -131,9 +135,9 @@ test "a hint that was counted before it became free stays counted" {
     \{"cut":[27,26,31,30,35]}],"hints_taken":1,"has_hint":true}]}
     """
 
-  tab = playing.open_with(saved, "/?sheep=lamb-1")
+  tab = open_with(saved, "/?sheep=lamb-1")
   tab.click("Hint")
-  expect reading(tab) == ["Try rolling up."] and playing.price_of(tab) == 8
+  expect reading(tab) == ["Try rolling up."] and counts(tab).price == 8
 }
 
 test "Undo puts a word and its scrap back, and the card can then be followed for a coin less" {
@@ -142,17 +146,18 @@ test "Undo puts a word and its scrap back, and the card can then be followed for
   expect tab.is_disabled("Undo") and tab.texts(css("#undo-cost")) == ["−1 patience"]
   drag(tab, had)
   tab.click("Cut")
-  expect figures_of(tab) == [3, 1, 36, 12, 1]
+  expect counts(tab) == Counts { fleece: 3, scraps: 1, uncut: 36, patience: 12, price: 1 }
   expect not tab.has_text(css(".word-card"), "whole fleece")
 
   tab.click("Undo")
-  expect figures_of(tab) == [0, 0, 40, 11, 0] and reading(tab) == ["HAD is back on the sheep."]
+  expect counts(tab) == Counts { fleece: 0, scraps: 0, uncut: 40, patience: 11, price: 0 }
+  expect reading(tab) == ["HAD is back on the sheep."]
   expect dyed(tab, :edge) == [15, 20, 25, 30, 35] and tab.count(css(".is-spoiled")) == 0
   expect tab.is_disabled("Undo") and tab.name_of(css("#fleece")) == "An empty table"
 
-  playing.shear_whole_lamb(tab)
+  shear_whole_lamb(tab)
   wait(2s)
-  expect playing.summary(tab)
+  expect summary(tab)
     == "100% of the coat, in 7 words, with no hints. It fetched 55 coins. Par is 56."
 }
 
@@ -161,18 +166,19 @@ test "an undo drops the trace and the hint, leaves the view alone, and outlasts 
   for word in ["thread", "shawl"] { enter(tab, word) }
   tab.click("Roll up")
   tab.click("Hint")
-  playing.spell(tab, "pl")
+  spell(tab, "pl")
   tab.press("ctrl+z")
-  expect figures_of(tab) == [6, 0, 34, 10, 3] and reading(tab) == ["SHAWL is back on the sheep."]
+  expect counts(tab) == Counts { fleece: 6, scraps: 0, uncut: 34, patience: 10, price: 3 }
+  expect reading(tab) == ["SHAWL is back on the sheep."]
 
   tab.click("Undo")
   tab.reload()
-  expect figures_of(tab) == [0, 0, 40, 9, 0]
+  expect counts(tab) == Counts { fleece: 0, scraps: 0, uncut: 40, patience: 9, price: 0 }
   enter(tab, "thread")
-  expect figures_of(tab) == [0, 0, 40, 9, 0]
+  expect counts(tab) == Counts { fleece: 0, scraps: 0, uncut: 40, patience: 9, price: 0 }
   tab.click("Roll down")
   enter(tab, "thread")
-  expect figures_of(tab) == [6, 0, 34, 8, 3]
+  expect counts(tab) == Counts { fleece: 6, scraps: 0, uncut: 34, patience: 8, price: 3 }
 }
 
 test "with no patience there's no undo, and a save that has one anyway loses it" {
@@ -180,16 +186,18 @@ test "with no patience there's no undo, and a save that has one anyway loses it"
   for word in ["thread", "shawl"] { enter(tab, word) }
   for _ in 0..11 { tab.click("Roll up") }
   tab.click("Undo")
-  expect figures_of(tab) == [6, 0, 34, 0, 6] and tab.is_disabled("Undo")
+  expect counts(tab) == Counts { fleece: 6, scraps: 0, uncut: 34, patience: 0, price: 6 }
+  expect tab.is_disabled("Undo")
   expect reading(tab)[0]
     .starts_with("SHAWL is back on the sheep. Clover has had enough of rolling.")
   saved = tab.stored(:local, "saves") else ""
   tab.press("ctrl+z")
-  expect figures_of(tab) == [6, 0, 34, 0, 6] and tab.stored(:local, "saves") == saved
+  expect counts(tab) == Counts { fleece: 6, scraps: 0, uncut: 34, patience: 0, price: 6 }
+  expect tab.stored(:local, "saves") == saved
 
   tab.store(:local, "saves", saved.replace(`"undo"]`, `"undo","undo"]`))
   tab.reload()
-  expect figures_of(tab) == [6, 0, 34, 0, 6]
+  expect counts(tab) == Counts { fleece: 6, scraps: 0, uncut: 34, patience: 0, price: 6 }
   expect reading(tab)[0].starts_with("Some saved moves couldn't be replayed.")
 }
 
@@ -199,13 +207,11 @@ test "a sheep with no patience rolls again once it's soothed, in any tab" {
     for button in ["Roll up", "Roll down"] { tab.click(button) }
   }
 
-  expect tab.is_visible("Patience 0")
-    and tab.is_disabled("Roll up")
-    and tab.is_disabled("Roll down")
+  expect counts(tab).patience == 0 and tab.is_disabled("Roll up") and tab.is_disabled("Roll down")
   expect reading(tab)[0].starts_with("Parsnip has had enough of rolling.")
   enter(tab, "banter")
-  expect playing.saved_moves(tab).last() == :cut(playing.banter)
-  expect tab.is_visible("Patience 1") and tab.is_enabled("Roll up") and tab.is_enabled("Roll down")
+  expect saved_moves(tab).last() == :cut(banter)
+  expect counts(tab).patience == 1 and tab.is_enabled("Roll up") and tab.is_enabled("Roll down")
   expect tab.count(css(".pip")) == 10 and tab.count(css(".pip.spent")) == 9
 
   // Taking BANTER back would cost that patience, and one more.
@@ -214,17 +220,19 @@ test "a sheep with no patience rolls again once it's soothed, in any tab" {
 
   tab.reload()
   other = open_at("/?sheep=lamb-6")
-  expect tab.is_visible("Patience 1") and other.is_visible("Patience 1")
+  expect counts(tab).patience == 1 and counts(other).patience == 1
   tab.click("Roll up")
-  expect tab.is_visible("Patience 0") and other.is_visible("Patience 0")
+  expect counts(tab).patience == 0 and counts(other).patience == 0
 }
 
 test "cutting a word that soothes and undoing it leaves one patience less, as Undo says" {
   tab = open_lamb()
   tab.click("Roll down")
   enter(tab, "threaten")
-  expect figures_of(tab) == [8, 0, 32, 12, 28] and tab.texts(css("#undo-cost")) == ["−2 patience"]
+  expect counts(tab) == Counts { fleece: 8, scraps: 0, uncut: 32, patience: 12, price: 28 }
+  expect tab.texts(css("#undo-cost")) == ["−2 patience"]
   if each(true, false) { tab.reload() }
   tab.click("Undo")
-  expect figures_of(tab) == [0, 0, 40, 10, 0] and tab.texts(css("#undo-cost")) == ["−1 patience"]
+  expect counts(tab) == Counts { fleece: 0, scraps: 0, uncut: 40, patience: 10, price: 0 }
+  expect tab.texts(css("#undo-cost")) == ["−1 patience"]
 }

@@ -1,6 +1,9 @@
 import test_tabs { BrowserTab, css }
 import time
-import ./playing { best_of, drag, figures_of, had, lamb, open_at, open_lamb, open_with, thread }
+import ./playing {
+  Counts, best_of, counts, drag, had, lamb, open_at, open_lamb, open_with, save_elsewhere, summary,
+  thread,
+}
 
 with test_tabs
 
@@ -22,7 +25,7 @@ test "choosing a sheep drops a half-made stroke, and Back returns to the last sh
   drag(tab, had)
   tab.click("New sheep")
   tab.click("Any ram")
-  expect tab.texts(css(".tally b")) == ["0", "0", "96"] and tab.is_disabled("Clear")
+  expect counts(tab) is Counts { fleece: 0, scraps: 0, uncut: 96, .. } and tab.is_disabled("Clear")
   expect tab.address().starts_with("/?sheep=ram-")
   tab.back()
   expect tab.is_visible("Clover the lamb, no. 1")
@@ -48,7 +51,7 @@ const save_without_prices = """
 
 test "kept sheep are listed with their best prices, latest played first, and open as they were" {
   tab = open_with(save_without_prices, "/?sheep=lamb-1")
-  expect playing.summary(tab).contains("It fetched 50 coins.") and best_of(tab) == 50
+  expect summary(tab).contains("It fetched 50 coins.") and best_of(tab) == 50
   (clover, tuppence) =
     ("Clover the lamb, no. 1 best 50 coins", "Tuppence the lamb, no. 8 not yet spread")
 
@@ -62,14 +65,15 @@ test "kept sheep are listed with their best prices, latest played first, and ope
   saved = tab.stored(:local, "saves")
   tab.click("New sheep")
   tab.click(tuppence)
-  expect tab.address() == "/?sheep=lamb-8" and figures_of(tab) == [5, 0, 35, 9, 5]
+  expect tab.address() == "/?sheep=lamb-8"
+  expect counts(tab) == Counts { fleece: 5, scraps: 0, uncut: 35, patience: 9, price: 5 }
   expect listed(tab) == [clover, tuppence] and tab.stored(:local, "saves") == saved
 }
 
 test "the list starts empty, and tells a best of nothing from a sheep that's never been spread" {
   tab = open_lamb()
   expect listed(tab).is_empty()
-  playing.save_elsewhere(tab, [
+  save_elsewhere(tab, [
     Progress { tag: lamb(2), is_spread: true },
     Progress { tag: lamb(3), moves: [:cut([])], is_spread: true },
     Progress { tag: Tag { breed: :ram, number: 1 }, moves: [:cut(thread)], best_price: 1 },
@@ -85,7 +89,7 @@ test "the list starts empty, and tells a best of nothing from a sheep that's nev
 test "a full list fits a small phone" {
   tab = open_lamb()
   tab.resize(320, 640)
-  playing.save_elsewhere(tab, List.filled_by(30, index => Progress { tag: lamb(9999 - index) }))
+  save_elsewhere(tab, List.filled_by(30, index => Progress { tag: lamb(9999 - index) }))
   tab.click("New sheep")
   expect tab.count(css(".kept li")) == 30 and not tab.overflows_horizontally(css("dialog"))
   tab.click(css(".kept button", showing: "no. 9970"))
@@ -105,13 +109,13 @@ test "a save from before soothing that now fetches more has that price as its be
   tab = open_with(save_without_soothing, "/?sheep=lamb-1")
   expect listed(tab) == [nutmeg]
   tab.visit("/?sheep=lamb-3")
-  expect playing.summary(tab).contains("It fetched 100 coins.") and best_of(tab) == 100
+  expect summary(tab).contains("It fetched 100 coins.") and best_of(tab) == 100
   expect listed(tab) == [nutmeg] and tab.stored(:local, "saves") == save_without_soothing
 
   for button in ["Start over", "Discard the fleece"] { tab.click(button) }
-  expect tab.is_visible("Patience 10") and listed(tab) == [nutmeg]
+  expect counts(tab).patience == 10 and listed(tab) == [nutmeg]
   tab.reload()
-  expect tab.is_visible("Patience 10") and listed(tab) == [nutmeg]
+  expect counts(tab).patience == 10 and listed(tab) == [nutmeg]
   tab.click("Spread the fleece")
   expect best_of(tab) == 100
 }

@@ -1,7 +1,8 @@
 import json
 import test_tabs { BrowserTab, css, wait }
 import ./playing {
-  best_of, drag, lamb, open_lamb, open_with, reading, save_elsewhere, shawl, thread,
+  Counts, best_of, counts, drag, enter, lamb, open_lamb, open_with, reading, save_elsewhere, shawl,
+  summary, thread, verdict_figures,
 }
 
 with test_tabs
@@ -12,19 +13,19 @@ test "cuts, rolls and hints outlast a reload, and a visit to another sheep" {
   tab.click("Roll up")
   tab.click("Hint")
   tab.visit("/")
-  expect tab.texts(css(".tally b")) == ["6", "0", "34"] and tab.is_visible("Patience 11")
+  expect counts(tab) is Counts { fleece: 6, scraps: 0, uncut: 34, patience: 11, .. }
 
   tab.click("Spread the fleece")
   tab.click("Next sheep")
   tab.click("Today's ewe")
   tab.click("Roll up")
   tab.back()
-  expect tab.texts(css(".figures")) == ["15% of the coat, in 1 word, with 1 hint."]
+  expect verdict_figures(tab) == "15% of the coat, in 1 word, with 1 hint."
 
   tab.click("Start over")
   tab.click("Discard the fleece")
   tab.reload()
-  expect tab.texts(css(".tally b")) == ["0", "0", "40"]
+  expect counts(tab) is Counts { fleece: 0, scraps: 0, uncut: 40, .. }
 }
 
 test "a hint that's asked for again after a reload is counted once" {
@@ -33,7 +34,7 @@ test "a hint that's asked for again after a reload is counted once" {
   tab.reload()
   tab.click("Hint")
   tab.click("Spread the fleece")
-  expect tab.texts(css(".figures")) == ["0% of the coat, in 0 words, with 1 hint."]
+  expect verdict_figures(tab) == "0% of the coat, in 0 words, with 1 hint."
 }
 
 type Step = click(Text) | enter(Text)
@@ -41,7 +42,7 @@ type Step = click(Text) | enter(Text)
 fn take_step(tab: BrowserTab, step: Step) {
   match step {
     :click(button) => tab.click(button)
-    :enter(word) => playing.enter(tab, word)
+    :enter(word) => enter(tab, word)
   }
 }
 
@@ -66,7 +67,7 @@ test "after every step, a second tab shows the same page, and so does a reload" 
     expect other.screen() == tab.screen()
   }
 
-  expect tab.texts(css(".tally b")) == ["8", "1", "31"]
+  expect counts(tab) is Counts { fleece: 8, scraps: 1, uncut: 31, .. }
 }
 
 fn shorn(tag: Tag) -> Progress { Progress { tag, moves: Sheep(tag).pattern, is_spread: true } }
@@ -114,15 +115,15 @@ test "two tabs on one sheep build on each other's cuts" {
   (first, second) = (open_lamb(), open_lamb())
   drag(first, thread)
   drag(second, shawl)
-  expect first.texts(css(".tally b")) == ["11", "0", "29"]
-  expect second.texts(css(".tally b")) == ["11", "0", "29"]
+  expect counts(first) is Counts { fleece: 11, scraps: 0, uncut: 29, .. }
+  expect counts(second) is Counts { fleece: 11, scraps: 0, uncut: 29, .. }
 }
 
 test "a sheep keeps its cuts on the screen while another tab plays thirty others" {
   tab = open_lamb()
   drag(tab, thread)
   save_elsewhere(tab, List.filled_by(30, index => Progress { tag: lamb(index + 2) }))
-  expect tab.texts(css(".tally b")) == ["6", "0", "34"]
+  expect counts(tab) is Counts { fleece: 6, scraps: 0, uncut: 34, .. }
 }
 
 test "the game on the screen gives way only to a playable save of the same sheep" {
@@ -140,15 +141,16 @@ test "the game on the screen gives way only to a playable save of the same sheep
   )
 
   tab.store(:local, "saves", saved.replace(from, to))
-  expect tab.texts(css(".tally b")) == ["6", "0", "34"] and not tells_of_lost_moves(tab)
+  expect counts(tab) is Counts { fleece: 6, scraps: 0, uncut: 34, .. }
+  expect not tells_of_lost_moves(tab)
 
   // The next move saves all of it again.
   drag(tab, shawl)
   tab.reload()
-  expect tab.texts(css(".tally b")) == ["11", "0", "29"]
+  expect counts(tab) is Counts { fleece: 11, scraps: 0, uncut: 29, .. }
 
   save_elsewhere(tab, [Progress { tag: lamb(1) }])
-  expect tab.texts(css(".tally b")) == ["0", "0", "40"]
+  expect counts(tab) is Counts { fleece: 0, scraps: 0, uncut: 40, .. }
 }
 
 test "a save whose first move is refused, or that isn't JSON, gives an unshorn sheep" {
@@ -158,7 +160,7 @@ test "a save whose first move is refused, or that isn't JSON, gives an unshorn s
   saved = tab.stored(:local, "saves") else ""
   tab.store(:local, "saves", saved.replace("20,15", each("15,15", "-7,900", "oops")))
   tab.reload()
-  expect tab.texts(css(".tally b")) == ["0", "0", "40"] and tab.is_visible("Roll up")
+  expect counts(tab) is Counts { fleece: 0, scraps: 0, uncut: 40, .. } and tab.is_visible("Roll up")
 }
 
 // This is written out as the first release saved it. HAD isn't on the card, and leaves a scrap.
@@ -170,13 +172,13 @@ const old_save = """
 
 test "a save from the first release gives the same wool, view and patience" {
   tab = open_with(old_save, "/")
-  expect tab.texts(css(".tally b")) == ["3", "1", "36"] and tab.is_visible("Patience 11")
+  expect counts(tab) is Counts { fleece: 3, scraps: 1, uncut: 36, patience: 11, .. }
   expect tab.texts(css("#rows li"))[0] == "bare, bare, blue E, A, Y"
   tab.click("Spread the fleece")
-  expect tab.texts(css(".figures")) == ["7% of the coat, in 1 word, with 2 hints."]
+  expect verdict_figures(tab) == "7% of the coat, in 1 word, with 2 hints."
 
   tab.visit("/?sheep=ram-1")
-  expect tab.texts(css(".figures")) == ["5% of the coat, in 1 word, with no hints."]
+  expect verdict_figures(tab) == "5% of the coat, in 1 word, with no hints."
   expect tab.name_of(css("#judging")) == "A fleece of grape"
 }
 
@@ -192,11 +194,11 @@ const save_with_dropped_word = """
 
 test "a save with a word that has left the list keeps the moves before it" {
   tab = open_with(save_with_dropped_word, "/?sheep=lamb-8")
-  expect tab.texts(css(".tally b")) == ["5", "0", "35"] and tab.is_visible("Patience 9")
+  expect counts(tab) is Counts { fleece: 5, scraps: 0, uncut: 35, patience: 9, .. }
   expect tells_of_lost_moves(tab)
   expect tab.stored(:local, "saves") == save_with_dropped_word
   tab.click("Spread the fleece")
-  expect tab.texts(css(".figures")) == ["12% of the coat, in 1 word, with 2 hints."]
+  expect verdict_figures(tab) == "12% of the coat, in 1 word, with 2 hints."
 }
 
 // Its one word is SMUT, which was in the list when this was saved.
@@ -207,19 +209,20 @@ const spread_with_dropped_word = """
 
 test "a fleece whose word has left the list opens unspread, and keeps its best price" {
   tab = open_with(spread_with_dropped_word, "/?sheep=lamb-8")
-  expect tab.is_visible("Spread the fleece") and tab.texts(css(".tally b")) == ["0", "0", "40"]
+  expect tab.is_visible("Spread the fleece")
+  expect counts(tab) is Counts { fleece: 0, scraps: 0, uncut: 40, .. }
   expect tells_of_lost_moves(tab)
   tab.click("Spread the fleece")
-  expect playing.summary(tab).contains("It fetched 0 coins.") and best_of(tab) == 6
+  expect summary(tab).contains("It fetched 0 coins.") and best_of(tab) == 6
 }
 
 test "play goes on from the last move that could be replayed" {
   moves: List<Move> = [:cut(thread), :cut(shawl), :roll(:up), :cut([0, 1, 2]), :roll(:up)]
   tab = open_with(json.encode(Saves { recent: [Progress { tag: lamb(1), moves }] }), "/")
-  expect tab.texts(css(".tally b")) == ["11", "0", "29"] and tab.is_visible("Patience 11")
-  playing.enter(tab, "plaid")
+  expect counts(tab) is Counts { fleece: 11, scraps: 0, uncut: 29, patience: 11, .. }
+  enter(tab, "plaid")
   tab.reload()
-  expect tab.texts(css(".tally b")) == ["16", "0", "24"] and tab.is_visible("Patience 11")
+  expect counts(tab) is Counts { fleece: 16, scraps: 0, uncut: 24, patience: 11, .. }
   expect not tells_of_lost_moves(tab)
 }
 
@@ -238,8 +241,8 @@ test "wherever a save's refused move is, it opens as just the moves before that"
 
     expected = clover.unshorn.after(moves[..kept]) else panic("the card's moves are allowed")
     (fleece, uncut) = (expected.coat.count(:fleece), expected.coat.count(:uncut))
-    expect tab.texts(css(".tally b")) == ["{fleece}", "0", "{uncut}"]
-    expect tab.is_visible("Patience {expected.patience}")
+    shown = counts(tab)
+    expect shown == Counts { ..shown, fleece, scraps: 0, uncut, patience: expected.patience }
 
     // What follows is the usual advice, and not a hint.
     advised = wording.nudge(clover, expected) else ""
@@ -277,11 +280,11 @@ const save_with_goat = """
 
 test "an entry that can't be read doesn't lose the other sheep" {
   tab = open_with(save_with_goat, "/")
-  expect tab.address() == "/?sheep=lamb-1" and tab.texts(css(".tally b"))[0] == "11"
+  expect tab.address() == "/?sheep=lamb-1" and counts(tab).fleece == 11
   expect tab.stored(:local, "saves") == save_with_goat and not tells_of_lost_moves(tab)
   tab.click("Roll up")
   tab.visit("/?sheep=lamb-8")
-  expect tab.texts(css(".tally b"))[0] == "5"
+  expect counts(tab).fleece == 5
 }
 
 // Each of these is JSON, but none is a sheep's progress.
@@ -342,7 +345,7 @@ test "every hint from any tab stays counted, whatever is done next" {
     saved = json.decode<Saves>(tab.stored(:local, "saves") else "")
     expect saved.of(lamb(1)).hints_taken == hints
     tab.click("Spread the fleece")
-    expect tab.texts(css(".figures"))[0].ends_with("with {hints} hints.")
+    expect verdict_figures(tab).ends_with("with {hints} hints.")
     tab.click("Keep shearing")
   }
 }
@@ -350,26 +353,26 @@ test "every hint from any tab stays counted, whatever is done next" {
 test "two tabs follow each other's undos, and share a best price" {
   set_time_limit(120s)
   (first, second) = (open_lamb(), open_lamb())
-  for word in ["thread", "shawl"] { playing.enter(first, word) }
+  for word in ["thread", "shawl"] { enter(first, word) }
   first.click("Spread the fleece")
-  expect playing.summary(first).contains("It fetched 11 coins.")
+  expect summary(first).contains("It fetched 11 coins.")
   first.click("Keep shearing")
   first.click("Undo")
-  expect playing.figures_of(second) == [6, 0, 34, 11, 6]
+  expect counts(second) == Counts { fleece: 6, scraps: 0, uncut: 34, patience: 11, price: 6 }
 
   second.click("Spread the fleece")
-  expect playing.summary(second).contains("It fetched 6 coins.")
+  expect summary(second).contains("It fetched 6 coins.")
   expect best_of(first) == 11 and best_of(second) == 11
 }
 
 test "only spreading sets a best price, and each sheep has its own" {
   tab = open_lamb()
-  playing.enter(tab, "thread")
+  enter(tab, "thread")
   tab.click("Undo")
   tab.click("Spread the fleece")
   expect best_of(tab) == 0
   tab.click("Keep shearing")
-  playing.enter(tab, "thread")
+  enter(tab, "thread")
   tab.click("Spread the fleece")
   expect best_of(tab) == 6
 
@@ -392,12 +395,12 @@ test "an older save that opens spread counts at its price, whatever is done next
   for button in buttons.split(',') { tab.click(button) }
   tab.reload()
   tab.click("Spread the fleece")
-  expect playing.summary(tab).contains("It fetched 0 coins.") and best_of(tab) == 3
+  expect summary(tab).contains("It fetched 0 coins.") and best_of(tab) == 3
 }
 
 test "a best price outlasts lost moves, whether the tab opens them or keeps its own game" {
   tab = open_lamb()
-  playing.enter(tab, "thread")
+  enter(tab, "thread")
   save_elsewhere(tab, [Progress { tag: lamb(1), moves: [:cut([])], best_price: 40 }])
   if each(true, false) { tab.reload() }
   tab.click("Spread the fleece")
@@ -408,7 +411,7 @@ test "a best price outlasts lost moves, whether the tab opens them or keeps its 
 
 test "an open tab saves its best price again if the save has lost it" {
   tab = open_lamb()
-  playing.enter(tab, "thread")
+  enter(tab, "thread")
   for button in ["Spread the fleece", "Keep shearing"] { tab.click(button) }
   save_elsewhere(tab, [Progress { tag: lamb(each(1, 2)), moves: [:roll(:up)] }])
   tab.click("Hint")

@@ -1,5 +1,5 @@
 import test_tabs
-import ./playing { open_lamb }
+import ./playing { counts, open_lamb }
 
 test "keys don't reach the sheep while the rules are open" with test_tabs {
   tab = open_lamb()
@@ -10,5 +10,5 @@ test "keys don't reach the sheep while the rules are open" with test_tabs {
   tab.press("up")
   tab.press("t")
   tab.click("Got it")
-  expect tab.is_visible("Patience 12") and tab.is_disabled("Clear")
+  expect counts(tab).patience == 12 and tab.is_disabled("Clear")
 }

@@ -3,7 +3,8 @@ import ./advice
 import ./drawing/tufts { Dye }
 import ./grid { Tuft }
 import ./playing {
-  dyed, enter, lamb, open_at, open_lamb, reading, saved_moves, spell, tap_each, thread,
+  Counts, counts, dyed, enter, lamb, open_at, open_lamb, reading, saved_moves, spell, tap_each,
+  thread,
 }
 import ./sheep { Sheep }
 
@@ -30,7 +31,7 @@ test "a letter that doesn't join on blocks the cut until it's taken back" {
   expect reading(tab)
     == ["HAD", "A find of your own! It earns 3 coins. Careful: this would leave 1 scrap."]
   tab.press_in("Clear", "enter")
-  expect tab.texts(css(".tally b")) == ["0", "0", "40"] and tab.is_disabled("Clear")
+  expect counts(tab) is Counts { fleece: 0, scraps: 0, uncut: 40, .. } and tab.is_disabled("Clear")
 }
 
 // On lamb no. 3, TUBE can start at either of two Ts.
@@ -110,7 +111,7 @@ test "a held arrow rolls once, and no key does anything once the fleece is sprea
   tab.press("down")
   spell(tab, "s")
   tab.click("Keep shearing")
-  expect tab.is_visible("Patience 11") and tab.is_disabled("Clear")
+  expect counts(tab).patience == 11 and tab.is_disabled("Clear")
 }
 
 test "a crude word is refused like any other that isn't in the list" {
@@ -132,17 +133,19 @@ test "a crude word is refused like any other that isn't in the list" {
 }
 
 test "a shearer's own words can be cut" {
-  (number, word, fleece, uncut) = each((689, "shorn", "5", "35"), (86, "sty", "3", "37"))
+  (number, word, fleece, uncut) = each((689, "shorn", 5, 35), (86, "sty", 3, 37))
   tab = open_at("/?sheep=lamb-{number}")
   enter(tab, word)
-  expect tab.texts(css(".tally b")) == [fleece, "0", uncut]
+  shown = counts(tab)
+  expect shown == Counts { ..shown, fleece, scraps: 0, uncut }
 }
 
 test "so can a past tense that ends in T, and a shearer's plural" {
   (number, word, price) = each((215, "spilt", 10), (391, "learnt", 15), (41, "tups", 6))
   tab = open_at("/?sheep=lamb-{number}")
   enter(tab, word)
-  expect playing.figures_of(tab)[..2] == [word.size, 0] and playing.price_of(tab) == price
+  shown = counts(tab)
+  expect shown == Counts { ..shown, fleece: word.size, scraps: 0, price }
 }
 
 test "Ctrl+Z and Cmd+Z undo once however long they're held, as does Enter on the button" {
@@ -153,7 +156,7 @@ test "Ctrl+Z and Cmd+Z undo once however long they're held, as does Enter on the
   for name in keys { tab.key_down(name) }
   tab.key_repeat(keys[keys.size - 1])
   for name in reverse keys { tab.key_up(name) }
-  expect playing.figures_of(tab) == [6, 0, 34, 11, 6]
+  expect counts(tab) == Counts { fleece: 6, scraps: 0, uncut: 34, patience: 11, price: 6 }
 }
 
 test "Ctrl+Z does nothing while the fleece is spread or a dialog is open" {
@@ -163,5 +166,5 @@ test "Ctrl+Z does nothing while the fleece is spread or a dialog is open" {
   tab.click(open)
   tab.press("ctrl+z")
   tab.click(close)
-  expect playing.figures_of(tab) == [6, 0, 34, 12, 6]
+  expect counts(tab) == Counts { fleece: 6, scraps: 0, uncut: 34, patience: 12, price: 6 }
 }

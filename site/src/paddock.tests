@@ -6,7 +6,9 @@ import ./advice
 import ./drawing/shapes { ink }
 import ./drawing/tufts { Dye }
 import ./grid { Tuft }
-import ./playing { color_at, had, open_at, open_lamb, pixel_of, reading, stage_in, tap_each }
+import ./playing {
+  color_at, counts, had, hold, open_at, open_lamb, open_with, pixel_of, reading, stage_in, tap_each,
+}
 import ./saves { Progress, Saves }
 import ./sheep { Sheep }
 import ./tag { Breed, Tag }
@@ -71,7 +73,7 @@ test "no taps cut a word, whether they spell it, go past it or come back to it" 
       wobbly_tap(tab, stage.pixel(tuft), rng.float() * tau)
     }
 
-    expect tab.stored(:local, "saves") is none and tab.texts(css(".tally b"))[0] == "0"
+    expect tab.stored(:local, "saves") is none and counts(tab).fleece == 0
     tab.press("escape")
   }
 }
@@ -127,7 +129,7 @@ test "a drag passes by a tuft whose corner it only clips" {
   // This is on the wool of the A, which is tuft 21.
   clipped = corner.toward(from.toward(to, 0.5), 0.5)
   expect color_at(tab, "#sheep", clipped) == Dye.natural.fill
-  playing.hold(tab, [20])
+  hold(tab, [20])
   for pixel in [clipped, to] { tab.point_at(css("#sheep"), pixel.x, pixel.y) }
   expect reading(tab)[0] == "TD"
 }
@@ -140,7 +142,7 @@ test "a press on lettered wool picks its tuft, and one on unlettered wool is out
   moves = sheep.pattern[..words_cut]
   shearing = sheep.unshorn.after(moves) else panic("the card's moves are allowed")
   saved = json.encode(Saves { recent: [Progress { tag: sheep.tag, moves }] })
-  tab = playing.open_with(saved, "/?sheep={sheep.tag.code()}")
+  tab = open_with(saved, "/?sheep={sheep.tag.code()}")
   tab.resize(width, 800)
   wait(2s)
 

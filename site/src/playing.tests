@@ -116,24 +116,33 @@ pub fn enter(tab: BrowserTab, word: Str) {
 // The traced word, if there is one, and the message.
 pub fn reading(tab: BrowserTab) -> List<Text> { tab.texts(css(".reading > *")) }
 
-// The price that's shown while shearing.
-pub fn price_of(tab: BrowserTab) -> Int {
-  tab.texts(css(".price b"))[0].cut(' ').0.to_int() else panic("a price is a number")
+// The patience and the price are only shown until the fleece is spread.
+pub data Counts { fleece: Int, scraps: Int, uncut: Int, patience: Int?, price: Int? }
+
+pub fn counts(tab: BrowserTab) -> Counts {
+  lines = tab.texts(css(".tally li, .patience, .price"))
+  Counts {
+    fleece: number_after("Fleece ", lines) else panic("the tally has the fleece"),
+    scraps: number_after("Scraps ", lines) else panic("the tally has the scraps"),
+    uncut: number_after("Uncut ", lines) else panic("the tally has the uncut wool"),
+    patience: number_after("Patience ", lines),
+    price: number_after("Price ", lines),
+  }
 }
 
-// The fleece, the scraps, the uncut wool, the patience and the price.
-pub fn figures_of(tab: BrowserTab) -> List<Int> {
-  counts = tab.texts(css(".tally b")) + [tab.texts(css(".patience"))[0].replace("Patience ", "")]
-  counts.map(count => count.to_int() else panic("a count is a number")) + [price_of(tab)]
+fn number_after(label: Str, lines: [Text]) -> Int? {
+  line = try lines.first_where(line => line.starts_with(label))
+  line.replace(label, "").cut(' ').0.to_int() else panic("a number follows its label")
 }
 
+// The verdict's first sentence, which has the share of the coat, the words and the hints.
+pub fn verdict_figures(tab: BrowserTab) -> Text { tab.texts(css(".figures")).join(" ") }
+
+// That sentence, with the price and par after it.
 pub fn summary(tab: BrowserTab) -> Text { tab.texts(css(".summary"))[0] }
 
 // The best price that the verdict shows.
-pub fn best_of(tab: BrowserTab) -> Int? {
-  sentence = try tab.texts(css(".best")).first()
-  (try sentence.strip_prefix("Your best is ")).cut(' ').0.to_int()
-}
+pub fn best_of(tab: BrowserTab) -> Int? { number_after("Your best is ", tab.texts(css(".best"))) }
 
 pub fn bill(tab: BrowserTab) -> List<Text> { tab.texts(css(".bill li")) }
 

@@ -1,6 +1,9 @@
 import test_tabs { BrowserTab, css }
 import ./advice
-import ./playing { drag, dyed, enter, had, open_at, open_lamb, reading, shawl, thread }
+import ./playing {
+  best_of, counts, drag, dyed, enter, had, open_at, open_lamb, reading, save_elsewhere, shawl,
+  thread,
+}
 import ./saves { Progress }
 import ./sheep { Sheep }
 import ./tag { Breed, Tag }
@@ -48,7 +51,7 @@ test "a spoiled word keeps its clue, even if it's spread early, and an undone wo
   expect promises_whole_fleece(tab)
   drag(tab, [57, 63, 56, 49], top_row: 5, breed: :ewe)
   tab.click("Cut")
-  expect playing.price_of(tab) == 6 and not promises_whole_fleece(tab)
+  expect counts(tab).price == 6 and not promises_whole_fleece(tab)
   expect tab.texts(css(".is-spoiled .clue")) == ["D____", "P_____"]
   tab.click("Spread the fleece")
   expect tab.texts(css(".is-spoiled .clue")) == ["D____", "P_____"]
@@ -57,12 +60,12 @@ test "a spoiled word keeps its clue, even if it's spread early, and an undone wo
   tab.click("Keep shearing")
   tab.click("Undo")
   enter(tab, "daisy")
-  expect playing.price_of(tab) == 5 and tab.texts(css(".clue"))[0] == "DAISY"
+  expect counts(tab).price == 5 and tab.texts(css(".clue"))[0] == "DAISY"
   tab.click("Undo")
   expect tab.texts(css(".clue"))[0] == "D____" and promises_whole_fleece(tab)
-  expect tab.is_visible("Patience 14") and playing.price_of(tab) == 0
+  expect counts(tab).patience == 14 and counts(tab).price == 0
   tab.click("Spread the fleece")
-  expect playing.best_of(tab) == 6
+  expect best_of(tab) == 6
 }
 
 // Cuts words that aren't on the card for as long as there are any in view, with no patience left.
@@ -82,7 +85,7 @@ test "missed words are given away only by spreading a fleece with no more words 
   sheep = Sheep(Tag { breed: each(Breed.ewe, Breed.ram), number: 1 })
   tab = open_at("/?sheep={sheep.tag.code()}")
   clues = tab.texts(css(".clue"))
-  playing.save_elsewhere(tab, [dead_end(sheep)])
+  save_elsewhere(tab, [dead_end(sheep)])
   expect reading(tab)[0].starts_with("No more words can be cut")
   expect tab.count(css(".is-spoiled")) > 0 and tab.count(css(".is-waiting")) > 0
   expect tab.texts(css(".clue")) == clues
@@ -101,9 +104,9 @@ test "an older save's spread is no longer final if soothing brings a word within
   tab = open_at("/?sheep=ewe-1")
   clues = tab.texts(css(".clue"))
   older = dead_end(Sheep(Tag { breed: :ewe, number: 1 }), is_older: true)
-  playing.save_elsewhere(tab, [Progress { ..older, is_spread: true }])
+  save_elsewhere(tab, [Progress { ..older, is_spread: true }])
   expect tab.texts(css(".clue")) == clues
   tab.click("Keep shearing")
-  expect tab.is_visible("Patience 1")
+  expect counts(tab).patience == 1
   expect reading(tab) == ["No word can be cut from this side, so roll the sheep."]
 }

@@ -1,10 +1,10 @@
 import test_tabs
-import ./playing { open_lamb }
+import ./playing { counts, open_lamb }
 
 test "the page stays muted after a reload, and can still be played" with test_tabs {
   tab = open_lamb()
   tab.click("Mute")
   tab.reload()
   tab.click("Roll up")
-  expect tab.is_visible("Unmute") and tab.is_visible("Patience 11")
+  expect tab.is_visible("Unmute") and counts(tab).patience == 11
 }

@@ -2,7 +2,8 @@ import test_tabs { BrowserTab, css, wait }
 import ./coat { Stroke }
 import ./drawing/point { Point }
 import ./playing {
-  bill, color_at, drag, had, open_at, open_lamb, reading, shear_whole_lamb, summary,
+  Counts, best_of, bill, color_at, counts, drag, enter, had, lamb, open_at, open_lamb, open_with,
+  own_words_on_lamb_3, reading, save_elsewhere, shear_whole_lamb, summary, verdict_figures,
 }
 import ./saves { Progress }
 import ./tag { Breed }
@@ -30,14 +31,14 @@ test "following the card gives one whole fleece, and a gold rosette" {
   shear_whole_lamb(tab)
   wait(2s)
   expect tab.texts(css(".verdict h2")) == ["One whole fleece!"]
-  expect tab.texts(css(".figures")) == ["100% of the coat, in 7 words, with no hints."]
+  expect verdict_figures(tab) == "100% of the coat, in 7 words, with no hints."
   expect rosette_color(tab) == "#f6c744"
   expect not tab.is_visible("Keep shearing")
 
   tab.click("Start over")
   tab.click("Discard the fleece")
   wait(3s)
-  expect tab.texts(css(".tally b")) == ["0", "0", "40"] and tab.is_visible("Patience 12")
+  expect counts(tab) is Counts { fleece: 0, scraps: 0, uncut: 40, patience: 12, .. }
 }
 
 test "a fleece that's spread early is graded as it is, and can be taken up again" {
@@ -49,7 +50,7 @@ test "a fleece that's spread early is graded as it is, and can be taken up again
   tab.click("Spread the fleece")
   expect tab.texts(css(".verdict h2")) == ["Ragged"]
   expect tab.texts(css(".awarded")) == ["Ragged from 0%"]
-  expect tab.texts(css(".figures")) == ["7% of the coat, in 1 word, with 1 hint."]
+  expect verdict_figures(tab) == "7% of the coat, in 1 word, with 1 hint."
   expect rosette_color(tab) == "#b4ada4" and scraps_on_table(tab) == 1
 
   tab.click("Share")
@@ -60,26 +61,26 @@ test "a fleece that's spread early is graded as it is, and can be taken up again
   expect shared[1].starts_with("http") and shared[1].ends_with("/?sheep=lamb-1")
 
   tab.click("Keep shearing")
-  expect tab.texts(css(".tally b")) == ["3", "1", "36"] and tab.is_visible("Roll up")
+  expect counts(tab) is Counts { fleece: 3, scraps: 1, uncut: 36, .. } and tab.is_visible("Roll up")
 }
 
 test "one stray tap on Start over doesn't lose the fleece" {
   tab = open_lamb()
-  playing.enter(tab, "thread")
+  enter(tab, "thread")
   tab.click("Spread the fleece")
   tab.click("Start over")
   tab.press("escape")
   tab.reload()
-  expect tab.texts(css(".tally b")) == ["6", "0", "34"]
+  expect counts(tab) is Counts { fleece: 6, scraps: 0, uncut: 34, .. }
 }
 
 test "agreeing to discard a fleece doesn't discard what another tab has cut since" {
   tab = open_lamb()
   tab.click("Spread the fleece")
   tab.click("Start over")
-  playing.save_elsewhere(tab, [Progress { tag: playing.lamb(1), moves: [:cut(had)] }])
+  save_elsewhere(tab, [Progress { tag: lamb(1), moves: [:cut(had)] }])
   tab.click("Discard the fleece")
-  expect tab.texts(css(".tally b")) == ["3", "1", "36"]
+  expect counts(tab) is Counts { fleece: 3, scraps: 1, uncut: 36, .. }
 }
 
 test "going back to a fleece that's been spread shows its own picture" {
@@ -146,19 +147,20 @@ fn follow_card(tab: BrowserTab, breed: Breed, card: [(Int, Str, Stroke)]) {
     drag(tab, stroke, top_row: top_row, breed: breed)
     shorn += word.size
     expect reading(tab)[0].starts_with("{word} came away cleanly.")
-    expect tab.texts(css(".tally b")) == ["{shorn}", "0", "{breed.grid().size() - shorn}"]
+    shown = counts(tab)
+    expect shown == Counts { ..shown, fleece: shorn, scraps: 0, uncut: breed.grid().size() - shorn }
   }
 }
 
 test "a ewe can be shorn to one whole fleece" {
   set_time_limit(120s)
   tab = open_at("/?sheep=ewe-1")
-  expect tab.is_visible("Patience 16")
+  expect counts(tab).patience == 16
   follow_card(tab, :ewe, ewe_card)
-  expect tab.is_visible("Patience 6")
+  expect counts(tab).patience == 6
   wait(2s)
   expect tab.texts(css(".verdict h2")) == ["One whole fleece!"]
-  expect tab.texts(css(".figures")) == ["100% of the coat, in 13 words, with no hints."]
+  expect verdict_figures(tab) == "100% of the coat, in 13 words, with no hints."
   expect summary(tab).ends_with("It fetched 96 coins. Par is 96.")
   expect tab.texts(css(".is-cut .clue")) == ewe_card.map(((_, word, _)) => "{word}")
 }
@@ -167,13 +169,13 @@ test "so can a ram, on a phone, and its fleece outlasts a reload" {
   set_time_limit(120s)
   tab = open_at("/?sheep=ram-1")
   tab.resize(390, 800)
-  expect tab.is_visible("Patience 12")
+  expect counts(tab).patience == 12
   follow_card(tab, :ram, ram_card)
-  expect tab.is_visible("Patience 4")
+  expect counts(tab).patience == 4
   wait(2s)
   expect tab.texts(css(".verdict h2")) == ["One whole fleece!"]
   tab.reload()
-  expect tab.texts(css(".figures")) == ["100% of the coat, in 18 words, with no hints."]
+  expect verdict_figures(tab) == "100% of the coat, in 18 words, with no hints."
   expect summary(tab).ends_with("It fetched 130 coins. Par is 130.")
   expect tab.texts(css(".is-cut .clue")) == ram_card.map(((_, word, _)) => "{word}")
 }
@@ -193,13 +195,13 @@ test "hints from before starting over count in the verdict, and in what's shared
   set_time_limit(120s)
   tab = open_lamb()
   tab.click("Hint")
-  playing.enter(tab, "thread")
+  enter(tab, "thread")
   tab.click("Hint")
   expect start_over(tab).contains("This fleece will be lost. {hints_still_count}")
   tab.reload()
   shear_whole_lamb(tab)
   wait(2s)
-  expect tab.texts(css(".figures")) == ["100% of the coat, in 7 words, with 2 hints."]
+  expect verdict_figures(tab) == "100% of the coat, in 7 words, with 2 hints."
   tab.click("Share")
   expect (tab.copied() else "").lines()[0]
     == "I sheared Clover the lamb: 100% of the coat, in 7 words, with 2 hints. "
@@ -213,17 +215,17 @@ test "starting over drops a standing hint, so asking again counts as a new one" 
   expect reading(tab)[0].starts_with("Start at the neck")
   tab.click("Hint")
   tab.click("Spread the fleece")
-  expect tab.texts(css(".figures")) == ["0% of the coat, in 0 words, with 2 hints."]
+  expect verdict_figures(tab) == "0% of the coat, in 0 words, with 2 hints."
 }
 
 test "with no hints taken, the question says nothing of them" {
   tab = open_lamb()
-  playing.enter(tab, "thread")
+  enter(tab, "thread")
   question = start_over(tab)
   expect question.contains("This fleece will be lost.")
   expect not question.lower_ascii().contains("hint")
   tab.click("Spread the fleece")
-  expect tab.texts(css(".figures")) == ["0% of the coat, in 0 words, with no hints."]
+  expect verdict_figures(tab) == "0% of the coat, in 0 words, with no hints."
 }
 
 test "the verdict itemizes the price, and keeps the best after starting over" {
@@ -241,13 +243,13 @@ test "the verdict itemizes the price, and keeps the best after starting over" {
   tab.click("Start over")
   tab.click("Discard the fleece")
   tab.click("Hint")
-  playing.enter(tab, "thread")
+  enter(tab, "thread")
   tab.click("Spread the fleece")
   expect bill(tab) == ["Card words +6", "Hints −3"]
   expect summary(tab).ends_with("It fetched 3 coins. Par is 56.")
   expect tab.texts(css(".best")) == ["Your best is 56 coins."]
   tab.reload()
-  expect summary(tab).ends_with("It fetched 3 coins. Par is 56.") and playing.best_of(tab) == 56
+  expect summary(tab).ends_with("It fetched 3 coins. Par is 56.") and best_of(tab) == 56
 }
 
 test "a fleece can fetch a single coin or none, and an empty one has nothing to itemize" {
@@ -255,7 +257,7 @@ test "a fleece can fetch a single coin or none, and an empty one has nothing to 
   tab.click("Spread the fleece")
   expect bill(tab).is_empty() and summary(tab).ends_with("It fetched 0 coins. Par is 56.")
   tab.click("Keep shearing")
-  playing.enter(tab, "had")
+  enter(tab, "had")
   tab.click("Spread the fleece")
   expect bill(tab) == ["Your own words +3", "Scraps −2"]
   expect summary(tab).ends_with("It fetched 1 coin. Par is 56.")
@@ -263,7 +265,7 @@ test "a fleece can fetch a single coin or none, and an empty one has nothing to 
 
 test "a save with the most hints that one can hold still opens, and fetches nothing" {
   saved = `{"recent":[{"tag":{"breed":"lamb","number":1},"hints_taken":72057594037927935}]}`
-  tab = playing.open_with(saved, "/?sheep=lamb-1")
+  tab = open_with(saved, "/?sheep=lamb-1")
   tab.click("Spread the fleece")
   expect bill(tab) == ["Hints −216172782113783805"]
   expect summary(tab).ends_with("It fetched 0 coins. Par is 56.")
@@ -273,8 +275,8 @@ test "with no more words to cut, the player can undo, or else spread the fleece 
   set_time_limit(120s)
   tab = open_at("/?sheep=lamb-3")
   var top_row = 3
-  for at, move in playing.own_words_on_lamb_3 {
-    if at == 3 { expect playing.price_of(tab) == 52 }
+  for at, move in own_words_on_lamb_3 {
+    if at == 3 { expect counts(tab).price == 52 }
     if move is :cut(stroke) {
       wait(1s)
       drag(tab, stroke, top_row: top_row)
@@ -285,10 +287,10 @@ test "with no more words to cut, the player can undo, or else spread the fleece 
     }
   }
 
-  expect playing.figures_of(tab) == [36, 1, 3, 9, 100]
+  expect counts(tab) == Counts { fleece: 36, scraps: 1, uncut: 3, patience: 9, price: 100 }
   expect reading(tab)[0].ends_with("No more words can be cut. Undo a word, or spread the fleece.")
   tab.click("Undo")
-  expect playing.figures_of(tab) == [29, 1, 10, 7, 70]
+  expect counts(tab) == Counts { fleece: 29, scraps: 1, uncut: 10, patience: 7, price: 70 }
 
   drag(tab, [4, 38, 3, 8, 9, 14, 18], top_row: top_row)
   tab.click("Cut")
@@ -305,11 +307,11 @@ test "a bare sheep with scraps waits for as long as a stroke can be undone" {
 
   // RAY, in place of YARN, leaves the N as a scrap.
   for word in ["thread", "shawl", "", "plaid", "thimble", "ray", "", "", "", "button", "blanket"] {
-    if word.is_empty() { tab.click("Roll up") } else { playing.enter(tab, word) }
+    if word.is_empty() { tab.click("Roll up") } else { enter(tab, word) }
   }
 
   wait(3s)
-  expect playing.figures_of(tab) == [39, 1, 0, 8, 45]
+  expect counts(tab) == Counts { fleece: 39, scraps: 1, uncut: 0, patience: 8, price: 45 }
   expect reading(tab)[0].ends_with("the last of the wool! Undo a word, or spread the fleece.")
 
   for _ in 0..8 { tab.click("Roll up") }

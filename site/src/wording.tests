@@ -1,5 +1,8 @@
 import test_tabs { css, wait }
-import ./playing { drag, enter, figures_of, open_at, open_lamb, reading, spell }
+import ./playing {
+  Counts, banter, bill, counts, drag, enter, lamb, open_at, open_lamb, own_words_on_lamb_3, reading,
+  spell, summary, threaten,
+}
 import ./shearing { Direction }
 import ./tag { Tag }
 
@@ -33,7 +36,7 @@ test "with no word in view, the advice is to roll, or to stop once patience has 
 
 test "cutting the card's words, and rolling only as the page says, fetches par" with test_tabs {
   set_time_limit(120s)
-  sheep = Sheep(playing.lamb(each(949, 542, 5286)))
+  sheep = Sheep(lamb(each(949, 542, 5286)))
   tab = open_at("/?sheep={sheep.tag.code()}")
   for stroke in sheep.strokes() {
     while Direction.all.first_where(way => reading(tab)[0].contains("Roll {way.name}"))
@@ -44,9 +47,9 @@ test "cutting the card's words, and rolling only as the page says, fetches par" 
     enter(tab, sheep.unshorn.spelling(stroke))
   }
 
-  expect figures_of(tab) == [40, 0, 0, 6, 56]
+  expect counts(tab) == Counts { fleece: 40, scraps: 0, uncut: 0, patience: 6, price: 56 }
   wait(2s)
-  expect playing.summary(tab).ends_with("It fetched 56 coins. Par is 56.")
+  expect summary(tab).ends_with("It fetched 56 coins. Par is 56.")
 }
 
 test "a player who finds a shorter way round keeps the extra coins" with test_tabs {
@@ -57,33 +60,34 @@ test "a player who finds a shorter way round keeps the extra coins" with test_ta
   }
 
   wait(2s)
-  expect playing.summary(tab).ends_with("It fetched 58 coins. Par is 56.")
+  expect summary(tab).ends_with("It fetched 58 coins. Par is 56.")
 }
 
 test "a find that soothes says so before and after the cut" with test_tabs {
   tab = open_lamb()
   tab.click("Roll down")
   wait(2s)
-  drag(tab, playing.threaten, top_row: 2)
+  drag(tab, threaten, top_row: 2)
   expect reading(tab) == [
     "THREATEN",
     "A find of your own! It earns 28 coins, and soothes Clover. Press Cut to take it.",
   ]
-  expect tab.is_visible("Patience 11") and tab.count(css(".pip.spent")) == 1
+  expect counts(tab).patience == 11 and tab.count(css(".pip.spent")) == 1
 
   tab.click("Cut")
-  expect figures_of(tab) == [8, 0, 32, 12, 28] and tab.count(css(".pip.spent")) == 0
+  expect counts(tab) == Counts { fleece: 8, scraps: 0, uncut: 32, patience: 12, price: 28 }
+  expect tab.count(css(".pip.spent")) == 0
   expect reading(tab)[0].starts_with("THREATEN came away cleanly. Clover is soothed.")
 }
 
 test "nothing is said of soothing while the sheep has all its patience" with test_tabs {
   tab = open_at("/?sheep=lamb-6")
-  drag(tab, playing.banter)
+  drag(tab, banter)
   expect reading(tab) == ["BANTER", "A find of your own! It earns 15 coins. Press Cut to take it."]
   tab.click("Cut")
-  expect tab.is_visible("Patience 10") and not reading(tab)[0].contains("sooth")
+  expect counts(tab).patience == 10 and not reading(tab)[0].contains("sooth")
   tab.click("Roll up")
-  expect tab.is_visible("Patience 9")
+  expect counts(tab).patience == 9
 }
 
 test "nor of a short find, or a long word on the card" with test_tabs {
@@ -97,7 +101,7 @@ test "nor of a short find, or a long word on the card" with test_tabs {
   spell(tab, word)
   expect reading(tab)[1] == offer
   tab.press("enter")
-  expect tab.is_visible("Patience {patience}")
+  expect counts(tab).patience == patience
   advised = if word == "plod" { " Roll up for the next word on the card." } else { "" }
   expect reading(tab) == ["{word.upper_ascii()} came away cleanly.{advised}"]
 }
@@ -105,8 +109,8 @@ test "nor of a short find, or a long word on the card" with test_tabs {
 test "a find that leaves scraps soothes too, and the patience is paid for" with test_tabs {
   set_time_limit(120s)
   tab = open_at("/?sheep=lamb-3")
-  var top_row = 3, patience = List<Int>()
-  for move in playing.own_words_on_lamb_3 {
+  var top_row = 3, patience = List<Int?>()
+  for move in own_words_on_lamb_3 {
     :cut(stroke) = move else {
       tab.click("Roll up")
       top_row += 1
@@ -117,7 +121,7 @@ test "a find that leaves scraps soothes too, and the patience is paid for" with 
     drag(tab, stroke, top_row: top_row)
     [word, offer] = reading(tab) else panic("a traced word has a message")
     tab.click("Cut")
-    patience.push(figures_of(tab)[3])
+    patience.push(counts(tab).patience)
     if word == "ROUND" {
       expect offer
         == "A find of your own! It earns 10 coins, and soothes Nutmeg. "
@@ -128,6 +132,6 @@ test "a find that leaves scraps soothes too, and the patience is paid for" with 
 
   expect patience == [10, 10, 10, 8, 9, 9]
   tab.click("Spread the fleece")
-  expect playing.summary(tab).ends_with("It fetched 100 coins. Par is 56.")
-  expect playing.bill(tab) == ["Your own words +93", "Patience left +9", "Scraps −2"]
+  expect summary(tab).ends_with("It fetched 100 coins. Par is 56.")
+  expect bill(tab) == ["Your own words +93", "Patience left +9", "Scraps −2"]
 }
