@@ -1,8 +1,5 @@
 import test_tabs { css }
-import ./playing {
-  Counts, counts, drag, dyed, enter, had, hold, lamb, open_at, open_lamb, own_words_on_lamb_3,
-  pixel_of, reading, save_elsewhere, spell, tap_each, thread,
-}
+import ./playing { Counts, counts, drag, dyed, had, hold, lamb, open_at, open_lamb, own_words_on_lamb_3, pixel_of, play, reading, save_elsewhere, spell, tap_each, thread }
 import ./saves { Progress }
 import ./shearing { Move }
 
@@ -146,8 +143,7 @@ test "the sheep stays where it is when a drag begins in a narrow window" {
 test "at any width, the sheep stays where it is whatever the page says" {
   set_time_limit(120s)
   tab = open_lamb()
-  enter(tab, "thread")
-  enter(tab, "shawl")
+  play(tab, [:enter("thread"), :enter("shawl")])
   for width in [320, 600, 896, 897, 940, 1000, 1060, 1120, 1121, 1180, 1264, 1265, 1280, 1600] {
     tab.resize(width, 700)
     before = tab.bounding_box(css("#sheep"))
@@ -229,7 +225,7 @@ test "at any width, the sheep stays where it is through a find, a hint, a dead e
 test "at any width, the longest offer fits its place, and moves neither the sheep nor Cut" {
   set_time_limit(120s)
   tab = open_at("/?sheep=lamb-2819")
-  for button in ["Roll up", "Roll down"] { tab.click(button) }
+  play(tab, [:roll(:up), :roll(:down)])
   for width in [320, 360, 390, 417, 897, 1264, 1265, 1280] {
     tab.resize(width, 700)
     tab.press("escape")

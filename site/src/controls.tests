@@ -2,12 +2,12 @@ import random
 import test_tabs { BrowserTab, css, wait }
 import ./advice
 import ./playing {
-  Counts, banter, counts, drag, dyed, enter, had, open_at, open_lamb, open_with, reading,
-  save_elsewhere, saved_hints, saved_moves, shawl, shear_whole_lamb, spell, summary, thread,
-  verdict_figures,
+  Counts, banter, counts, drag, dyed, enter, had, lamb, open_at, open_lamb, open_with, play,
+  reading, save_elsewhere, saved_hints, saved_moves, shawl, spell, summary, thread, verdict_figures,
+  way_named, whole_card,
 }
 import ./saves { Progress }
-import ./shearing { Direction, Move }
+import ./shearing { Move }
 import ./sheep { Sheep }
 import ./tag { Breed, Tag }
 
@@ -62,7 +62,7 @@ fn hint_cost(tab: BrowserTab) -> Text { tab.texts(css("#hint-cost"))[0] }
 
 test "a hint that repeats the page's way to roll is free, and the next one isn't" {
   tab = open_lamb()
-  for word in ["thread", "shawl"] { enter(tab, word) }
+  play(tab, [:enter("thread"), :enter("shawl")])
   expect hint_cost(tab) == "Free"
   tab.click("Hint")
   expect reading(tab) == ["Try rolling up."] and counts(tab).price == 11
@@ -106,7 +106,7 @@ test "wherever a game has got to, a hint is free just when the page has named th
 
     hints_taken = saved_hints(tab)
     save_elsewhere(tab, [Progress { tag: sheep.tag, moves: shearing.moves, hints_taken }])
-    named = Direction.all.first_where(way => reading(tab)[0].contains("Roll {way.name}"))
+    named = way_named(tab)
     expect hint_cost(tab) == if named is none { "−3 coins" } else { "Free" }
     tab.click("Hint")
     if named is some(way) {
@@ -155,7 +155,7 @@ test "Undo puts a word and its scrap back, and the card can then be followed for
   expect dyed(tab, :edge) == [15, 20, 25, 30, 35] and tab.count(css(".is-spoiled")) == 0
   expect tab.is_disabled("Undo") and tab.name_of(css("#fleece")) == "An empty table"
 
-  shear_whole_lamb(tab)
+  play(tab, whole_card(lamb(1)))
   wait(2s)
   expect summary(tab)
     == "100% of the coat, in 7 words, with no hints. It fetched 55 coins. Par is 56."
@@ -163,7 +163,7 @@ test "Undo puts a word and its scrap back, and the card can then be followed for
 
 test "an undo drops the trace and the hint, leaves the view alone, and outlasts a reload" {
   tab = open_lamb()
-  for word in ["thread", "shawl"] { enter(tab, word) }
+  play(tab, [:enter("thread"), :enter("shawl")])
   tab.click("Roll up")
   tab.click("Hint")
   spell(tab, "pl")
@@ -183,7 +183,7 @@ test "an undo drops the trace and the hint, leaves the view alone, and outlasts 
 
 test "with no patience there's no undo, and a save that has one anyway loses it" {
   tab = open_lamb()
-  for word in ["thread", "shawl"] { enter(tab, word) }
+  play(tab, [:enter("thread"), :enter("shawl")])
   for _ in 0..11 { tab.click("Roll up") }
   tab.click("Undo")
   expect counts(tab) == Counts { fleece: 6, scraps: 0, uncut: 34, patience: 0, price: 6 }
@@ -203,10 +203,7 @@ test "with no patience there's no undo, and a save that has one anyway loses it"
 
 test "a sheep with no patience rolls again once it's soothed, in any tab" {
   tab = open_at("/?sheep=lamb-6")
-  for _ in 0..5 {
-    for button in ["Roll up", "Roll down"] { tab.click(button) }
-  }
-
+  for _ in 0..5 { play(tab, [:roll(:up), :roll(:down)]) }
   expect counts(tab).patience == 0 and tab.is_disabled("Roll up") and tab.is_disabled("Roll down")
   expect reading(tab)[0].starts_with("Parsnip has had enough of rolling.")
   enter(tab, "banter")

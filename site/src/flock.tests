@@ -1,8 +1,8 @@
 import test_tabs { BrowserTab, css }
 import time
 import ./playing {
-  Counts, best_of, counts, drag, had, lamb, open_at, open_lamb, open_with, save_elsewhere, summary,
-  thread,
+  Counts, best_of, counts, drag, had, lamb, open_at, open_lamb, open_with, play, save_elsewhere,
+  summary, thread,
 }
 
 with test_tabs
@@ -112,7 +112,7 @@ test "a save from before soothing that now fetches more has that price as its be
   expect summary(tab).contains("It fetched 100 coins.") and best_of(tab) == 100
   expect listed(tab) == [nutmeg] and tab.stored(:local, "saves") == save_without_soothing
 
-  for button in ["Start over", "Discard the fleece"] { tab.click(button) }
+  play(tab, [:click("Start over"), :click("Discard the fleece")])
   expect counts(tab).patience == 10 and listed(tab) == [nutmeg]
   tab.reload()
   expect counts(tab).patience == 10 and listed(tab) == [nutmeg]

@@ -1,8 +1,8 @@
 import json
 import test_tabs { BrowserTab, css, wait }
 import ./playing {
-  Counts, best_of, counts, drag, enter, lamb, open_lamb, open_with, reading, save_elsewhere, shawl,
-  summary, thread, verdict_figures,
+  Counts, Step, best_of, counts, drag, enter, lamb, open_lamb, open_with, reading, save_elsewhere,
+  saves_in, shawl, summary, thread, verdict_figures,
 }
 
 with test_tabs
@@ -37,20 +37,11 @@ test "a hint that's asked for again after a reload is counted once" {
   expect verdict_figures(tab) == "0% of the coat, in 0 words, with 1 hint."
 }
 
-type Step = click(Text) | enter(Text)
-
-fn take_step(tab: BrowserTab, step: Step) {
-  match step {
-    :click(button) => tab.click(button)
-    :enter(word) => enter(tab, word)
-  }
-}
-
 // Each kind of step comes both with a hint standing and without one.
 const long_game: List<Step> = [
   :click("Spread the fleece"), :click("Keep shearing"), :click("Hint"), :click("Hint"),
   :click("Spread the fleece"), :click("Keep shearing"), :enter("had"), :enter("shawl"),
-  :click("Hint"), :click("Roll up"), :click("Roll down"), :click("Hint"), :click("Undo"),
+  :click("Hint"), :roll(:up), :roll(:down), :click("Hint"), :click("Undo"),
   :click("Undo"), :enter("had"), :enter("shawl"),
 ]
 
@@ -58,7 +49,7 @@ test "after every step, a second tab shows the same page, and so does a reload" 
   set_time_limit(120s)
   (tab, other) = (open_lamb(), open_lamb())
   for step in long_game {
-    take_step(tab, step)
+    playing.play(tab, [step])
 
     // This drops the news of the last move, which isn't meant to be kept.
     tab.press("escape")
@@ -257,14 +248,14 @@ test "the word about lost moves stays until a trace or a move" {
   tab.press("escape")
   tab.press("backspace")
   drag(tab, [1])
-  for button in ["Hint", "Spread the fleece", "Keep shearing"] { tab.click(button) }
+  playing.play(tab, [:click("Hint"), :click("Spread the fleece"), :click("Keep shearing")])
   expect tells_of_lost_moves(tab)
 
   match each("typing", "tapping", "rolling", "leaving") {
     "typing" => playing.spell(tab, "q")
     "tapping" => drag(tab, [39])
     "rolling" => tab.click("Roll up")
-    else => for button in ["New sheep", "Today's ewe"] { tab.click(button) }
+    else => playing.play(tab, [:click("New sheep"), :click("Today's ewe")])
   }
 
   tab.press("escape")
@@ -323,7 +314,7 @@ const saving_steps: List<List<Step>> = [
   [:enter("thread")],
   [:enter("thread"), :click("Undo")],
   [:click("Hint")],
-  [:click("Roll up")],
+  [:roll(:up)],
   [:click("Spread the fleece"), :click("Keep shearing")],
   [:click("Spread the fleece"), :click("Start over"), :click("Discard the fleece")],
 ]
@@ -337,13 +328,9 @@ test "every hint from any tab stays counted, whatever is done next" {
     hints += 2
     moves: List<Move> = if is_playable { [] } else { [:cut([])] }
     save_elsewhere(tab, [Progress { tag: lamb(1), moves, hints_taken: hints }])
-    for step in steps {
-      take_step(tab, step)
-      if step == :click("Hint") { hints += 1 }
-    }
-
-    saved = json.decode<Saves>(tab.stored(:local, "saves") else "")
-    expect saved.of(lamb(1)).hints_taken == hints
+    playing.play(tab, steps)
+    if steps.has(:click("Hint")) { hints += 1 }
+    expect saves_in(tab).of(lamb(1)).hints_taken == hints
     tab.click("Spread the fleece")
     expect verdict_figures(tab).ends_with("with {hints} hints.")
     tab.click("Keep shearing")
@@ -353,7 +340,7 @@ test "every hint from any tab stays counted, whatever is done next" {
 test "two tabs follow each other's undos, and share a best price" {
   set_time_limit(120s)
   (first, second) = (open_lamb(), open_lamb())
-  for word in ["thread", "shawl"] { enter(first, word) }
+  playing.play(first, [:enter("thread"), :enter("shawl")])
   first.click("Spread the fleece")
   expect summary(first).contains("It fetched 11 coins.")
   first.click("Keep shearing")
@@ -376,7 +363,7 @@ test "only spreading sets a best price, and each sheep has its own" {
   tab.click("Spread the fleece")
   expect best_of(tab) == 6
 
-  for button in ["Next sheep", "Today's ewe", "Spread the fleece"] { tab.click(button) }
+  playing.play(tab, [:click("Next sheep"), :click("Today's ewe"), :click("Spread the fleece")])
   expect best_of(tab) == 0
   tab.back()
   expect best_of(tab) == 6
@@ -391,8 +378,10 @@ test "an older save that opens spread counts at its price, whatever is done next
 
   tab = open_with(older, "/?sheep=lamb-1")
   expect best_of(tab) == 3 and tab.stored(:local, "saves") == older
-  buttons = each("Keep shearing,Hint", "Keep shearing,Undo", "Start over,Discard the fleece")
-  for button in buttons.split(',') { tab.click(button) }
+  (first, second) =
+    each(("Keep shearing", "Hint"), ("Keep shearing", "Undo"), ("Start over", "Discard the fleece"))
+
+  playing.play(tab, [:click(first), :click(second)])
   tab.reload()
   tab.click("Spread the fleece")
   expect summary(tab).contains("It fetched 0 coins.") and best_of(tab) == 3
@@ -412,7 +401,7 @@ test "a best price outlasts lost moves, whether the tab opens them or keeps its 
 test "an open tab saves its best price again if the save has lost it" {
   tab = open_lamb()
   enter(tab, "thread")
-  for button in ["Spread the fleece", "Keep shearing"] { tab.click(button) }
+  playing.play(tab, [:click("Spread the fleece"), :click("Keep shearing")])
   save_elsewhere(tab, [Progress { tag: lamb(each(1, 2)), moves: [:roll(:up)] }])
   tab.click("Hint")
   tab.reload()

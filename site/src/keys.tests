@@ -2,10 +2,7 @@ import test_tabs { BrowserTab, css }
 import ./advice
 import ./drawing/tufts { Dye }
 import ./grid { Tuft }
-import ./playing {
-  Counts, counts, dyed, enter, lamb, open_at, open_lamb, reading, saved_moves, spell, tap_each,
-  thread,
-}
+import ./playing { Counts, counts, dyed, enter, lamb, open_at, open_lamb, play, reading, saved_moves, spell, tap_each, thread }
 import ./sheep { Sheep }
 
 with test_tabs
@@ -150,7 +147,7 @@ test "so can a past tense that ends in T, and a shearer's plural" {
 
 test "Ctrl+Z and Cmd+Z undo once however long they're held, as does Enter on the button" {
   tab = open_lamb()
-  for word in ["thread", "shawl"] { enter(tab, word) }
+  play(tab, [:enter("thread"), :enter("shawl")])
   tab.focus("Undo")
   keys = each("ctrl z", "meta z", "enter").words().list()
   for name in keys { tab.key_down(name) }

@@ -6,9 +6,7 @@ import ./advice
 import ./drawing/shapes { ink }
 import ./drawing/tufts { Dye }
 import ./grid { Tuft }
-import ./playing {
-  color_at, counts, had, hold, open_at, open_lamb, open_with, pixel_of, reading, stage_in, tap_each,
-}
+import ./playing { color_at, counts, had, hold, open_at, open_lamb, open_with, pixel_of, reading, stage_in, tap_each }
 import ./saves { Progress, Saves }
 import ./sheep { Sheep }
 import ./tag { Breed, Tag }
@@ -61,7 +59,7 @@ test "no taps cut a word, whether they spell it, go past it or come back to it" 
   sheep = Sheep(Tag { breed, number: rng.between(1, 9999) })
   tab = open_at("/?sheep={sheep.tag.code()}")
   tab.resize(375, 667)
-  stage = stage_in(tab, sheep.unshorn.top_row, breed: breed)
+  stage = stage_in(tab, sheep.unshorn.top_row)
   any_word = rng.choice(advice.cuttable(sheep.unshorn)) else panic("a sheep has a first word")
   for stroke in [sheep.strokes()[0], any_word] {
     last = stroke[stroke.size - 1]
@@ -147,7 +145,7 @@ test "a press on lettered wool picks its tuft, and one on unlettered wool is out
   wait(2s)
 
   // These are near the rims of the tufts, where a press is most likely to go astray.
-  stage = stage_in(tab, shearing.top_row, breed: breed)
+  stage = stage_in(tab, shearing.top_row)
   var rng = random.new(width + words_cut), samples = List<(Point, Text)>()
   for tuft in shearing.coat.tufts(:uncut).filter(tuft => stage.facing(tuft) > 0.4) {
     for _ in 0..if stage.facing(tuft) < 0.8 { 2 } else { 1 } {

@@ -17,8 +17,9 @@ import ./drawing/stage { Stage }
 import ./drawing/tufts { Dye }
 import ./grid { Tuft }
 import ./saves { Progress, Saves }
-import ./shearing { Move }
-import ./tag { Breed, Number, Tag }
+import ./shearing { Direction, Move, first_top_row }
+import ./sheep { Sheep }
+import ./tag { Number, Tag }
 
 pub const thread: Stroke = [20, 15, 16, 22, 21, 25]
 pub const shawl: Stroke = [27, 26, 31, 30, 35]
@@ -69,34 +70,38 @@ pub fn save_elsewhere(tab: BrowserTab, recent: [Progress]) {
   tab.store(:local, "saves", json.encode(Saves { recent }))
 }
 
-// The moves on the sheep that was played last.
-pub fn saved_moves(tab: BrowserTab) -> List<Move> {
-  json.decode<Saves>(tab.stored(:local, "saves") else "").recent[0].moves
+pub fn saves_in(tab: BrowserTab) -> Saves {
+  json.decode<Saves>(tab.stored(:local, "saves") else return Saves {})
 }
+
+// The moves on the sheep that was played last.
+pub fn saved_moves(tab: BrowserTab) -> List<Move> { saves_in(tab).recent[0].moves }
 
 // The hints that are counted against it, or 0 if nothing is saved.
-pub fn saved_hints(tab: BrowserTab) -> Size {
-  json.decode<Saves>(tab.stored(:local, "saves") else return 0).recent[0].hints_taken
+pub fn saved_hints(tab: BrowserTab) -> Size { saves_in(tab).recent.first()?.hints_taken else 0 }
+
+fn sheep_in(tab: BrowserTab) -> Tag {
+  Tag.parse(tab.address().replace("/?sheep=", "")) else panic("the address names the sheep")
 }
 
-pub fn stage_in(tab: BrowserTab, top_row: Int, breed: Breed = :lamb) -> Stage {
-  box = tab.bounding_box(css("#sheep"))
-  Stage { width: box.width, height: box.height, grid: breed.grid(), top_row: F64(top_row) }
+pub fn stage_in(tab: BrowserTab, top_row: Int) -> Stage {
+  (box, grid) = (tab.bounding_box(css("#sheep")), sheep_in(tab).breed.grid())
+  Stage { width: box.width, height: box.height, grid, top_row: F64(top_row) }
 }
 
 pub fn pixel_of(tab: BrowserTab, tuft: Tuft) -> Point { stage_in(tab, 3).pixel(tuft) }
 
 // Drags through some tufts, and keeps the button down.
-pub fn hold(tab: BrowserTab, tufts: [Tuft], top_row: Int = 3, breed: Breed = :lamb) {
-  stage = stage_in(tab, top_row, breed: breed)
+pub fn hold(tab: BrowserTab, tufts: [Tuft], top_row: Int = 3) {
+  stage = stage_in(tab, top_row)
   for step, tuft in tufts {
     tab.point_at(css("#sheep"), stage.pixel(tuft).x, stage.pixel(tuft).y)
     if step == 0 { tab.pointer_down() }
   }
 }
 
-pub fn drag(tab: BrowserTab, tufts: [Tuft], top_row: Int = 3, breed: Breed = :lamb) {
-  hold(tab, tufts, top_row: top_row, breed: breed)
+pub fn drag(tab: BrowserTab, tufts: [Tuft], top_row: Int = 3) {
+  hold(tab, tufts, top_row: top_row)
   tab.pointer_up()
 }
 
@@ -113,8 +118,54 @@ pub fn enter(tab: BrowserTab, word: Str) {
   tab.press("enter")
 }
 
+// A word is cut by dragging through its tufts, or entered at the keyboard.
+pub type Step = cut(Stroke) | enter(Text) | roll(Direction) | click(Text)
+
+pub fn play(tab: BrowserTab, steps: [Step]) {
+  for step in steps {
+    match step {
+      :cut(stroke) => cut_by_dragging(tab, stroke)
+      :enter(word) => enter(tab, word)
+      :roll(way) => tab.click("Roll {way.name}")
+      :click(button) => tab.click(button)
+    }
+  }
+}
+
+// Only a find is given a press of Cut, so a word on the card has to be cut by letting go.
+fn cut_by_dragging(tab: BrowserTab, stroke: [Tuft]) {
+  wait(1s)
+  hold(tab, stroke, top_row: saved_top_row(tab))
+  is_a_find = reading(tab)[1].starts_with("A find of your own!")
+  tab.pointer_up()
+  if is_a_find { tab.click("Cut") }
+}
+
+fn saved_top_row(tab: BrowserTab) -> Int {
+  tag = sheep_in(tab)
+  rolled = saves_in(tab).of(tag).moves.sum(move => if move is :roll(way) { way.rows } else { 0 })
+  first_top_row(tag.breed.grid()) + rolled
+}
+
+pub fn steps_for(moves: [Move]) -> List<Step> {
+  moves.map(move => match move {
+    :cut(stroke) => Step.cut(stroke)
+    :roll(way) => Step.roll(way)
+    :undo => Step.click("Undo")
+  })
+}
+
+// The card's words in order, with the rolls that the sheep was built around.
+pub fn whole_card(tag: Tag) -> List<Step> { steps_for(Sheep(tag).pattern) }
+
 // The traced word, if there is one, and the message.
 pub fn reading(tab: BrowserTab) -> List<Text> { tab.texts(css(".reading > *")) }
+
+// The way that the page says to roll, if it names one.
+pub fn way_named(tab: BrowserTab) -> Direction? {
+  message = reading(tab)[0]
+  Direction.all.first_where(way => message.contains("Roll {way.name}"))
+}
 
 // The patience and the price are only shown until the fleece is spread.
 pub data Counts { fleece: Int, scraps: Int, uncut: Int, patience: Int?, price: Int? }
@@ -160,25 +211,4 @@ pub fn dyed(tab: BrowserTab, dye: Dye, top_row: Int = 3) -> List<Tuft> {
     stage.grid.is_in_view(top_row, tuft)
       and color_at(tab, "#sheep", stage.pixel(tuft) + beside_letter) == dye.fill
   })
-}
-
-// The lamb's strokes, each with the number of rolls that come before it.
-const lamb_pattern: List<(Int, Stroke)> = [
-  (0, thread),
-  (0, shawl),
-  (1, [0, 1, 36, 32, 37]),
-  (0, [2, 3, 38, 33, 34, 39, 4]),
-  (3, [7, 8, 9, 14, 19, 18]),
-  (0, [10, 5, 6, 11, 12, 13, 17]),
-  (2, [24, 23, 28, 29]),
-]
-
-pub fn shear_whole_lamb(tab: BrowserTab) {
-  var top_row = 3
-  for (rolls, stroke) in lamb_pattern {
-    for _ in 0..rolls { tab.click("Roll up") }
-    top_row += rolls
-    wait(1s)
-    drag(tab, stroke, top_row: top_row)
-  }
 }

@@ -49,7 +49,7 @@ fn promises_whole_fleece(tab: BrowserTab) -> Bool {
 test "a spoiled word keeps its clue, even if it's spread early, and an undone word goes back to it" {
   tab = open_at("/?sheep=ewe-1")
   expect promises_whole_fleece(tab)
-  drag(tab, [57, 63, 56, 49], top_row: 5, breed: :ewe)
+  drag(tab, [57, 63, 56, 49], top_row: 5)
   tab.click("Cut")
   expect counts(tab).price == 6 and not promises_whole_fleece(tab)
   expect tab.texts(css(".is-spoiled .clue")) == ["D____", "P_____"]

@@ -1,12 +1,12 @@
 import test_tabs { BrowserTab, css, wait }
-import ./coat { Stroke }
 import ./drawing/point { Point }
 import ./playing {
   Counts, best_of, bill, color_at, counts, drag, enter, had, lamb, open_at, open_lamb, open_with,
-  own_words_on_lamb_3, reading, save_elsewhere, shear_whole_lamb, summary, verdict_figures,
+  own_words_on_lamb_3, play, reading, save_elsewhere, steps_for, summary, verdict_figures,
+  whole_card,
 }
 import ./saves { Progress }
-import ./tag { Breed }
+import ./tag { Tag }
 
 with test_tabs
 
@@ -28,7 +28,7 @@ fn scraps_on_table(tab: BrowserTab) -> Int {
 test "following the card gives one whole fleece, and a gold rosette" {
   set_time_limit(120s)
   tab = open_lamb()
-  shear_whole_lamb(tab)
+  play(tab, whole_card(lamb(1)))
   wait(2s)
   expect tab.texts(css(".verdict h2")) == ["One whole fleece!"]
   expect verdict_figures(tab) == "100% of the coat, in 7 words, with no hints."
@@ -99,56 +99,26 @@ test "going back to a fleece that's been spread shows its own picture" {
   expect scraps_on_table(tab) == 1
 }
 
-// The cards of ewe no. 1 and ram no. 1. Each word has the number of rolls that come before it.
-const ewe_card: List<(Int, Str, Stroke)> = [
-  (0, "DAISY", [49, 42, 35, 43, 36]),
-  (0, "POLLEN", [57, 56, 63, 64, 65, 58]),
-  (0, "RHUBARB", [37, 44, 50, 51, 45, 38, 39]),
-  (1, "POND", [52, 59, 60, 53]),
-  (1, "ORCHID", [7, 0, 1, 2, 8, 9]),
-  (1, "FERN", [4, 3, 66, 67]),
-  (1, "SHEARS", [14, 15, 16, 17, 10, 11]),
-  (1, "ROSE", [13, 6, 5, 12]),
-  (2, "POPPY", [18, 19, 20, 27, 26]),
-  (1, "PUMPKIN", [22, 21, 28, 29, 30, 31, 23]),
-  (0, "JASMINE", [32, 24, 25, 33, 34, 40, 41]),
-  (2, "SOIL", [46, 47, 48, 54]),
-  (0, "HEDGE", [55, 62, 69, 68, 61]),
-]
+const words_on_ewe_1 =
+  "DAISY POLLEN RHUBARB POND ORCHID FERN SHEARS ROSE POPPY PUMPKIN JASMINE SOIL HEDGE"
 
-const ram_card: List<(Int, Str, Stroke)> = [
-  (0, "GRAPE", [72, 80, 88, 81, 73]),
-  (0, "BANANA", [66, 65, 64, 56, 57, 58]),
-  (0, "LEEK", [74, 67, 59, 60]),
-  (0, "PEACH", [61, 69, 68, 76, 75]),
-  (1, "TURNIP", [71, 70, 77, 78, 79, 87]),
-  (1, "FIGS", [95, 94, 86, 85]),
-  (0, "MELON", [83, 84, 92, 91, 4]),
-  (1, "PICKLES", [82, 90, 89, 2, 1, 0, 8]),
-  (1, "KALE", [9, 10, 3, 11]),
-  (0, "APPLE", [93, 5, 6, 7, 15]),
-  (1, "HONEY", [23, 14, 13, 12, 21]),
-  (1, "POTATO", [39, 31, 30, 22, 29, 28]),
-  (0, "CHERRY", [20, 19, 18, 17, 16, 24]),
-  (1, "COCONUT", [33, 34, 25, 26, 27, 35, 36]),
-  (1, "PEPPER", [32, 40, 48, 49, 50, 41]),
-  (0, "ORANGE", [46, 38, 37, 45, 44, 43]),
-  (0, "PEAR", [47, 55, 63, 62]),
-  (0, "MANGO", [42, 51, 52, 53, 54]),
-]
+const words_on_ram_1 = """
+  GRAPE BANANA LEEK PEACH TURNIP FIGS MELON PICKLES KALE APPLE HONEY POTATO CHERRY COCONUT PEPPER
+  ORANGE PEAR MANGO
+  """
 
-// Drags through each word, and reads the tally back after it.
-fn follow_card(tab: BrowserTab, breed: Breed, card: [(Int, Str, Stroke)]) {
-  var top_row = breed.rows - 5, shorn = 0
-  for (rolls, word, stroke) in card {
-    for _ in 0..rolls { tab.click("Roll up") }
-    top_row += rolls
-    wait(1s)
-    drag(tab, stroke, top_row: top_row, breed: breed)
-    shorn += word.size
+// Plays a whole card, and reads the message and the tally back after each of its words.
+fn expect_clean_cuts(tab: BrowserTab, tag: Tag, words: Str) {
+  var waiting = words.words().list(), fleece = 0
+  for step in whole_card(tag) {
+    play(tab, [step])
+    if step is not :cut(_) { continue }
+
+    word = waiting.remove(0)
+    fleece += word.size
     expect reading(tab)[0].starts_with("{word} came away cleanly.")
     shown = counts(tab)
-    expect shown == Counts { ..shown, fleece: shorn, scraps: 0, uncut: breed.grid().size() - shorn }
+    expect shown == Counts { ..shown, fleece, scraps: 0, uncut: tag.breed.grid().size() - fleece }
   }
 }
 
@@ -156,13 +126,13 @@ test "a ewe can be shorn to one whole fleece" {
   set_time_limit(120s)
   tab = open_at("/?sheep=ewe-1")
   expect counts(tab).patience == 16
-  follow_card(tab, :ewe, ewe_card)
+  expect_clean_cuts(tab, Tag { breed: :ewe, number: 1 }, words_on_ewe_1)
   expect counts(tab).patience == 6
   wait(2s)
   expect tab.texts(css(".verdict h2")) == ["One whole fleece!"]
   expect verdict_figures(tab) == "100% of the coat, in 13 words, with no hints."
   expect summary(tab).ends_with("It fetched 96 coins. Par is 96.")
-  expect tab.texts(css(".is-cut .clue")) == ewe_card.map(((_, word, _)) => "{word}")
+  expect tab.texts(css(".is-cut .clue")).join(" ") == words_on_ewe_1
 }
 
 test "so can a ram, on a phone, and its fleece outlasts a reload" {
@@ -170,14 +140,14 @@ test "so can a ram, on a phone, and its fleece outlasts a reload" {
   tab = open_at("/?sheep=ram-1")
   tab.resize(390, 800)
   expect counts(tab).patience == 12
-  follow_card(tab, :ram, ram_card)
+  expect_clean_cuts(tab, Tag { breed: :ram, number: 1 }, words_on_ram_1)
   expect counts(tab).patience == 4
   wait(2s)
   expect tab.texts(css(".verdict h2")) == ["One whole fleece!"]
   tab.reload()
   expect verdict_figures(tab) == "100% of the coat, in 18 words, with no hints."
   expect summary(tab).ends_with("It fetched 130 coins. Par is 130.")
-  expect tab.texts(css(".is-cut .clue")) == ram_card.map(((_, word, _)) => "{word}")
+  expect tab.texts(css(".is-cut .clue")).join(" ") == words_on_ram_1.replace("\n", " ")
 }
 
 const hints_still_count = "Hints already taken will still count."
@@ -199,7 +169,7 @@ test "hints from before starting over count in the verdict, and in what's shared
   tab.click("Hint")
   expect start_over(tab).contains("This fleece will be lost. {hints_still_count}")
   tab.reload()
-  shear_whole_lamb(tab)
+  play(tab, whole_card(lamb(1)))
   wait(2s)
   expect verdict_figures(tab) == "100% of the coat, in 7 words, with 2 hints."
   tab.click("Share")
@@ -231,7 +201,7 @@ test "with no hints taken, the question says nothing of them" {
 test "the verdict itemizes the price, and keeps the best after starting over" {
   set_time_limit(120s)
   tab = open_lamb()
-  shear_whole_lamb(tab)
+  play(tab, whole_card(lamb(1)))
   wait(2s)
   expect bill(tab) == ["Card words +40", "Patience left +6", "Whole fleece +10"]
   expect summary(tab)
@@ -274,27 +244,16 @@ test "a save with the most hints that one can hold still opens, and fetches noth
 test "with no more words to cut, the player can undo, or else spread the fleece for good" {
   set_time_limit(120s)
   tab = open_at("/?sheep=lamb-3")
-  var top_row = 3
-  for at, move in own_words_on_lamb_3 {
-    if at == 3 { expect counts(tab).price == 52 }
-    if move is :cut(stroke) {
-      wait(1s)
-      drag(tab, stroke, top_row: top_row)
-      tab.click("Cut")
-    } else {
-      tab.click("Roll up")
-      top_row += 1
-    }
-  }
-
+  steps = steps_for(own_words_on_lamb_3)
+  play(tab, steps[..3])
+  expect counts(tab).price == 52
+  play(tab, steps[3..])
   expect counts(tab) == Counts { fleece: 36, scraps: 1, uncut: 3, patience: 9, price: 100 }
   expect reading(tab)[0].ends_with("No more words can be cut. Undo a word, or spread the fleece.")
   tab.click("Undo")
   expect counts(tab) == Counts { fleece: 29, scraps: 1, uncut: 10, patience: 7, price: 70 }
 
-  drag(tab, [4, 38, 3, 8, 9, 14, 18], top_row: top_row)
-  tab.click("Cut")
-  tab.click("Spread the fleece")
+  play(tab, [steps[steps.size - 1], :click("Spread the fleece")])
   expect tab.texts(css(".verdict h2")) == ["Champion"] and not tab.is_visible("Keep shearing")
   expect summary(tab)
     == "90% of the coat, in 6 words, with no hints. It fetched 99 coins. Par is 56."
@@ -306,9 +265,10 @@ test "a bare sheep with scraps waits for as long as a stroke can be undone" {
   tab = open_lamb()
 
   // RAY, in place of YARN, leaves the N as a scrap.
-  for word in ["thread", "shawl", "", "plaid", "thimble", "ray", "", "", "", "button", "blanket"] {
-    if word.is_empty() { tab.click("Roll up") } else { enter(tab, word) }
-  }
+  play(tab, [
+    :enter("thread"), :enter("shawl"), :roll(:up), :enter("plaid"), :enter("thimble"),
+    :enter("ray"), :roll(:up), :roll(:up), :roll(:up), :enter("button"), :enter("blanket"),
+  ])
 
   wait(3s)
   expect counts(tab) == Counts { fleece: 39, scraps: 1, uncut: 0, patience: 8, price: 45 }

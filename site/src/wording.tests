@@ -1,9 +1,8 @@
-import test_tabs { css, wait }
+import test_tabs { BrowserTab, css, wait }
 import ./playing {
-  Counts, banter, bill, counts, drag, enter, lamb, open_at, open_lamb, own_words_on_lamb_3, reading,
-  spell, summary, threaten,
+  Counts, Step, banter, bill, counts, drag, enter, lamb, open_at, open_lamb, own_words_on_lamb_3,
+  play, reading, spell, steps_for, summary, threaten, way_named,
 }
-import ./shearing { Direction }
 import ./tag { Tag }
 
 fn nudge_after(sheep: Sheep, moves: [Move]) -> Text? {
@@ -39,11 +38,7 @@ test "cutting the card's words, and rolling only as the page says, fetches par" 
   sheep = Sheep(lamb(each(949, 542, 5286)))
   tab = open_at("/?sheep={sheep.tag.code()}")
   for stroke in sheep.strokes() {
-    while Direction.all.first_where(way => reading(tab)[0].contains("Roll {way.name}"))
-        is some(way) {
-      tab.click("Roll {way.name}")
-    }
-
+    while way_named(tab) is some(way) { play(tab, [:roll(way)]) }
     enter(tab, sheep.unshorn.spelling(stroke))
   }
 
@@ -55,9 +50,10 @@ test "cutting the card's words, and rolling only as the page says, fetches par" 
 test "a player who finds a shorter way round keeps the extra coins" with test_tabs {
   set_time_limit(120s)
   tab = open_at("/?sheep=lamb-5286")
-  for step in "soprano chord up tuba ukulele horn down down down harmony octave".words() {
-    if step is "up" | "down" { tab.click("Roll {step}") } else { enter(tab, step) }
-  }
+  play(tab, [
+    :enter("soprano"), :enter("chord"), :roll(:up), :enter("tuba"), :enter("ukulele"),
+    :enter("horn"), :roll(:down), :roll(:down), :roll(:down), :enter("harmony"), :enter("octave"),
+  ])
 
   wait(2s)
   expect summary(tab).ends_with("It fetched 58 coins. Par is 56.")
@@ -97,7 +93,7 @@ test "nor of a short find, or a long word on the card" with test_tabs {
   )
 
   tab = open_at("/?sheep={sheep}")
-  for button in ["Roll up", "Roll down"] { tab.click(button) }
+  play(tab, [:roll(:up), :roll(:down)])
   spell(tab, word)
   expect reading(tab)[1] == offer
   tab.press("enter")
@@ -106,31 +102,30 @@ test "nor of a short find, or a long word on the card" with test_tabs {
   expect reading(tab) == ["{word.upper_ascii()} came away cleanly.{advised}"]
 }
 
+// The patience that's shown after each step.
+fn patience_along(tab: BrowserTab, steps: [Step]) -> List<Int?> {
+  steps.map(step => {
+    play(tab, [step])
+    counts(tab).patience
+  })
+}
+
 test "a find that leaves scraps soothes too, and the patience is paid for" with test_tabs {
   set_time_limit(120s)
   tab = open_at("/?sheep=lamb-3")
-  var top_row = 3, patience = List<Int?>()
-  for move in own_words_on_lamb_3 {
-    :cut(stroke) = move else {
-      tab.click("Roll up")
-      top_row += 1
-      continue
-    }
+  steps = steps_for(own_words_on_lamb_3)
+  expect patience_along(tab, steps[..7]) == [10, 10, 10, 9, 8, 7, 8]
 
-    wait(1s)
-    drag(tab, stroke, top_row: top_row)
-    [word, offer] = reading(tab) else panic("a traced word has a message")
-    tab.click("Cut")
-    patience.push(counts(tab).patience)
-    if word == "ROUND" {
-      expect offer
-        == "A find of your own! It earns 10 coins, and soothes Nutmeg. "
-          + "Careful: this would leave 1 scrap."
-      expect reading(tab)[0].starts_with("ROUND left 1 scrap. Nutmeg is soothed.")
-    }
-  }
+  drag(tab, [13, 7, 12, 6, 2], top_row: 6)
+  expect reading(tab) == [
+    "ROUND",
+    "A find of your own! It earns 10 coins, and soothes Nutmeg. Careful: this would leave 1 scrap.",
+  ]
 
-  expect patience == [10, 10, 10, 8, 9, 9]
+  tab.click("Cut")
+  expect reading(tab)[0].starts_with("ROUND left 1 scrap. Nutmeg is soothed.")
+  expect counts(tab).patience == 9
+  expect patience_along(tab, steps[8..]) == [8, 9]
   tab.click("Spread the fleece")
   expect summary(tab).ends_with("It fetched 100 coins. Par is 56.")
   expect bill(tab) == ["Your own words +93", "Patience left +9", "Scraps −2"]
