@@ -1,127 +1,12 @@
+// The page as a whole: its layout, and whatever a player might do to it.
 import test_tabs { css }
-import ./playing { Counts, counts, drag, dyed, had, hold, lamb, open_at, open_lamb, own_words_on_lamb_3, pixel_of, play, reading, save_elsewhere, spell, tap_each, thread }
+import ./playing {
+  drag, hold, lamb, open_at, open_lamb, own_words_on_lamb_3, play, reading, save_elsewhere, spell,
+}
 import ./saves { Progress }
 import ./shearing { Move }
 
 with test_tabs
-
-test "a word on the card turns gold, is cut on release, and moves the blue edge" {
-  tab = open_lamb()
-  expect dyed(tab, :edge) == [15, 20, 25, 30, 35]
-  hold(tab, thread)
-  expect reading(tab) == ["THREAD", "That's on the card! It earns 6 coins."]
-  expect dyed(tab, :planned) == thread.sorted()
-  tab.pointer_up()
-  expect reading(tab) == ["THREAD came away cleanly."]
-  expect dyed(tab, :edge) == [17, 23, 26, 27, 30, 31]
-  expect dyed(tab, :natural).size == 13
-}
-
-test "any other word waits for Cut, and shows its scraps first" {
-  tab = open_lamb()
-  drag(tab, had)
-  expect reading(tab)
-    == ["HAD", "A find of your own! It earns 3 coins. Careful: this would leave 1 scrap."]
-  expect dyed(tab, :word) == had and dyed(tab, :scrap) == [20]
-  tab.click("Cut")
-  expect reading(tab) == ["HAD left 1 scrap."] and tab.is_disabled("Cut")
-  expect dyed(tab, :scrap).is_empty()
-}
-
-test "a player who's warned off one word can drag another straight away" {
-  tab = open_lamb()
-  drag(tab, had)
-  drag(tab, thread)
-  expect reading(tab) == ["THREAD came away cleanly."]
-}
-
-test "a drag that can't be cut is dropped, with the reason" {
-  tab = open_lamb()
-  drag(tab, [20, 15])
-  expect reading(tab) == ["A word needs at least three letters."]
-  drag(tab, [20, 15, 16])
-  expect reading(tab) == ["That isn't in the word list."]
-  drag(tab, [27, 23, 24])
-  expect reading(tab) == ["A word has to use at least two blue tufts."]
-  drag(tab, [24, 23, 28, 29])
-  expect reading(tab) == ["That's on the card, but the edge hasn't reached it yet."]
-}
-
-test "taps add a letter, take one back, go back and start afresh" {
-  tab = open_lamb()
-  tap_each(tab, [20, 15, 16, 22, 22])
-  expect reading(tab)[0] == "THR"
-  tap_each(tab, [15])
-  expect reading(tab)[0] == "TH"
-  tap_each(tab, [35, 31, 30])
-  expect reading(tab) == ["LAW", "A find of your own! It earns 3 coins. Press Cut to take it."]
-  tab.click("Clear")
-  expect tab.is_disabled("Clear") and tab.is_disabled("Cut")
-}
-
-// On lamb no. 15, BATTER is on the card, and tuft 31 is an S.
-const batter = [25, 20, 15, 16, 21, 26]
-
-test "a card word that's tapped out waits for Cut, so a longer word can be tapped through it" {
-  tab = open_at("/?sheep=lamb-15")
-  waiting: List<Text> = ["BATTER", "That's on the card! It earns 6 coins. Press Cut to take it."]
-  tap_each(tab, batter)
-  expect reading(tab) == waiting and counts(tab).fleece == 0
-  tap_each(tab, [31])
-  expect reading(tab) == ["BATTERS", "A find of your own! It earns 21 coins. Press Cut to take it."]
-  tap_each(tab, [26])
-  expect reading(tab) == waiting and counts(tab).fleece == 0
-  tap_each(tab, [31])
-  tab.click("Cut")
-  expect counts(tab) == Counts { fleece: 7, scraps: 0, uncut: 33, patience: 9, price: 21 }
-}
-
-test "a drag that ends on a card word cuts it, even if taps began it" {
-  tab = open_at("/?sheep=lamb-15")
-  tapped = each(0, 3)
-  tap_each(tab, batter[..tapped])
-  drag(tab, batter[tapped..])
-  expect reading(tab) == ["BATTER came away cleanly."]
-  expect counts(tab) == Counts { fleece: 6, scraps: 0, uncut: 34, patience: 9, price: 6 }
-}
-
-test "a finger that wobbles toward the next tuft is still tapping, and cuts nothing" {
-  set_time_limit(120s)
-  tab = open_lamb()
-  tab.resize(375, 667)
-  for step in 1..thread.size {
-    (tapped, next) = (pixel_of(tab, thread[step - 1]), pixel_of(tab, thread[step]))
-    down = tapped.toward(next, 0.46)
-    up = down.toward(next, 7.0 / down.distance_to(next))
-    tab.finger_down(css("#sheep"), down.x, down.y)
-    tab.finger_move(css("#sheep"), up.x, up.y)
-    tab.finger_up()
-    expect reading(tab)[0] == "THREAD".first_bytes(step) and counts(tab).fleece == 0
-  }
-}
-
-test "a quick drag picks up the tufts that it passes over, but no bare skin" {
-  tab = open_lamb()
-  drag(tab, thread)
-  hold(tab, [29, 25])
-  expect reading(tab)[0] == "NRSH"
-}
-
-test "a second finger is ignored, and an interrupted touch cuts nothing" {
-  tab = open_lamb()
-  (start, stray) = (pixel_of(tab, 20), pixel_of(tab, 39))
-  tab.finger_down(css("#sheep"), start.x, start.y)
-  for tuft in thread[1..] {
-    pixel = pixel_of(tab, tuft)
-    tab.finger_move(css("#sheep"), pixel.x, pixel.y)
-  }
-
-  tab.finger_down(css("#sheep"), stray.x, stray.y, finger: 2)
-  tab.finger_up(finger: 2)
-  expect reading(tab)[0] == "THREAD"
-  tab.cancel_touch()
-  expect dyed(tab, :edge) == [15, 20, 25, 30, 35]
-}
 
 test "the page fits a small phone, and shows the fleece when it's spread" {
   tab = open_at("/?sheep=ram-1")

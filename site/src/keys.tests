@@ -2,7 +2,10 @@ import test_tabs { BrowserTab, css }
 import ./advice
 import ./drawing/tufts { Dye }
 import ./grid { Tuft }
-import ./playing { Counts, counts, dyed, enter, lamb, open_at, open_lamb, play, reading, saved_moves, spell, tap_each, thread }
+import ./playing {
+  Counts, counts, dyed, enter, lamb, open_at, open_lamb, play, reading, saved_moves, spell,
+  tap_each, thread,
+}
 import ./sheep { Sheep }
 
 with test_tabs
@@ -109,40 +112,6 @@ test "a held arrow rolls once, and no key does anything once the fleece is sprea
   spell(tab, "s")
   tab.click("Keep shearing")
   expect counts(tab).patience == 11 and tab.is_disabled("Clear")
-}
-
-test "a crude word is refused like any other that isn't in the list" {
-  set_time_limit(120s)
-  (sheep, word) = each(
-    ("lamb-299", "turd"),
-    ("lamb-9", "crap"),
-    ("lamb-182", "nudes"),
-    ("lamb-8", "smut"),
-    ("ewe-75", "moron"),
-    ("ewe-383", "nonce"),
-    ("ewe-394", "sperm"),
-  )
-
-  tab = open_at("/?sheep={sheep}")
-  spell(tab, word)
-  expect reading(tab) == [word.upper_ascii(), "That isn't in the word list."]
-  expect tab.is_disabled("Cut")
-}
-
-test "a shearer's own words can be cut" {
-  (number, word, fleece, uncut) = each((689, "shorn", 5, 35), (86, "sty", 3, 37))
-  tab = open_at("/?sheep=lamb-{number}")
-  enter(tab, word)
-  shown = counts(tab)
-  expect shown == Counts { ..shown, fleece, scraps: 0, uncut }
-}
-
-test "so can a past tense that ends in T, and a shearer's plural" {
-  (number, word, price) = each((215, "spilt", 10), (391, "learnt", 15), (41, "tups", 6))
-  tab = open_at("/?sheep=lamb-{number}")
-  enter(tab, word)
-  shown = counts(tab)
-  expect shown == Counts { ..shown, fleece: word.size, scraps: 0, price }
 }
 
 test "Ctrl+Z and Cmd+Z undo once however long they're held, as does Enter on the button" {

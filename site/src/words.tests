@@ -1,3 +1,6 @@
+import test_tabs
+import ./playing { Counts, counts, enter, open_at, reading, spell }
+
 test "the list is in order, and has only lower-case words of a length that can be traced" {
   for index, word in listed {
     expect index == 0 or listed[index - 1] < word
@@ -74,4 +77,38 @@ fn forms_of(root: Str) -> List<Text> {
 test "the list has no form of a rude word, apart from those that are mostly innocent" {
   forms = Set.of(rude_roots.words().list().flat_map(root => forms_of(root)))
   expect listed.filter(word => forms.has(word)) == innocent_forms.words().list()
+}
+
+test "a crude word is refused like any other that isn't in the list" with test_tabs {
+  set_time_limit(120s)
+  (sheep, word) = each(
+    ("lamb-299", "turd"),
+    ("lamb-9", "crap"),
+    ("lamb-182", "nudes"),
+    ("lamb-8", "smut"),
+    ("ewe-75", "moron"),
+    ("ewe-383", "nonce"),
+    ("ewe-394", "sperm"),
+  )
+
+  tab = open_at("/?sheep={sheep}")
+  spell(tab, word)
+  expect reading(tab) == [word.upper_ascii(), "That isn't in the word list."]
+  expect tab.is_disabled("Cut")
+}
+
+test "a shearer's own words can be cut" with test_tabs {
+  (number, word, fleece, uncut) = each((689, "shorn", 5, 35), (86, "sty", 3, 37))
+  tab = open_at("/?sheep=lamb-{number}")
+  enter(tab, word)
+  shown = counts(tab)
+  expect shown == Counts { ..shown, fleece, scraps: 0, uncut }
+}
+
+test "so can a past tense that ends in T, and a shearer's plural" with test_tabs {
+  (number, word, price) = each((215, "spilt", 10), (391, "learnt", 15), (41, "tups", 6))
+  tab = open_at("/?sheep=lamb-{number}")
+  enter(tab, word)
+  shown = counts(tab)
+  expect shown == Counts { ..shown, fleece: word.size, scraps: 0, price }
 }
