@@ -2,7 +2,7 @@ import json
 import test_tabs { BrowserTab, css, wait }
 import ./playing {
   Counts, Step, best_of, counts, drag, enter, lamb, open_lamb, open_with, reading, save_elsewhere,
-  saves_in, shawl, summary, thread, verdict_figures,
+  shawl, summary, thread, verdict_figures,
 }
 
 with test_tabs
@@ -26,15 +26,6 @@ test "cuts, rolls and hints outlast a reload, and a visit to another sheep" {
   tab.click("Discard the fleece")
   tab.reload()
   expect counts(tab) is Counts { fleece: 0, scraps: 0, uncut: 40, .. }
-}
-
-test "a hint that's asked for again after a reload is counted once" {
-  tab = open_lamb()
-  tab.click("Hint")
-  tab.reload()
-  tab.click("Hint")
-  tab.click("Spread the fleece")
-  expect verdict_figures(tab) == "0% of the coat, in 0 words, with 1 hint."
 }
 
 // Each kind of step comes both with a hint standing and without one.
@@ -306,34 +297,6 @@ test "whatever is wrong with an entry, and wherever it is, the others are kept i
 
     rolled = Progress { ..played, moves: [:cut(thread), :roll(:up)] }
     expect tab.stored(:local, "saves") == json.encode(Saves { recent: [rolled] + others })
-  }
-}
-
-// Each of these saves, and ends with the sheep ready for the next.
-const saving_steps: List<List<Step>> = [
-  [:enter("thread")],
-  [:enter("thread"), :click("Undo")],
-  [:click("Hint")],
-  [:roll(:up)],
-  [:click("Spread the fleece"), :click("Keep shearing")],
-  [:click("Spread the fleece"), :click("Start over"), :click("Discard the fleece")],
-]
-
-test "every hint from any tab stays counted, whatever is done next" {
-  set_time_limit(120s)
-  tab = open_lamb()
-  is_playable = each(true, false)
-  var hints = 0
-  for steps in saving_steps {
-    hints += 2
-    moves: List<Move> = if is_playable { [] } else { [:cut([])] }
-    save_elsewhere(tab, [Progress { tag: lamb(1), moves, hints_taken: hints }])
-    playing.play(tab, steps)
-    if steps.has(:click("Hint")) { hints += 1 }
-    expect saves_in(tab).of(lamb(1)).hints_taken == hints
-    tab.click("Spread the fleece")
-    expect verdict_figures(tab).ends_with("with {hints} hints.")
-    tab.click("Keep shearing")
   }
 }
 

@@ -212,3 +212,9 @@ pub fn dyed(tab: BrowserTab, dye: Dye, top_row: Int = 3) -> List<Tuft> {
       and color_at(tab, "#sheep", stage.pixel(tuft) + beside_letter) == dye.fill
   })
 }
+
+pub fn rosette_color(tab: BrowserTab) -> Text {
+  wait(7s)
+  width = tab.bounding_box(css("#judging")).width
+  color_at(tab, "#judging", Point(0.89, 0.178) * width)
+}

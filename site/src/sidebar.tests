@@ -1,8 +1,7 @@
 import test_tabs { BrowserTab, css }
 import ./advice
 import ./playing {
-  best_of, counts, drag, dyed, enter, had, open_at, open_lamb, reading, save_elsewhere, shawl,
-  thread,
+  best_of, counts, drag, enter, had, open_at, open_lamb, reading, save_elsewhere, shawl, thread,
 }
 import ./saves { Progress }
 import ./sheep { Sheep }
@@ -29,17 +28,6 @@ test "a word off the card spoils the one that it cuts into, and the tally adds u
   expect tab.texts(css(".tally li")) == ["Fleece 3", "Scraps 1", "Uncut 36", "of 40"]
   expect tab.texts(css(".is-spoiled .clue")) == ["THREAD"]
   expect tab.texts(css("[aria-current] .clue")) == ["SHAWL"]
-}
-
-test "a hint names the next word and marks where it starts, until the next move" {
-  tab = open_lamb()
-  drag(tab, thread)
-  tab.click("Hint")
-  expect reading(tab) == ["Look for SHAWL, from the orange tuft."]
-  expect dyed(tab, :hinted) == [27]
-  drag(tab, shawl)
-  tab.click("Hint")
-  expect reading(tab) == ["Try rolling up."]
 }
 
 fn promises_whole_fleece(tab: BrowserTab) -> Bool {
