@@ -65,6 +65,9 @@ pub fn open_with(saved: Str, address: Str) -> BrowserTab {
 
 pub fn lamb(number: Number) -> Tag { Tag { breed: :lamb, number } }
 
+// The save of a whole fleece.
+pub fn shorn(tag: Tag) -> Progress { Progress { tag, moves: Sheep(tag).pattern, is_spread: true } }
+
 // Replaces all that's saved, as another tab would.
 pub fn save_elsewhere(tab: BrowserTab, recent: [Progress]) {
   tab.store(:local, "saves", json.encode(Saves { recent }))
@@ -217,4 +220,16 @@ pub fn rosette_color(tab: BrowserTab) -> Text {
   wait(7s)
   width = tab.bounding_box(css("#judging")).width
   color_at(tab, "#judging", Point(0.89, 0.178) * width)
+}
+
+pub const lost_moves = "Some saved moves couldn't be replayed."
+
+pub fn tells_of_lost_moves(tab: BrowserTab) -> Bool { reading(tab)[0].starts_with(lost_moves) }
+
+// The kept sheep, as "New sheep" lists them.
+pub fn sheep_listed(tab: BrowserTab) -> List<Text> {
+  tab.click("New sheep")
+  rows = tab.texts(css(".kept li"))
+  tab.click("Close")
+  rows
 }

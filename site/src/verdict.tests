@@ -109,3 +109,20 @@ test "a fleece can fetch a single coin or none, and an empty one has nothing to 
   expect bill(tab) == ["Your own words +3", "Scraps −2"]
   expect summary(tab).ends_with("It fetched 1 coin. Par is 56.")
 }
+
+test "only spreading sets a best price, and each sheep has its own" {
+  tab = open_lamb()
+  enter(tab, "thread")
+  tab.click("Undo")
+  tab.click("Spread the fleece")
+  expect best_of(tab) == 0
+  tab.click("Keep shearing")
+  enter(tab, "thread")
+  tab.click("Spread the fleece")
+  expect best_of(tab) == 6
+
+  play(tab, [:click("Next sheep"), :click("Today's ewe"), :click("Spread the fleece")])
+  expect best_of(tab) == 0
+  tab.back()
+  expect best_of(tab) == 6
+}
