@@ -37,7 +37,10 @@ test "following the card, and rolling as advised, pays par on every lamb" {
   expect missing_par(:lamb, each(0..9)) == []
 }
 
-test "and on a sheep of any breed" (breed: Breed, number: Number) {
+test "following the card, and rolling as advised, pays par on a sheep of any breed" (
+  breed: Breed,
+  number: Number,
+) {
   set_time_limit(120s)
   expect price_as_advised(Sheep(Tag { breed, number })) == price.par(breed)
 }

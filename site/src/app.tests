@@ -47,7 +47,7 @@ test "random clicks and keys never break the page" {
   open_lamb().run_random_steps(40)
 }
 
-test "at any width, the sheep stays where it is when the word about lost moves goes" {
+test "at any width, the sheep stays where it is when the notice of lost moves goes" {
   set_time_limit(120s)
   tab = open_lamb()
 

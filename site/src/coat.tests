@@ -40,7 +40,7 @@ test "a cut from neck to tail strands nothing, since the seam holds the coat tog
   expect Coat(small).stranded_by([4, 8, 9, 10, 11]).is_empty()
 }
 
-test "the larger piece stays, and of two equal pieces, the one with the lowest tuft" {
+test "a split coat keeps its larger piece, or of two equal ones, that with the lowest tuft" {
   coat = Coat(small).after([4, 8, 9, 10, 11])
   expect coat.stranded_by([0, 1, 2, 3]) == [5, 6, 7]
   expect coat.stranded_by([12, 16, 20, 21, 22, 23, 3, 7]) == [0, 1, 2, 5, 6]

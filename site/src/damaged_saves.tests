@@ -87,7 +87,7 @@ test "wherever a save's refused move is, it opens as just the moves before that"
   }
 }
 
-test "the word about lost moves stays until a trace or a move" {
+test "the notice of lost moves stays until a trace or a move" {
   set_time_limit(120s)
   tab = open_with(save_with_dropped_word, "/?sheep=lamb-8")
   tab.press("escape")

@@ -30,7 +30,7 @@ test "choosing a sheep drops a half-made stroke, and Back returns to the last sh
   expect tab.is_visible("Clover the lamb, no. 1")
 }
 
-test "the list starts empty, and tells a best of nothing from a sheep that's never been spread" {
+test "the list of kept sheep starts empty, and tells a best of 0 from never having been spread" {
   tab = open_lamb()
   expect sheep_listed(tab).is_empty()
   save_elsewhere(tab, [
@@ -46,7 +46,7 @@ test "the list starts empty, and tells a best of nothing from a sheep that's nev
   ]
 }
 
-test "a full list fits a small phone" {
+test "a full list of kept sheep fits a small phone" {
   tab = open_lamb()
   tab.resize(320, 640)
   save_elsewhere(tab, List.filled_by(30, index => Progress { tag: lamb(9999 - index) }))

@@ -11,7 +11,7 @@ test "a tuft in the middle has six neighbors" {
   expect small.neighbors(13) == [9, 10, 12, 14, 17, 18]
 }
 
-test "a tuft at the seam has six too" {
+test "a tuft at the seam has six neighbors" {
   expect small.neighbors(1) == [0, 2, 4, 5, 20, 21]
   expect small.neighbors(21) == [1, 2, 17, 18, 20, 22]
 }

@@ -182,7 +182,7 @@ test "starting over drops a standing hint, so asking again counts as a new one" 
   expect verdict_figures(tab) == "0% of the coat, in 0 words, with 2 hints."
 }
 
-test "with no hints taken, the question says nothing of them" {
+test "Start over says nothing of hints if none were taken" {
   tab = open_lamb()
   enter(tab, "thread")
   question = start_over(tab)

@@ -28,7 +28,7 @@ test "a word on the card turns gold, is cut on release, and moves the blue edge"
   expect dyed(tab, :natural).size == 13
 }
 
-test "any other word waits for Cut, and shows its scraps first" {
+test "a dragged word that isn't on the card waits for Cut, and shows its scraps first" {
   tab = open_lamb()
   drag(tab, had)
   expect reading(tab)

@@ -25,7 +25,7 @@ test "any saves read back as they were written" (saves: Saves) {
   expect Saves.from_text(json.encode(saves)) == saves
 }
 
-test "an entry that's any other JSON is left out, and no other is" (
+test "a saved entry that isn't a sheep's progress is left out, and the rest are kept" (
   before: List<Progress>,
   stray: json.Sample,
   after: List<Progress>,

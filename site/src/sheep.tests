@@ -2,7 +2,7 @@ import codec
 import sha256 { Sha256 }
 import ./tag { Breed, Number, flock_size }
 
-test "a sheep's pattern takes off the whole coat, and none of its words can be mistraced" (
+test "a sheep's pattern takes off the whole coat, and no word can be mistraced in its turn" (
   breed: Breed,
   number: Number,
 ) {

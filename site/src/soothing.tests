@@ -34,7 +34,7 @@ test "nothing is said of soothing while the sheep has all its patience" {
   expect counts(tab).patience == 9
 }
 
-test "nor of a short find, or a long word on the card" {
+test "nothing is said of soothing for a short find, or for a long word on the card" {
   (sheep, word, patience, offer) = each(
     ("ewe-1", "plod", 14, "A find of your own! It earns 6 coins. Press Cut to take it."),
     ("lamb-1", "thread", 10, "That's on the card! It earns 6 coins. Press Cut to take it."),
@@ -58,7 +58,7 @@ fn patience_along(tab: BrowserTab, steps: [Step]) -> List<Int?> {
   })
 }
 
-test "a find that leaves scraps soothes too, and the patience is paid for" {
+test "a long find soothes even if it leaves scraps, and the price counts that patience" {
   set_time_limit(120s)
   tab = open_at("/?sheep=lamb-3")
   steps = steps_for(own_words_on_lamb_3)

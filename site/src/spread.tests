@@ -64,7 +64,7 @@ test "a fleece of any strokes at all lies flat in one piece" (breed: Breed, seed
   expect_one_flat_piece(hacked(breed.grid(), seed))
 }
 
-test "so does one with scraps and holes, that has been cut right round the body" {
+test "a fleece with scraps and holes, cut right round the body, lies flat in one piece" {
   grid = each(Breed.all).grid()
   coats = List.filled_by(10, seed => hacked(grid, seed)).filter(coat => {
     has_hole = coat.tufts(:scrap).any(tuft => {

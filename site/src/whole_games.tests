@@ -61,7 +61,7 @@ test "a ewe can be shorn to one whole fleece" {
   expect tab.texts(css(".is-cut .clue")).join(" ") == words_on_ewe_1
 }
 
-test "so can a ram, on a phone, and its fleece outlasts a reload" {
+test "a ram can be shorn to one whole fleece on a phone, which outlasts a reload" {
   set_time_limit(120s)
   tab = open_at("/?sheep=ram-1")
   tab.resize(390, 800)

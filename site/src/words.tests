@@ -31,12 +31,12 @@ expect is_word(each("pansy", "prick", "cockpit", "scrap"))
 expect is_word(each("kink", "sexton", "sextant"))
 expect is_word(each("shorn", "hewn", "sawn", "mown", "sty"))
 
-test "a past tense can end in T" {
+test "the list has the past tenses that end in T" {
   tenses = "burnt dealt dreamt dwelt knelt leant leapt learnt meant smelt spelt spilt spoilt"
   expect tenses.words().list().filter(word => not is_word(word)) == []
 }
 
-test "each name for a sheep has its plural" {
+test "the list has each name for a sheep, and its plural" {
   names = "ewe hogget lamb ram tup wether".words().list()
   expect names.flat_map(name => ["{name}", "{name}s"]).filter(word => not is_word(word)) == []
 }
@@ -97,7 +97,7 @@ test "a crude word is refused like any other that isn't in the list" with test_t
   expect tab.is_disabled("Cut")
 }
 
-test "a shearer's own words can be cut" with test_tabs {
+test "SHORN and STY can be cut" with test_tabs {
   (number, word, fleece, uncut) = each((689, "shorn", 5, 35), (86, "sty", 3, 37))
   tab = open_at("/?sheep=lamb-{number}")
   enter(tab, word)
@@ -105,7 +105,7 @@ test "a shearer's own words can be cut" with test_tabs {
   expect shown == Counts { ..shown, fleece, scraps: 0, uncut }
 }
 
-test "so can a past tense that ends in T, and a shearer's plural" with test_tabs {
+test "SPILT, LEARNT and TUPS can be cut, and earn what finds do" with test_tabs {
   (number, word, price) = each((215, "spilt", 10), (391, "learnt", 15), (41, "tups", 6))
   tab = open_at("/?sheep=lamb-{number}")
   enter(tab, word)
