@@ -3,9 +3,9 @@ import random
 import test_tabs { BrowserTab, css, wait }
 import ./advice
 import ./playing {
-  Step, bill, counts, drag, dyed, enter, lamb, open_at, open_lamb, open_with, play, reading,
-  save_elsewhere, saved_hints, saves_in, shawl, summary, thread, verdict_figures, way_named,
-  whole_card,
+  Step, bill, counts, drag, dyed, enter, lamb, open_at, open_lamb, open_with, own_words_on_lamb_3,
+  play, reading, save_elsewhere, saved_hints, saves_in, shawl, steps_for, summary, thread,
+  verdict_figures, way_named, whole_card,
 }
 import ./saves { Progress }
 import ./shearing { Move }
@@ -87,6 +87,30 @@ test "wherever a game has got to, a hint is free just when the page has named th
   expect (free > 0) == (breed != :ram) and saved_hints(tab) > 0
 }
 
+test "off the card, a hint is paid for, and with nothing left to cut, none is given or charged" {
+  set_time_limit(120s)
+  tab = open_at("/?sheep=lamb-3")
+  steps = steps_for(own_words_on_lamb_3)
+  play(tab, steps[..3])
+  expect reading(tab)[0].ends_with("No word can be cut from this side, so roll the sheep.")
+  expect counts(tab).price == 52 and hint_cost(tab) == "−3 coins"
+  tab.click("Hint")
+  expect reading(tab) == ["Try rolling up."] and counts(tab).price == 49
+
+  play(tab, steps[3..9])
+  tab.click("Hint")
+  expect reading(tab) == ["Look for FULCRUM, from the orange tuft."] and counts(tab).price == 64
+  play(tab, steps[9..])
+  expect counts(tab).price == 94
+
+  tab.click("Hint")
+  expect reading(tab) == ["No more words can be cut. Undo a word, or spread the fleece."]
+  expect counts(tab).price == 94
+  tab.click("Spread the fleece")
+  expect summary(tab)
+    == "90% of the coat, in 6 words, with 2 hints. It fetched 94 coins. Par is 56."
+}
+
 test "no button moves when a hint becomes free" {
   tab = open_lamb()
   tab.resize(each(320, 1280), 700)
@@ -114,6 +138,22 @@ test "a hint that's asked for again after a reload is counted once" {
   tab.click("Hint")
   tab.click("Spread the fleece")
   expect verdict_figures(tab) == "0% of the coat, in 0 words, with 1 hint."
+}
+
+test "two tabs show each other's hints, and count each once" {
+  set_time_limit(120s)
+  first = open_lamb()
+  play(first, [:enter("thread"), :enter("shawl")])
+  second = open_lamb()
+  first.click("Hint")
+  expect reading(second) == ["Try rolling up."] and counts(second).price == 11
+
+  play(second, [:roll(:up), :click("Hint")])
+  expect reading(first) == ["Look for PLAID, from the orange tuft."] and counts(first).price == 8
+  first.click("Hint")
+  expect counts(first).price == 8
+  first.click("Spread the fleece")
+  expect verdict_figures(second) == "27% of the coat, in 2 words, with 1 hint."
 }
 
 // Each of these saves, and ends with the sheep ready for the next.

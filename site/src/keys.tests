@@ -34,6 +34,19 @@ test "a letter that doesn't join on blocks the cut until it's taken back" {
   expect counts(tab) is Counts { fleece: 0, scraps: 0, uncut: 40, .. } and tab.is_disabled("Clear")
 }
 
+test "a ninth letter is ignored" {
+  tab = open_lamb()
+  tab.click("Roll down")
+  spell(tab, "threatens")
+  expect reading(tab) == [
+    "THREATEN",
+    "A find of your own! It earns 28 coins, and soothes Clover. Press Cut to take it.",
+  ]
+
+  tab.click("Clear")
+  expect tab.is_disabled("Clear")
+}
+
 // On lamb no. 3, TUBE can start at either of two Ts.
 test "Backspace and Enter cut the tufts that were tapped, and not others with the same letters" {
   tab = open_at("/?sheep=lamb-3")

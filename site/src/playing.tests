@@ -108,8 +108,8 @@ pub fn drag(tab: BrowserTab, tufts: [Tuft], top_row: Int = 3) {
   tab.pointer_up()
 }
 
-pub fn tap_each(tab: BrowserTab, tufts: [Tuft]) {
-  for tuft in tufts { drag(tab, [tuft]) }
+pub fn tap_each(tab: BrowserTab, tufts: [Tuft], top_row: Int = 3) {
+  for tuft in tufts { drag(tab, [tuft], top_row: top_row) }
 }
 
 pub fn spell(tab: BrowserTab, letters: Str) {

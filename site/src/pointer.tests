@@ -7,8 +7,8 @@ import ./advice
 import ./drawing/point { Point }
 import ./drawing/tufts { Dye }
 import ./playing {
-  Counts, color_at, counts, drag, dyed, had, hold, open_at, open_lamb, open_with, pixel_of, reading,
-  stage_in, tap_each, thread,
+  Counts, color_at, counts, drag, dyed, enter, had, hold, open_at, open_lamb, open_with, pixel_of,
+  play, reading, stage_in, tap_each, thread, threaten,
 }
 import ./saves { Progress, Saves }
 import ./sheep { Sheep }
@@ -37,6 +37,26 @@ test "a dragged word that isn't on the card waits for Cut, and shows its scraps 
   tab.click("Cut")
   expect reading(tab) == ["HAD left 1 scrap."] and tab.is_disabled("Cut")
   expect dyed(tab, :scrap).is_empty()
+}
+
+test "a drag that ends on a card word waits for Cut if it would leave scraps" {
+  set_time_limit(120s)
+  tab = open_at("/?sheep=lamb-4")
+  play(tab, [
+    :enter("cloud"), :enter("frozen"), :roll(:up), :enter("winter"), :roll(:up), :enter("typhoon"),
+  ])
+
+  wait(1s)
+  drag(tab, [9, 8, 7, 6], top_row: 5)
+  expect reading(tab)
+    == ["DAMP", "That's on the card! It earns 4 coins. Careful: this would leave 4 scraps."]
+
+  expect counts(tab) is Counts { fleece: 24, scraps: 0, .. }
+  tab.click("Cut")
+  expect reading(tab) == ["DAMP left 4 scraps. Roll up for the next word on the card."]
+  expect counts(tab) == Counts { fleece: 28, scraps: 4, uncut: 8, patience: 8, price: 20 }
+  expect tab.texts(css(".is-cut .clue")).has("DAMP")
+  expect tab.texts(css(".is-spoiled .clue")) == ["SNOW"]
 }
 
 test "a player who's warned off one word can drag another straight away" {
@@ -103,6 +123,16 @@ test "taps add a letter, take one back, go back and start afresh" {
   expect reading(tab) == ["LAW", "A find of your own! It earns 3 coins. Press Cut to take it."]
   tab.click("Clear")
   expect tab.is_disabled("Clear") and tab.is_disabled("Cut")
+}
+
+test "a tap on a ninth tuft begins a new word" {
+  tab = open_lamb()
+  tab.click("Roll down")
+  wait(2s)
+  tap_each(tab, threaten, top_row: 2)
+  expect reading(tab)[0] == "THREATEN"
+  tap_each(tab, [19], top_row: 2)
+  expect reading(tab)[0] == "O"
 }
 
 // On lamb no. 15, BATTER is on the card, and tuft 31 is an S.
@@ -265,4 +295,19 @@ test "a press on lettered wool picks its tuft, and one on unlettered wool is out
       tab.press("escape")
     }
   }
+}
+
+test "a tap on the grass or on bare skin drops the word, and says nothing of it" {
+  tab = open_lamb()
+  tap_each(tab, [20, 15])
+  press_at(tab, 100.0, 600.0)
+  tab.pointer_up()
+  expect reading(tab)
+    == ["Start at the neck: drag through a word that uses two or more blue tufts."]
+
+  enter(tab, "thread")
+  tap_each(tab, [27, 26])
+  expect reading(tab)[0] == "SH"
+  tap_each(tab, [21])
+  expect reading(tab) == ["Trace a word that uses two or more blue tufts."]
 }

@@ -40,6 +40,37 @@ test "a fleece that's spread early is graded as it is, and can be taken up again
   expect counts(tab) is Counts { fleece: 3, scraps: 1, uncut: 36, .. } and tab.is_visible("Roll up")
 }
 
+test "over half the coat is graded Fair, and over three quarters Fine" {
+  set_time_limit(120s)
+  tab = open_lamb()
+  play(tab, [:enter("thread"), :enter("shawl"), :roll(:up), :enter("plaid"), :enter("thimble")])
+  tab.click("Spread the fleece")
+  expect tab.texts(css(".verdict hgroup > *"))[..3] == [
+    "Fair",
+    "Enough for a sweater with short sleeves.",
+    "57% of the coat, in 4 words, with no hints. It fetched 23 coins. Par is 56.",
+  ]
+
+  tab.click("Keep shearing")
+  play(tab, [:enter("yarn"), :roll(:up), :roll(:up), :roll(:up), :enter("button")])
+  tab.click("Spread the fleece")
+  expect tab.texts(css(".verdict hgroup > *"))[..3] == [
+    "Fine",
+    "Any spinner would be glad of it.",
+    "82% of the coat, in 6 words, with no hints. It fetched 33 coins. Par is 56.",
+  ]
+
+  expect tab.texts(css(".awarded")) == ["Fine from 75%"]
+}
+
+test "Share says that it has copied, but only for a few seconds" {
+  tab = open_lamb()
+  play(tab, [:click("Spread the fleece"), :click("Share")])
+  expect tab.is_visible("Copied") and not tab.is_visible("Share")
+  wait(4s)
+  expect tab.is_visible("Share") and not tab.is_visible("Copied")
+}
+
 test "one stray tap on Start over doesn't lose the fleece" {
   tab = open_lamb()
   enter(tab, "thread")

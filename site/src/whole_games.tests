@@ -102,6 +102,27 @@ test "a player who finds a shorter way round keeps the extra coins" {
   expect summary(tab).ends_with("It fetched 58 coins. Par is 56.")
 }
 
+test "after an undo, the page names the shortest way to roll, and not the one that par counts" {
+  set_time_limit(120s)
+  tab = open_at("/?sheep=lamb-5286")
+  play(tab, [
+    :enter("soprano"), :enter("chord"), :roll(:up), :enter("tuba"), :enter("ukulele"),
+    :enter("horn"),
+  ])
+
+  expect reading(tab) == ["HORN came away cleanly. Roll up for the next word on the card."]
+  play(tab, [:click("Undo"), :enter("horn")])
+  expect reading(tab) == ["HORN came away cleanly. Roll down for the next word on the card."]
+  tab.reload()
+  expect reading(tab) == ["Roll down for the next word on the card."]
+
+  play(tab, [:roll(:down), :roll(:down), :roll(:down), :enter("harmony"), :enter("octave")])
+  expect counts(tab) == Counts { fleece: 40, scraps: 0, uncut: 0, patience: 7, price: 57 }
+  wait(2s)
+  expect tab.texts(css(".verdict h2")) == ["One whole fleece!"]
+  expect summary(tab).ends_with("It fetched 57 coins. Par is 56.")
+}
+
 test "with no more words to cut, the player can undo, or else spread the fleece for good" {
   set_time_limit(120s)
   tab = open_at("/?sheep=lamb-3")
