@@ -33,7 +33,7 @@ pub fn can_cut_more(shearing: Shearing) -> Bool {
 
 // The way to roll that the page names without being asked.
 pub fn free_way(sheep: Sheep, shearing: Shearing) -> Direction? {
-  if sheep.tag.breed.is_guided { card.next(sheep, shearing)?.way_to(sheep, shearing) } else { none }
+  if sheep.tag.breed.is_guided { card.next(shearing)?.way_to(sheep, shearing) } else { none }
 }
 
 // A good move, which is from the card if possible. It's none when no more wool can be cut.
@@ -41,7 +41,7 @@ pub fn hint(sheep: Sheep, shearing: Shearing) -> Move? {
   // It never contradicts the page.
   claim if free_way(sheep, shearing) returns some(way) { result == :roll(way) }
 
-  if card.next(sheep, shearing) is some(entry) {
+  if card.next(shearing) is some(entry) {
     if entry.is_in_view(shearing) { return :cut(entry.stroke) }
     if entry.way_to(sheep, shearing) is some(way) { return :roll(way) }
   }

@@ -12,7 +12,7 @@ fn follow_hints(sheep: Sheep, edit shearing: Shearing) {
 // What the card fetches, if each roll is the page's, or a hint's where the page names none.
 fn price_as_advised(sheep: Sheep) -> Int {
   var shearing = copy sheep.unshorn
-  for stroke in sheep.strokes() {
+  for stroke in sheep.unshorn.card {
     while hint(sheep, shearing) is some(:roll(way)) {
       expect not stroke.all(tuft => shearing.is_in_view(tuft))
       expect free_way(sheep, shearing) == if sheep.tag.breed == :ram { none } else { way }
@@ -22,7 +22,7 @@ fn price_as_advised(sheep: Sheep) -> Int {
     expect free_way(sheep, shearing) is none and shearing.play(:cut(stroke))
   }
 
-  Price(sheep, shearing, 0).coins()
+  Price(sheep.tag.breed, shearing, 0).coins()
 }
 
 // slow/every_sheep.sh checks the whole flock, in nine blocks.
@@ -66,7 +66,7 @@ test "a player who strays is led to the next word, whenever there's the patience
     }
 
     _ = shearing.play(move else continue)
-    entry = card.next(sheep, shearing) else continue
+    entry = card.next(shearing) else continue
     is_within_reach = any rows in -shearing.patience..=shearing.patience {
       entry.stroke.all(tuft => shearing.coat.grid.is_in_view(shearing.top_row + rows, tuft))
     }

@@ -1,4 +1,4 @@
-// The shearer's card, which lists the words of the sheep's pattern.
+// The shearer's card as the player sees it: each word, and what has become of it.
 import ./coat { Stroke }
 import ./grid { Tuft }
 import ./routes { have_same_tufts }
@@ -10,8 +10,8 @@ pub type Status = waiting | cut | spoiled
 
 pub data Entry { key word: Text, stroke: Stroke, status: Status }
 
-pub fn entries(sheep: Sheep, shearing: Shearing) -> List<Entry> {
-  sheep.strokes().map(stroke => {
+pub fn entries(shearing: Shearing) -> List<Entry> {
+  shearing.card.map(stroke => {
     Entry { word: shearing.spelling(stroke), stroke, status: status_of(stroke, shearing) }
   })
 }
@@ -22,9 +22,9 @@ fn status_of(stroke: [Tuft], shearing: Shearing) -> Status {
 }
 
 // The first word that's on the edge and would leave no scraps. It may be out of view.
-pub fn next(sheep: Sheep, shearing: Shearing) -> Entry? {
+pub fn next(shearing: Shearing) -> Entry? {
   coat = shearing.coat
-  entries(sheep, shearing).first_where(entry => {
+  entries(shearing).first_where(entry => {
     entry.status == :waiting
       and coat.runs_along_edge(entry.stroke)
       and coat.stranded_by(entry.stroke).is_empty()
@@ -60,7 +60,7 @@ fn Entry.is_on_course(self, sheep: Sheep, shearing: Shearing) -> Bool {
   turn = sheep.pattern.find(:cut(@stroke)) else panic("the card's words are the pattern's")
   count_rolls(shearing.moves) < count_rolls(sheep.pattern[..turn])
     and shearing.moves.all(move => match move {
-      :cut(stroke) => sheep.has_on_card(stroke)
+      :cut(stroke) => shearing.has_on_card(stroke)
       :roll(way) => way == :up
       :undo => false
     })

@@ -49,14 +49,14 @@ var has_lost_moves = false
 pub live kept_sheep = @saves.value.recent
 pub live grid = @shearing.coat.grid
 pub live edge = @grid.tufts().filter(tuft => @shearing.coat.is_on_edge(tuft))
-pub live prospect = Prospect(@sheep, @shearing, @trace.tufts)
+pub live prospect = Prospect(@shearing, @trace.tufts)
 pub live word: Text = @typing?.word else @prospect.word
 pub live can_cut_more = advice.can_cut_more(@shearing)
 pub live can_undo = @shearing.allows(:undo)
 pub live is_final = @is_spread and not @can_cut_more
-pub live next_entry = card.next(@sheep, @shearing)
+pub live next_entry = card.next(@shearing)
 pub live is_hint_free = advice.free_way(@sheep, @shearing) is not none
-pub live bill = Price(@sheep, @shearing, @hints_taken)
+pub live bill = Price(@sheep.tag.breed, @shearing, @hints_taken)
 pub live par = price.par(@sheep.tag.breed)
 
 live nudge = if @hint is some(move) {
@@ -93,7 +93,7 @@ pub fn spell(take letters: Text) {
   picked.truncate(min(picked.size, letters.size))
   clear()
   if not letters.is_empty() { @has_lost_moves = false }
-  @trace = Trace(best_route(letters, picked, @sheep, @shearing) else [])
+  @trace = Trace(best_route(letters, picked, @shearing) else [])
   @typing = Typing { word: letters, picked }
 }
 

@@ -14,7 +14,7 @@ test "a typed word is traced, and Enter cuts it even if a button was just presse
   tab = open_lamb()
   tab.click("Hint")
   spell(tab, "thread")
-  expect dyed(tab, :planned) == thread.sorted()
+  expect dyed(tab, :on_card) == thread.sorted()
   tab.press("enter")
   expect reading(tab) == ["THREAD came away cleanly."]
   expect tab.texts(css("#rows li"))[..2]
@@ -58,7 +58,7 @@ test "Backspace and Enter cut the tufts that were tapped, and not others with th
 }
 
 fn traced(tab: BrowserTab) -> List<Tuft> {
-  [Dye.traced, Dye.word, Dye.planned].flat_map(dye => dyed(tab, dye)).sorted()
+  [Dye.traced, Dye.word, Dye.on_card].flat_map(dye => dyed(tab, dye)).sorted()
 }
 
 test "no key moves a tuft that was tapped, in any word that has more than one route" {

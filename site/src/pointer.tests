@@ -21,7 +21,7 @@ test "a word on the card turns gold, is cut on release, and moves the blue edge"
   expect dyed(tab, :edge) == [15, 20, 25, 30, 35]
   hold(tab, thread)
   expect reading(tab) == ["THREAD", "That's on the card! It earns 6 coins."]
-  expect dyed(tab, :planned) == thread.sorted()
+  expect dyed(tab, :on_card) == thread.sorted()
   tab.pointer_up()
   expect reading(tab) == ["THREAD came away cleanly."]
   expect dyed(tab, :edge) == [17, 23, 26, 27, 30, 31]
@@ -194,7 +194,7 @@ test "no taps cut a word, whether they spell it, go past it or come back to it" 
   tab.resize(375, 667)
   stage = stage_in(tab, sheep.unshorn.top_row)
   any_word = rng.choice(advice.cuttable(sheep.unshorn)) else panic("a sheep has a first word")
-  for stroke in [sheep.strokes()[0], any_word] {
+  for stroke in [sheep.unshorn.card[0], any_word] {
     last = stroke[stroke.size - 1]
     beyond = stage.grid.neighbors(last).filter(tuft => sheep.unshorn.is_in_view(tuft))
     for tuft in stroke { wobbly_tap(tab, stage.pixel(tuft), rng.float() * tau) }

@@ -1,8 +1,8 @@
 // What a fleece fetches, in coins.
 import ./card
-import ./coat { Coat, Stroke }
+import ./coat { Stroke }
 import ./grade
-import ./shearing { Shearing, cuts, every_cut_stands }
+import ./shearing { Shearing, every_cut_stands }
 import ./sheep { Sheep }
 import ./tag { Breed }
 
@@ -37,45 +37,44 @@ pub fn par(breed: Breed) -> Int {
   breed.grid().size() + breed.spare_patience + whole_fleece_bonus(breed)
 }
 
-pub fn Price.new(sheep: Sheep, shearing: Shearing, hints_taken: Size) -> Price {
+pub fn Price.new(breed: Breed, shearing: Shearing, hints_taken: Size) -> Price {
   spec wool = shearing.coat.wool
   spec fleece = wool.count(kind => kind == :fleece)
 
   // Each standing stroke is paid once, either as the card's or as the player's own.
   claim result.card_words == shearing.coat.strokes.sum(stroke => {
-    if is_a_card_word(sheep, stroke) { stroke.size } else { 0 }
+    if is_a_card_word(shearing.card, stroke) { stroke.size } else { 0 }
   })
 
   claim result.own_words == shearing.coat.strokes.sum(stroke => {
-    if is_a_card_word(sheep, stroke) { 0 } else { earned_by(stroke.size, false) }
+    if is_a_card_word(shearing.card, stroke) { 0 } else { earned_by(stroke.size, false) }
   })
 
   claim result.scraps == -2 * wool.count(kind => kind == :scrap)
   claim result.hints == -3 * hints_taken
   claim result.patience == if 10 * fleece >= 9 * wool.size { shearing.patience } else { 0 }
-  claim result.whole_fleece
-    == if fleece == wool.size { [10, 20, 30][Int(sheep.tag.breed)] } else { 0 }
+  claim result.whole_fleece == if fleece == wool.size { [10, 20, 30][Int(breed)] } else { 0 }
 
   coat = shearing.coat
   awarded = grade.of(coat)
   Price {
-    card_words: earnings(sheep, coat, true),
-    own_words: earnings(sheep, coat, false),
+    card_words: earnings(shearing, true),
+    own_words: earnings(shearing, false),
     patience: if awarded is :champion | :whole { shearing.patience } else { 0 },
-    whole_fleece: if awarded == :whole { whole_fleece_bonus(sheep.tag.breed) } else { 0 },
+    whole_fleece: if awarded == :whole { whole_fleece_bonus(breed) } else { 0 },
     scraps: -scrap_cost * coat.count(:scrap),
     hints: -hint_cost * hints_taken,
   }
 }
 
-spec fn is_a_card_word(sheep: Sheep, stroke: Stroke) -> Bool {
-  any planned in cuts(sheep.pattern) { is_permutation(planned, stroke) }
+spec fn is_a_card_word(strokes_on_card: [Stroke], stroke: Stroke) -> Bool {
+  any card_word in strokes_on_card { is_permutation(card_word, stroke) }
 }
 
 // What the strokes on the card earn, or else what the others do.
-fn earnings(sheep: Sheep, coat: Coat, is_on_card: Bool) -> Int {
-  coat.strokes.sum(stroke => {
-    if sheep.has_on_card(stroke) == is_on_card { earned_by(stroke.size, is_on_card) } else { 0 }
+fn earnings(shearing: Shearing, is_on_card: Bool) -> Int {
+  shearing.coat.strokes.sum(stroke => {
+    if shearing.has_on_card(stroke) == is_on_card { earned_by(stroke.size, is_on_card) } else { 0 }
   })
 }
 
@@ -89,18 +88,18 @@ pub fn Price.coins(self) -> Size {
 pub proof fn following_the_card_pays_par(sheep: Sheep, shorn: Shearing) {
   require sheep.unshorn.after(sheep.pattern) == shorn
   claim shorn.patience == sheep.tag.breed.spare_patience
-  claim if Price(sheep, shorn, 0) returns bill { bill.coins() == par(sheep.tag.breed) }
+  claim if Price(sheep.tag.breed, shorn, 0) returns bill { bill.coins() == par(sheep.tag.breed) }
 
   every_cut_stands(sheep.pattern)
   prove shorn.coat.strokes == shorn.card
   prove every at in 0..shorn.card.size { is_permutation(shorn.card[at], shorn.coat.strokes[at]) }
   prove every soothed in shorn.did_soothe { not soothed }
-  prove every stroke in shorn.coat.strokes { is_a_card_word(sheep, stroke) }
+  prove every stroke in shorn.coat.strokes { is_a_card_word(shorn.card, stroke) }
 }
 
 // Undo is no way to gain anything: not wool, not a word of the card, not patience and not a coin.
 pub proof fn undoing_a_cut_only_costs_patience(
-  sheep: Sheep,
+  breed: Breed,
   before: Shearing,
   stroke: Stroke,
   hints_taken: Size,
@@ -111,14 +110,13 @@ pub proof fn undoing_a_cut_only_costs_patience(
     after.coat == before.coat and after.patience == before.patience - 1
   }
 
-  claim if cut_and_undone(before, stroke) returns after
-      and card.entries(sheep, before) returns was {
-    if card.entries(sheep, after) returns now { now == was }
+  claim if cut_and_undone(before, stroke) returns after and card.entries(before) returns was {
+    if card.entries(after) returns now { now == was }
   }
 
   claim if cut_and_undone(before, stroke) returns after
-      and Price(sheep, before, hints_taken) returns was {
-    if Price(sheep, after, hints_taken) returns now { now.coins() <= was.coins() }
+      and Price(breed, before, hints_taken) returns was {
+    if Price(breed, after, hints_taken) returns now { now.coins() <= was.coins() }
   }
 }
 

@@ -3,8 +3,7 @@ import ./shearing { Move }
 import ./tag { Number, Tag }
 
 fn price_after(tag: Tag, moves: [Move], hints: Size = 0) -> Price {
-  sheep = Sheep(tag)
-  Price(sheep, sheep.unshorn.after(moves) else panic("the moves are allowed"), hints)
+  Price(tag.breed, Sheep(tag).unshorn.after(moves) else panic("the moves are allowed"), hints)
 }
 
 expect [3, 4, 5, 6, 7, 8].map(tufts => earned_by(tufts, false)) == [3, 6, 10, 15, 21, 28]

@@ -2,23 +2,21 @@
 import ./coat { Stroke }
 import ./grid { Tuft }
 import ./routes
-import ./shearing { Refusal, Shearing, cuts }
-import ./sheep { Sheep }
+import ./shearing { Refusal, Shearing }
 
-// A stroke is planned if it takes the same tufts as one in the sheep's pattern.
 pub data Prospect {
   word: Text,
   refusal: Refusal? = none,
-  is_planned: Bool = false,
+  is_on_card: Bool = false,
   stranded: List<Tuft> = [],
   soothes: Bool = false,
 }
 
-pub fn Prospect.new(sheep: Sheep, shearing: Shearing, stroke: [Tuft]) -> Prospect {
+pub fn Prospect.new(shearing: Shearing, stroke: [Tuft]) -> Prospect {
   claim result.refusal == shearing.refusal(stroke)
 
   // A stroke is only said to be on the card if it takes the very tufts of a word that is.
-  claim result.is_planned == any planned in cuts(sheep.pattern) { is_permutation(planned, stroke) }
+  claim result.is_on_card == any card_word in shearing.card { is_permutation(card_word, stroke) }
 
   // The player is warned of every scrap that the cut would make, and of no others.
   claim if result.refusal is none {
@@ -32,15 +30,15 @@ pub fn Prospect.new(sheep: Sheep, shearing: Shearing, stroke: [Tuft]) -> Prospec
   claim result.soothes == (result.refusal is none and shearing.is_soothed_by(stroke))
 
   word = shearing.spelling(stroke)
-  is_planned = sheep.has_on_card(stroke)
-  if shearing.refusal(stroke) is some(refusal) { return Prospect { word, is_planned, refusal } }
+  is_on_card = shearing.has_on_card(stroke)
+  if shearing.refusal(stroke) is some(refusal) { return Prospect { word, is_on_card, refusal } }
   stranded = shearing.coat.stranded_by(stroke)
-  Prospect { word, is_planned, stranded, soothes: shearing.is_soothed_by(stroke) }
+  Prospect { word, is_on_card, stranded, soothes: shearing.is_soothed_by(stroke) }
 }
 
 pub fn Prospect.can_cut(self) -> Bool { @refusal is none }
 
-pub fn Prospect.is_sure(self) -> Bool { @can_cut() and @is_planned and @stranded.is_empty() }
+pub fn Prospect.is_sure(self) -> Bool { @can_cut() and @is_on_card and @stranded.is_empty() }
 
 fn routes_in_view(word: Str, shearing: Shearing) -> List<Stroke> {
   routes.spelling(word, shearing.coat.grid, shearing.letters, shearing.reachable())
@@ -48,13 +46,13 @@ fn routes_in_view(word: Str, shearing: Shearing) -> List<Stroke> {
 
 // Of the routes that spell a word, and begin with the tufts that the player has picked out, the one
 // that they would most want to cut.
-pub fn best_route(word: Str, picked: [Tuft], sheep: Sheep, shearing: Shearing) -> Stroke? {
+pub fn best_route(word: Str, picked: [Tuft], shearing: Shearing) -> Stroke? {
   claim if result is some(route) { route.size >= picked.size and route[..picked.size] == picked }
 
   routes_in_view(word, shearing).filter(route => route.starts_with(picked)).max_by(route => {
-    outcome = Prospect(sheep, shearing, route)
+    outcome = Prospect(shearing, route)
     on_edge = route.count(tuft => shearing.coat.is_on_edge(tuft))
-    (outcome.can_cut(), outcome.is_planned, -outcome.stranded.size, on_edge)
+    (outcome.can_cut(), outcome.is_on_card, -outcome.stranded.size, on_edge)
   })
 }
 

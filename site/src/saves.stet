@@ -30,9 +30,8 @@ pub fn Progress.best(self) -> Size? {
   claim if @is_priced or not @is_spread { result == @best_price }
 
   if @is_priced or not @is_spread { return @best_price }
-  sheep = Sheep(@tag)
-  shorn = sheep.unshorn.after(@moves) else return @best_price
-  higher(@best_price, Price(sheep, shorn, @hints_taken).coins())
+  shorn = Sheep(@tag).unshorn.after(@moves) else return @best_price
+  higher(@best_price, Price(@tag.breed, shorn, @hints_taken).coins())
 }
 
 pub fn higher(one: Size?, other: Size?) -> Size? {

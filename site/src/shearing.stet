@@ -84,7 +84,7 @@ pub proof fn every_cut_stands(moves: [Move]) {
 }
 
 pub spec fn is_a_long_find(card: [Stroke], stroke: [Tuft]) -> Bool {
-  stroke.size >= 5 and every planned in card { not is_permutation(planned, stroke) }
+  stroke.size >= 5 and every card_word in card { not is_permutation(card_word, stroke) }
 }
 
 // The patience that an undo needs: one, and one more if the stroke that it takes back won one.
@@ -146,9 +146,9 @@ pub fn Shearing.refusal(self, stroke: [Tuft]) -> Refusal? {
 
 // A stroke is on the card if it takes the very tufts of a word that is, in any order.
 pub fn Shearing.has_on_card(self, stroke: [Tuft]) -> Bool {
-  claim result == any planned in @card { is_permutation(planned, stroke) }
+  claim result == any card_word in @card { is_permutation(card_word, stroke) }
 
-  @card.any(planned => have_same_tufts(planned, stroke))
+  @card.any(card_word => have_same_tufts(card_word, stroke))
 }
 
 // Whether cutting a stroke would win back one patience.

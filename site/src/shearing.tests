@@ -148,7 +148,7 @@ test "after any cuts, rolls and undos, patience is what a plain model says" (
 ) {
   set_time_limit(120s)
   sheep = Sheep(lamb(number))
-  card = sheep.strokes().map(stroke => stroke.sorted())
+  card = sheep.unshorn.card.map(stroke => stroke.sorted())
   var played = copy sheep.unshorn, rng = random.new(seed)
   var patience = sheep.unshorn.patience, won = List<Int>()
   for _ in 0..20 {

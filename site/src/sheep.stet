@@ -95,18 +95,6 @@ fn strokes_of(moves: [Move]) -> List<Stroke> {
   moves.filter_map(move => if move is :cut(stroke) { stroke } else { none })
 }
 
-pub fn Sheep.strokes(self) -> List<Stroke> {
-  claim result == cuts(@pattern)
-
-  strokes_of(@pattern)
-}
-
-pub fn Sheep.has_on_card(self, stroke: [Tuft]) -> Bool {
-  claim result == any planned in cuts(@pattern) { is_permutation(planned, stroke) }
-
-  @unshorn.has_on_card(stroke)
-}
-
 pub fn name_of(tag: Tag) -> Text { names[(tag.number + 7 * Int(tag.breed)) % names.size] }
 
 pub fn Sheep.name(self) -> Text { name_of(@tag) }

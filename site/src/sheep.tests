@@ -29,7 +29,7 @@ test "most patterns have a word that runs across the seam" {
   breed = each(Breed.all)
   grid = breed.grid()
   crossings = List.filled_by(20, index => Sheep(Tag { breed, number: index + 1 })).count(sheep => {
-    sheep.strokes().any(stroke => {
+    sheep.unshorn.card.any(stroke => {
       rows = stroke.map(tuft => grid.spot(tuft).row)
       rows.has(0) and rows.has(grid.rows - 1)
     })

@@ -4,7 +4,7 @@ import ./coat { Wool }
 import ./game
 
 pub view Card() {
-  live entries = card.entries(game.sheep, game.shearing)
+  live entries = card.entries(game.shearing)
 
   <section class="panel word-card">
     <hgroup><p>"The shearer's card"</p><h2>{game.sheep.theme}</h2></hgroup>

@@ -61,7 +61,7 @@ test "a spoiled word keeps its clue, even if it's spread early, and an undone wo
 fn dead_end(sheep: Sheep, is_older: Bool = false) -> Progress {
   var shearing = copy sheep.unshorn
   while shearing.play(:roll(:up)) { _ = shearing.play(:roll(:down)) }
-  while advice.cuttable(shearing).min_by(stroke => sheep.has_on_card(stroke)) is some(stroke) {
+  while advice.cuttable(shearing).min_by(stroke => shearing.has_on_card(stroke)) is some(stroke) {
     expect shearing.play(:cut(stroke))
     if not is_older { _ = shearing.play(:roll(:up)) }
   }
@@ -80,7 +80,7 @@ test "missed words are given away only by spreading a fleece with no more words 
 
   tab.click("Spread the fleece")
   expect tab.texts(css(".clue"))
-    == sheep.strokes().map(stroke => sheep.unshorn.spelling(stroke).upper_ascii())
+    == sheep.unshorn.card.map(stroke => sheep.unshorn.spelling(stroke).upper_ascii())
 
   expect not tab.is_visible("Keep shearing")
   tab.click("Start over")

@@ -80,7 +80,7 @@ test "cutting the card's words, and rolling only as the page says, fetches par" 
   set_time_limit(120s)
   sheep = Sheep(lamb(each(949, 542, 5286)))
   tab = open_at("/?sheep={sheep.tag.code()}")
-  for stroke in sheep.strokes() {
+  for stroke in sheep.unshorn.card {
     while way_named(tab) is some(way) { play(tab, [:roll(way)]) }
     enter(tab, sheep.unshorn.spelling(stroke))
   }

@@ -7,13 +7,13 @@ import ./shearing { Move, Refusal, Shearing }
 import ./sheep { Sheep }
 
 pub fn before_cut(prospect: Prospect, name: Str, is_dragging: Bool = false) -> Text {
-  if prospect.refusal == :away_from_edge and prospect.is_planned {
+  if prospect.refusal == :away_from_edge and prospect.is_on_card {
     return "That's on the card, but the edge hasn't reached it yet."
   }
 
   if prospect.refusal is some(refusal) { return reason(refusal) }
-  greeting = if prospect.is_planned { "That's on the card!" } else { "A find of your own!" }
-  earned = coins(price.earned_by(prospect.word.size, prospect.is_planned))
+  greeting = if prospect.is_on_card { "That's on the card!" } else { "A find of your own!" }
+  earned = coins(price.earned_by(prospect.word.size, prospect.is_on_card))
   soothing = if prospect.soothes { ", and soothes {name}" } else { "" }
   offer = "{greeting} It earns {earned}{soothing}."
 

@@ -113,7 +113,7 @@ fn Scene.dye_of(self, tuft: Tuft) -> Dye {
 }
 
 fn Scene.trace_dye(self) -> Dye {
-  if not @prospect.can_cut() { :traced } else if @prospect.is_planned { :planned } else { :word }
+  if not @prospect.can_cut() { :traced } else if @prospect.is_on_card { :on_card } else { :word }
 }
 
 fn draw_stubble(pen: Pen, center: Point) {

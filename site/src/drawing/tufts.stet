@@ -9,7 +9,7 @@ pub table Dye | fill: Str | border: Str {
   edge        | "#cfe7fa" | "#5f9fd1"
   traced      | "#e6d6f7" | "#9670c4"
   word        | "#c5ebb4" | "#4f9a45"
-  planned     | "#ffdf75" | "#d39a12"
+  on_card     | "#ffdf75" | "#d39a12"
   scrap       | "#b9aa9c" | "#b23b2a"
   hinted      | "#ffb877" | "#d9691b"
 }
