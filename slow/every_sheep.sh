@@ -9,9 +9,9 @@ stet eval --for 20m site/src/sheep.stet 'fingerprint(each(Breed.all), block(each
   diff slow/fingerprints.txt -
 
 # Following the card, and rolling as advised, has to pay par on them all.
-missed=$(stet eval --for 20m site/src/advice.stet 'missing_par(each(Breed.all), each(0..9))')
+missed=$(stet eval --for 20m site/src/advice.stet 'missing_par(each(Breed.all), block(each(0..9)))')
 echo "$missed"
-[ "$missed" = 'missing_par(each(Breed.all), each(0..9)) => [] (all 27 cases)' ]
+[ "$missed" = 'missing_par(each(Breed.all), block(each(0..9))) => [] (all 27 cases)' ]
 
 # Tests run as native code, but players get JavaScript.
 stet test --js site/src/sheep.tests --only "same sheep"

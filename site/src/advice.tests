@@ -2,6 +2,7 @@ import random
 import ./price { Price }
 import ./samples { sample }
 import ./shearing { Direction }
+import ./sheep { block }
 import ./tag { Breed, Number, Tag }
 
 // Takes hints until there are none, and expects each to be allowed.
@@ -25,16 +26,14 @@ fn price_as_advised(sheep: Sheep) -> Int {
   Price(sheep.tag.breed, shearing, 0).coins()
 }
 
-// slow/every_sheep.sh checks the whole flock, in nine blocks.
-fn missing_par(breed: Breed, block: Int) -> List<Int> {
-  numbers = List.filled_by(1111, offset => 1111 * block + offset + 1)
+fn missing_par(breed: Breed, numbers: [Int]) -> List<Int> {
   numbers.filter(number => price_as_advised(Sheep(Tag { breed, number })) != price.par(breed))
 }
 
 // Only a lamb is small enough that the other way round is often the shorter.
 test "following the card, and rolling as advised, pays par on every lamb" {
   set_time_limit(120s)
-  expect missing_par(:lamb, each(0..9)) == []
+  expect missing_par(:lamb, block(each(0..9))) == []
 }
 
 test "following the card, and rolling as advised, pays par on a sheep of any breed" (

@@ -3,7 +3,7 @@ import ./grid { Grid, Tuft }
 import ./pieces { is_one_piece, is_unbeaten }
 
 // A stroke that met the fleece with just one tuft would be poking at it, not running alongside.
-pub const tufts_alongside = 2
+const tufts_alongside = 2
 
 pub type Wool = uncut | fleece | scrap
 

@@ -7,13 +7,14 @@ import ./coat { Stroke }
 import ./flock
 import ./grid { Tuft }
 import ./price { Price }
-import ./prospect { Prospect, best_route, route_after }
+import ./prospect { Prospect }
 import ./saves { Progress, Saves, higher }
 import ./shearing { Direction, Move }
 import ./sheep { Sheep }
 import ./sound
 import ./tag { Tag }
 import ./trace { Trace }
+import ./typing { best_route, route_after }
 import ./wording
 import ./words
 

@@ -5,8 +5,8 @@ import ./grid { Grid, Tuft }
 import ./shearing { Move, first_top_row }
 
 // Shorter words turn up by chance too often to be worth hiding.
-pub const shortest_stroke = 4
-pub const longest_stroke = 7
+const shortest_stroke = 4
+const longest_stroke = 7
 
 const tries_per_stroke = 40
 

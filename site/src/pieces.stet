@@ -136,7 +136,7 @@ pub fn largest(grid: Grid, wool: [Bool]) -> List<Bool> {
   best
 }
 
-pub fn size_of(piece: [Bool]) -> Int { piece.count(is_in => is_in) }
+fn size_of(piece: [Bool]) -> Int { piece.count(is_in => is_in) }
 
 // Whether `best` is a match for every piece of the wool that has a tuft in `seen`.
 spec fn matches_all_seen(grid: Grid, wool: [Bool], seen: [Bool], best: [Bool]) -> Bool {

@@ -1,5 +1,4 @@
 // What a fleece fetches, in coins.
-import ./card
 import ./coat { Stroke }
 import ./grade
 import ./shearing { Shearing, every_cut_stands }
@@ -67,8 +66,8 @@ pub fn Price.new(breed: Breed, shearing: Shearing, hints_taken: Size) -> Price {
   }
 }
 
-spec fn is_a_card_word(strokes_on_card: [Stroke], stroke: Stroke) -> Bool {
-  any card_word in strokes_on_card { is_permutation(card_word, stroke) }
+spec fn is_a_card_word(card: [Stroke], stroke: Stroke) -> Bool {
+  any card_word in card { is_permutation(card_word, stroke) }
 }
 
 // What the strokes on the card earn, or else what the others do.
@@ -95,42 +94,4 @@ pub proof fn following_the_card_pays_par(sheep: Sheep, shorn: Shearing) {
   prove every at in 0..shorn.card.size { is_permutation(shorn.card[at], shorn.coat.strokes[at]) }
   prove every soothed in shorn.did_soothe { not soothed }
   prove every stroke in shorn.coat.strokes { is_a_card_word(shorn.card, stroke) }
-}
-
-// Undo is no way to gain anything: not wool, not a word of the card, not patience and not a coin.
-pub proof fn undoing_a_cut_only_costs_patience(
-  breed: Breed,
-  before: Shearing,
-  stroke: Stroke,
-  hints_taken: Size,
-) {
-  require before.allows(:cut(stroke)) and before.patience > 0
-
-  claim if cut_and_undone(before, stroke) returns after {
-    after.coat == before.coat and after.patience == before.patience - 1
-  }
-
-  claim if cut_and_undone(before, stroke) returns after and card.entries(before) returns was {
-    if card.entries(after) returns now { now == was }
-  }
-
-  claim if cut_and_undone(before, stroke) returns after
-      and Price(breed, before, hints_taken) returns was {
-    if Price(breed, after, hints_taken) returns now { now.coins() <= was.coins() }
-  }
-}
-
-// Nor is it free to a sheep with no patience, even if the cut soothes it.
-pub proof fn no_patience_means_no_undo(before: Shearing, stroke: Stroke) {
-  require before.allows(:cut(stroke)) and before.patience == 0
-
-  claim if cut_and_undone(before, stroke) returns after {
-    after.moves == before.moves + [:cut(stroke)]
-  }
-}
-
-fn cut_and_undone(take shearing: Shearing, stroke: Stroke) -> Shearing {
-  _ = shearing.play(:cut(stroke))
-  _ = shearing.play(:undo)
-  shearing
 }

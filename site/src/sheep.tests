@@ -59,7 +59,7 @@ fn fingerprint(breed: Breed, numbers: [Int]) -> Text {
 }
 
 // slow/every_sheep.sh checks the whole flock, in nine blocks.
-fn block(index: Int) -> List<Int> { List.filled_by(1111, offset => 1111 * index + offset + 1) }
+pub fn block(index: Int) -> List<Int> { List.filled_by(1111, offset => 1111 * index + offset + 1) }
 
 // If this fails, links now lead to other sheep and saves are lost, so don't just paste in the new
 // values. Every 97th number takes in each theme and each name.

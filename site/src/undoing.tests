@@ -1,4 +1,3 @@
-// Taking a stroke back.
 import test_tabs { css, wait }
 import ./playing {
   Counts, counts, drag, dyed, enter, had, lamb, open_lamb, play, reading, spell, summary,
