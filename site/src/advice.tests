@@ -1,13 +1,20 @@
 import random
 import ./price { Price }
 import ./samples { sample }
-import ./shearing { Direction }
+import ./shearing { Move }
 import ./sheep { block }
 import ./tag { Breed, Number, Tag }
 
+fn hinted_move(sheep: Sheep, shearing: Shearing) -> Move? {
+  match try hint(sheep, shearing) {
+    :look_for(stroke) => :cut(stroke)
+    :roll(way) => :roll(way)
+  }
+}
+
 // Takes hints until there are none, and expects each to be allowed.
 fn follow_hints(sheep: Sheep, edit shearing: Shearing) {
-  while hint(sheep, shearing) is some(move) { expect shearing.play(move) }
+  while hinted_move(sheep, shearing) is some(move) { expect shearing.play(move) }
 }
 
 // What the card fetches, if each roll is the page's, or a hint's where the page names none.
@@ -16,11 +23,11 @@ fn price_as_advised(sheep: Sheep) -> Int {
   for stroke in sheep.unshorn.card {
     while hint(sheep, shearing) is some(:roll(way)) {
       expect not stroke.all(tuft => shearing.is_in_view(tuft))
-      expect free_way(sheep, shearing) == if sheep.tag.breed == :ram { none } else { way }
+      expect guided_way(sheep, shearing) == if sheep.tag.breed == :ram { none } else { way }
       expect shearing.play(:roll(way))
     }
 
-    expect free_way(sheep, shearing) is none and shearing.play(:cut(stroke))
+    expect guided_way(sheep, shearing) is none and shearing.play(:cut(stroke))
   }
 
   Price(sheep.tag.breed, shearing, 0).coins()
@@ -61,7 +68,7 @@ test "a player who strays is led to the next word, whenever there's the patience
       } else {
         rng.choice(cuttable(shearing)).map(stroke => Move.cut(stroke))
       }
-      else => hint(sheep, shearing)
+      else => hinted_move(sheep, shearing)
     }
 
     _ = shearing.play(move else continue)
@@ -71,7 +78,7 @@ test "a player who strays is led to the next word, whenever there's the patience
     }
 
     var led = copy shearing
-    while free_way(sheep, led) is some(way) {
+    while guided_way(sheep, led) is some(way) {
       expect is_within_reach and not entry.is_in_view(led) and led.play(:roll(way))
     }
 

@@ -2,8 +2,7 @@
 import ./coat { Stroke }
 import ./grid { Tuft }
 import ./routes { have_same_tufts }
-import ./shearing { Direction, Shearing, count_rolls }
-import ./sheep { Sheep }
+import ./shearing { Shearing }
 
 // A word is spoiled once some of its wool has gone to another stroke, or to scraps.
 pub type Status = waiting | cut | spoiled
@@ -43,25 +42,4 @@ pub fn Entry.clue(self, letters_given: Size) -> Text {
 
 pub fn Entry.is_in_view(self, shearing: Shearing) -> Bool {
   @stroke.all(tuft => shearing.is_in_view(tuft))
-}
-
-// Which way to roll to bring a word into view, if that's needed and the sheep will stand for it.
-// Par counts the pattern's rolls, which are all up, so a player who's on course is sent that way
-// even if the other is shorter.
-pub fn Entry.way_to(self, sheep: Sheep, shearing: Shearing) -> Direction? {
-  if @is_in_view(shearing) { return none }
-  if @is_on_course(sheep, shearing) { return :up }
-  shearing.shortest_way(rolled => @is_in_view(rolled))
-}
-
-// The player has only cut the card's words and rolled up, and not as far as the pattern does for
-// this word. So the sheep still has the patience for the rest of the way.
-fn Entry.is_on_course(self, sheep: Sheep, shearing: Shearing) -> Bool {
-  turn = sheep.pattern.find(:cut(@stroke)) else panic("the card's words are the pattern's")
-  count_rolls(shearing.moves) < count_rolls(sheep.pattern[..turn])
-    and shearing.moves.all(move => match move {
-      :cut(stroke) => shearing.has_on_card(stroke)
-      :roll(way) => way == :up
-      :undo => false
-    })
 }

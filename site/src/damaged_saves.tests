@@ -1,6 +1,7 @@
 // Saves that can't be read, or can't be replayed in full.
 import json
 import test_tabs { wait }
+import ./advice
 import ./playing {
   Counts, best_of, counts, drag, enter, lamb, lost_moves, open_lamb, open_with, play, reading,
   save_elsewhere, shawl, shorn, spell, summary, tells_of_lost_moves, thread, verdict_figures,
@@ -81,7 +82,7 @@ test "wherever a save's refused move is, it opens as just the moves before that"
     expect shown == Counts { ..shown, fleece, scraps: 0, uncut, patience: expected.patience }
 
     // What follows is the usual advice, and not a hint.
-    advised = wording.nudge(clover, expected) else ""
+    advised = wording.nudge(advice.unasked(clover, expected)) else ""
     expect reading(tab) == ["{lost_moves} {advised}".trim()]
     expect tab.stored(:local, "saves") == saved
   }

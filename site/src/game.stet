@@ -1,7 +1,7 @@
 // The game in progress.
 import router
 import storage
-import ./advice
+import ./advice { Hint }
 import ./card
 import ./coat { Stroke }
 import ./flock
@@ -33,7 +33,7 @@ pub var best_price: Size? = none
 tested claim @sheep.unshorn.after(@shearing.moves) == @shearing
 
 // A hint stands until the next move, and asking for it again is free.
-pub var hint: Move? = none
+pub var hint: Hint? = none
 
 // The word that's being typed, which may have no route through the wool in view. If the player
 // picked out its first tufts, then those stay put, and the page only finds a route for the rest.
@@ -56,14 +56,14 @@ pub live can_cut_more = advice.can_cut_more(@shearing)
 pub live can_undo = @shearing.allows(:undo)
 pub live is_final = @is_spread and not @can_cut_more
 pub live next_entry = card.next(@shearing)
-pub live is_hint_free = advice.free_way(@sheep, @shearing) is not none
+pub live is_hint_free = advice.is_hint_free(@sheep, @shearing)
 pub live bill = Price(@sheep.tag.breed, @shearing, @hints_taken)
 pub live par = price.par(@sheep.tag.breed)
 
-live nudge = if @hint is some(move) {
-  wording.hint(move, @shearing)
+live nudge = if @hint is some(hint) {
+  wording.hint(hint, @shearing)
 } else {
-  wording.nudge(@sheep, @shearing)
+  wording.nudge(advice.unasked(@sheep, @shearing))
 }
 
 pub fn message() -> Text {

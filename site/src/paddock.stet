@@ -31,7 +31,7 @@ live scene = Scene {
   edge: game.edge,
   traced: game.trace.tufts,
   prospect: game.prospect,
-  hinted: if game.hint is some(:cut(stroke)) { stroke.first() } else { none },
+  hinted: if game.hint is some(:look_for(stroke)) { stroke.first() } else { none },
   fresh_scraps: game.fresh_scraps,
 }
 

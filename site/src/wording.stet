@@ -1,10 +1,9 @@
 // What the page says about a stroke, and about what to do next.
-import ./advice
+import ./advice { Advice, Hint }
 import ./coat { Coat }
 import ./price
 import ./prospect { Prospect }
-import ./shearing { Move, Refusal, Shearing }
-import ./sheep { Sheep }
+import ./shearing { Refusal, Shearing }
 
 pub fn before_cut(prospect: Prospect, name: Str, is_dragging: Bool = false) -> Text {
   if prospect.refusal == :away_from_edge and prospect.is_on_card {
@@ -42,18 +41,14 @@ pub fn after_cut(prospect: Prospect, name: Str) -> Text {
 
 pub fn out_of_patience(name: Str) -> Text { "{name} has had enough of rolling." }
 
-// What the player should do next, if it's something other than tracing a word.
-pub fn nudge(sheep: Sheep, shearing: Shearing) -> Text? {
-  if advice.free_way(sheep, shearing) is some(way) {
-    return "Roll {way.name} for the next word on the card."
+// Tracing a word goes without saying.
+pub fn nudge(advised: Advice) -> Text? {
+  match advised {
+    :roll_to_card(way) => "Roll {way.name} for the next word on the card."
+    :trace_a_word => none
+    :roll_to_any_word => "No word can be cut from this side, so roll the sheep."
+    :finish(is_bare, can_undo) => ending(is_bare, can_undo)
   }
-
-  if advice.has_a_word(shearing) { return none }
-  if advice.can_cut_more(shearing) {
-    return "No word can be cut from this side, so roll the sheep."
-  }
-
-  ending(shearing.coat.count(:uncut) == 0, shearing.allows(:undo))
 }
 
 table ending(is_bare: Bool, can_undo: Bool) -> Str {
@@ -63,11 +58,10 @@ table ending(is_bare: Bool, can_undo: Bool) -> Str {
   false | false => "No more words can be cut, so spread the fleece."
 }
 
-pub fn hint(move: Move, shearing: Shearing) -> Text {
-  match move {
-    :cut(stroke) => "Look for {shearing.spelling(stroke).upper_ascii()}, from the orange tuft."
+pub fn hint(given: Hint, shearing: Shearing) -> Text {
+  match given {
+    :look_for(stroke) => "Look for {shearing.spelling(stroke).upper_ascii()}, from the orange tuft."
     :roll(way) => "Try rolling {way.name}."
-    :undo => "Try undoing a word."
   }
 }
 

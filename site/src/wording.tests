@@ -1,7 +1,9 @@
+import ./shearing { Move }
+import ./sheep { Sheep }
 import ./tag { Tag }
 
 fn nudge_after(sheep: Sheep, moves: [Move]) -> Text? {
-  nudge(sheep, sheep.unshorn.after(moves) else panic("the moves are allowed"))
+  nudge(advice.unasked(sheep, sheep.unshorn.after(moves) else panic("the moves are allowed")))
 }
 
 test "a ewe's shearer is told when to roll, and a ram's isn't" {
