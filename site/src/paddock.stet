@@ -1,6 +1,7 @@
 // The canvas with the sheep on it, and the pointer that traces there.
 import browser
 import ./drawing/motion { Motion }
+import ./drawing/picking
 import ./drawing/point { Point }
 import ./drawing/scene { Scene }
 import ./drawing/stage { Stage }
@@ -8,11 +9,6 @@ import ./drawing/surface
 import ./game
 import ./grid { rows_in_view }
 import ./wording
-
-// How near a tuft's center a press has to be, if it's on no tuft's wool. A drag always has to come
-// closer, or it would pick up each tuft whose corner it clipped.
-const press_reach = 62.0
-const drag_reach = 40.0
 
 const pixels_per_sample = 6.0
 
@@ -43,7 +39,7 @@ fn press(event: PointerEvent) {
   if event.button != 0 or (@grip is some(held) and held.id != event.id) { return }
   (position, stage) = (Point(event.x, event.y), stage_of(Point(event.width, event.height)))
   @grip = Grip { id: event.id, position }
-  game.press(@scene.wool_at(stage, position) else stage.tuft_at(position, press_reach))
+  game.press(picking.pressed(stage, game.shearing, position))
 }
 
 // A quick drag can jump a tuft between two events, so this visits the points in between.
@@ -58,7 +54,7 @@ fn drag(event: PointerEvent) {
   samples = (distance / pixels_per_sample).to_int_clamped(1, 200)
   for sample in 1..=samples {
     passed = held.position.toward(position, F64(sample) / F64(samples))
-    if stage.tuft_at(passed, drag_reach) is some(tuft) { game.slide(tuft) }
+    if picking.dragged_over(stage, passed) is some(tuft) { game.slide(tuft) }
   }
 
   @grip = Grip { id: event.id, position, has_moved: true }

@@ -45,32 +45,14 @@ fn Scene.gaze(self, stage: Stage) -> Point {
   Point(angle.cos(), angle.sin())
 }
 
-// The farthest rows come first, so that nearer ones overlap them.
-fn drawn_tufts(stage: Stage) -> List<Tuft> {
-  near_side = stage.grid.tufts().filter(tuft => stage.facing(tuft) > 0.15)
-  near_side.sorted_by(tuft => stage.facing(tuft))
-}
-
-// The tuft whose wool is drawn at a pixel. Where two overlap, it's the one with a letter, or else
-// the nearer.
-pub fn Scene.wool_at(self, stage: Stage, pixel: Point) -> Tuft? {
-  point = (pixel - stage.origin()) / stage.scale()
-  covering = drawn_tufts(stage).filter(tuft => {
-    @shearing.coat.is_uncut(tuft)
-      and tufts.is_on_wool(point, stage.center(tuft), tuft, height_of(stage, tuft))
-  })
-
-  covering.min_by(tuft => (not @shearing.is_in_view(tuft), stage.center(tuft).distance_to(point)))
-}
-
 fn Scene.draw_coat(self, pen: Pen, stage: Stage) {
-  near_side = drawn_tufts(stage)
-  woolly = near_side.filter(tuft => @shearing.coat.is_uncut(tuft))
+  drawn = stage.drawn_tufts()
+  woolly = drawn.filter(tuft => @shearing.coat.is_uncut(tuft))
 
-  for tuft in near_side { draw_stubble(pen, stage.center(tuft) * 0.9) }
+  for tuft in drawn { draw_stubble(pen, stage.center(tuft) * 0.9) }
   for tuft in woolly { draw_undercoat(pen, stage, tuft) }
   for tuft in woolly {
-    tufts.draw_wool(pen, stage.center(tuft), @dye_of(tuft), tuft, height: height_of(stage, tuft))
+    tufts.draw_wool(pen, stage.center(tuft), @dye_of(tuft), tuft, height: stage.height_of(tuft))
   }
 
   pen.global_alpha = 0.4
@@ -83,7 +65,7 @@ fn Scene.draw_coat(self, pen: Pen, stage: Stage) {
 fn Scene.draw_letter(self, pen: Pen, stage: Stage, tuft: Tuft) {
   pen.global_alpha = (5.5 - 2.0 * stage.rows_from_middle(tuft).abs()).clamp(0.0, 1.0)
   letter = @shearing.letters[tuft]
-  tufts.draw_letter(pen, stage.center(tuft), letter, height: height_of(stage, tuft))
+  tufts.draw_letter(pen, stage.center(tuft), letter, height: stage.height_of(tuft))
 }
 
 // The undercoat fills the gaps between tufts, and the notch at the end of each row.
@@ -98,11 +80,9 @@ fn draw_undercoat(pen: Pen, stage: Stage, tuft: Tuft) {
   }
 
   notch = outward * 22.0 * stage.facing(tuft).powi(3)
-  radii = Point(64.0 + notch.abs(), 66.0 * height_of(stage, tuft))
+  radii = Point(64.0 + notch.abs(), 66.0 * stage.height_of(tuft))
   puff(pen, stage.center(tuft) + Point(notch, 0.0), radii, "#e6d9bf", seed: tuft + 1)
 }
-
-fn height_of(stage: Stage, tuft: Tuft) -> F64 { 0.3 + 0.66 * stage.facing(tuft) }
 
 fn Scene.dye_of(self, tuft: Tuft) -> Dye {
   if @traced.has(tuft) { return @trace_dye() }

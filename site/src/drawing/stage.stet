@@ -64,9 +64,14 @@ pub fn Stage.center(self, tuft: Tuft) -> Point {
 
 pub fn Stage.pixel(self, tuft: Tuft) -> Point { @origin() + @center(tuft) * @scale() }
 
-// The nearest tuft on this side of the sheep, if its center is within `reach` units of a pixel.
-pub fn Stage.tuft_at(self, pixel: Point, reach: F64) -> Tuft? {
-  near_side = @grid.tufts().filter(tuft => @facing(tuft) > 0.0)
-  nearest = try near_side.min_by(tuft => @pixel(tuft).distance_to(pixel))
-  if @pixel(nearest).distance_to(pixel) <= reach * @scale() { nearest } else { none }
+// How tall a tuft is drawn, as a share of its width.
+pub fn Stage.height_of(self, tuft: Tuft) -> F64 { 0.3 + 0.66 * @facing(tuft) }
+
+// The tufts on the half of the sheep that's turned toward the shearer.
+pub fn Stage.near_side(self) -> List<Tuft> { @grid.tufts().filter(tuft => @facing(tuft) > 0.0) }
+
+// A row at the very outline is almost edge on, so it's left out of the picture. The farthest rows
+// come first, so that nearer ones overlap them.
+pub fn Stage.drawn_tufts(self) -> List<Tuft> {
+  @grid.tufts().filter(tuft => @facing(tuft) > 0.15).sorted_by(tuft => @facing(tuft))
 }
