@@ -4,6 +4,7 @@ import storage
 import ./advice { Hint }
 import ./card
 import ./coat { Stroke }
+import ./drawing/point { Point }
 import ./flock
 import ./grid { Tuft }
 import ./price { Price }
@@ -72,8 +73,8 @@ pub fn message() -> Text {
   }
 
   if not @trace.tufts.is_empty() {
-    is_dragging = @trace.gesture == :drag
-    return @news else wording.before_cut(@prospect, @sheep.name(), is_dragging: is_dragging)
+    return @news
+      else wording.before_cut(@prospect, @sheep.name(), is_dragging: @trace.is_dragging())
   }
 
   loss: Text? = if @has_lost_moves { "Some saved moves couldn't be replayed." } else { none }
@@ -105,28 +106,28 @@ pub fn pick_next_route() {
 }
 
 // A press that misses the wool drops the trace.
-pub fn press(target: Tuft?) {
+pub fn press(target: Tuft?, position: Point) {
   tuft = target else return clear()
   if @shearing.can_reach(tuft) {
     @news = none
     @has_lost_moves = false
     @typing = none
-    @trace.press(@grid, tuft)
+    @trace.press(@grid, tuft, position)
   } else {
     clear()
     if @shearing.coat.is_uncut(tuft) { @news = wording.reason(:out_of_view) }
   }
 }
 
-pub fn slide(tuft: Tuft) {
-  if @shearing.can_reach(tuft) { @trace.slide(@grid, tuft) }
+pub fn move_to(position: Point, tuft_at: fn(Point) -> Tuft?) {
+  @trace.move_to(@grid, position, tuft_at)
 }
 
 // A tap never cuts, since it may be on the way to a longer word. A drag cuts a sure stroke at once,
 // and any other word waits for the Cut button. A drag that can't be cut is dropped, so that the
 // next drag doesn't join on to it.
 pub fn release() {
-  if @trace.release() != :drag { return }
+  if not @trace.release() { return }
   if @prospect.is_sure() {
     cut()
   } else if not @prospect.can_cut() {

@@ -10,15 +10,8 @@ import ./game
 import ./grid { rows_in_view }
 import ./wording
 
-const pixels_per_sample = 6.0
-
-// A finger wobbles as it taps. Until it has gone this many pixels, it isn't dragging.
-const wobble = 8.0
-
-// The pointer that's tracing. Any other finger is ignored until it lifts.
-data Grip { id: Int, position: Point, has_moved: Bool = false }
-
-var grip: Grip? = none
+// The id of the pointer that's tracing. Any other finger is ignored until it lifts.
+var pointer: Int? = none
 var motion = Motion(game.shearing)
 
 live scene = Scene {
@@ -36,39 +29,27 @@ fn stage_of(size: Point) -> Stage {
 }
 
 fn press(event: PointerEvent) {
-  if event.button != 0 or (@grip is some(held) and held.id != event.id) { return }
+  if event.button != 0 or (@pointer is some(id) and id != event.id) { return }
+  @pointer = event.id
   (position, stage) = (Point(event.x, event.y), stage_of(Point(event.width, event.height)))
-  @grip = Grip { id: event.id, position }
-  game.press(picking.pressed(stage, game.shearing, position))
+  game.press(picking.pressed(stage, game.shearing, position), position)
 }
 
-// A quick drag can jump a tuft between two events, so this visits the points in between.
-fn drag(event: PointerEvent) {
-  held = copy @grip else return
-  if held.id != event.id { return }
-
+fn move(event: PointerEvent) {
+  if @pointer != event.id { return }
   (position, stage) = (Point(event.x, event.y), stage_of(Point(event.width, event.height)))
-  distance = position.distance_to(held.position)
-  if not held.has_moved and distance < wobble { return }
-
-  samples = (distance / pixels_per_sample).to_int_clamped(1, 200)
-  for sample in 1..=samples {
-    passed = held.position.toward(position, F64(sample) / F64(samples))
-    if picking.dragged_over(stage, passed) is some(tuft) { game.slide(tuft) }
-  }
-
-  @grip = Grip { id: event.id, position, has_moved: true }
+  game.move_to(position, pixel => picking.dragged_over(stage, game.shearing, pixel))
 }
 
 fn lift(event: PointerEvent, is_interrupted: Bool) {
-  if @grip?.id != event.id { return }
-  @grip = none
+  if @pointer != event.id { return }
+  @pointer = none
   if is_interrupted { game.clear() } else { game.release() }
 }
 
 fn animate(canvas: HTMLCanvasElement) {
   @motion = Motion(game.shearing)
-  @grip = none
+  @pointer = none
   var last_frame = await Window.next_frame()
   loop {
     now = await Window.next_frame()
@@ -92,7 +73,7 @@ pub view Paddock() {
     aria-label="The sheep. Type a word, and press Enter to cut it."
     on.keydown.enter={game.cut()}
     on.pointerdown={press(event)}
-    on.pointermove={drag(event)}
+    on.pointermove={move(event)}
     on.pointerup={lift(event, false)}
     on.pointercancel={lift(event, true)}
     on.mount={await animate(element)}

@@ -2,7 +2,7 @@ import test_tabs { BrowserTab, css, wait }
 import ./drawing/shapes { ink }
 import ./drawing/tufts { Dye }
 import ./grid { Tuft }
-import ./playing { color_at, had, open_lamb, stage_in }
+import ./playing { color_at, drag, had, open_lamb, stage_in }
 
 with test_tabs
 
@@ -30,7 +30,7 @@ fn has_scrap_on_grass(tab: BrowserTab) -> Bool {
 
 test "a scrap falls on the grass" {
   tab = open_lamb()
-  playing.drag(tab, had)
+  drag(tab, had)
   expect not has_scrap_on_grass(tab)
   tab.click("Cut")
   expect has_scrap_on_grass(tab)

@@ -9,7 +9,7 @@ test "whatever the pointer does, the trace is a path" (steps: List<Step>) {
   var trace = Trace()
   for step in steps {
     match step {
-      :press(tuft) => trace.press(small, tuft)
+      :press(tuft) => trace.press(small, tuft, Point {})
       :slide(tuft) => trace.slide(small, tuft)
       :release => _ = trace.release()
     }
@@ -32,7 +32,7 @@ fn Route.tufts(self) -> Stroke {
 }
 
 fn Trace.drag_through(edit self, path: [Tuft]) {
-  @press(small, path[0])
+  @press(small, path[0], Point {})
   for tuft in path { @slide(small, tuft) }
   _ = @release()
 }
@@ -51,14 +51,23 @@ test "a drag traces just its own tufts, whatever was dragged or typed before" (
 test "sliding back undoes a tuft, but brushing an earlier one doesn't" {
   var trace = Trace()
   for tuft in [0, 1] {
-    trace.press(small, tuft)
+    trace.press(small, tuft, Point {})
     _ = trace.release()
   }
 
-  trace.press(small, 2)
+  trace.press(small, 2, Point {})
   trace.slide(small, 0)
   expect trace.tufts == [0, 1, 2]
   trace.slide(small, 1)
-  expect trace.release() == :drag
+  expect trace.release()
   expect trace.tufts == [0, 1]
+}
+
+test "a press is a drag only once it has gone past a wobble, and on to another tuft" {
+  (pixels, reached, is_drag) = each((7.9, 1, false), (8.0, 0, false), (8.0, 1, true))
+  var trace = Trace()
+  trace.press(small, 0, Point {})
+  trace.move_to(small, Point(pixels, 0.0), _ => reached)
+  expect trace.is_dragging() == is_drag and trace.release() == is_drag
+  expect trace.tufts.size == if is_drag { 2 } else { 1 }
 }

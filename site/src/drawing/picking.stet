@@ -15,7 +15,11 @@ pub fn pressed(stage: Stage, shearing: Shearing, pixel: Point) -> Tuft? {
 }
 
 // A drag has to come near a tuft's center, or it would pick up each one whose corner it clipped.
-pub fn dragged_over(stage: Stage, pixel: Point) -> Tuft? { nearest(stage, pixel, drag_reach) }
+// It passes over bare skin, and over wool that's out of reach.
+pub fn dragged_over(stage: Stage, shearing: Shearing, pixel: Point) -> Tuft? {
+  tuft = try nearest(stage, pixel, drag_reach)
+  if shearing.can_reach(tuft) { tuft } else { none }
+}
 
 // Where two tufts overlap, it's the one with a letter, or else the nearer.
 fn wool_under(stage: Stage, shearing: Shearing, pixel: Point) -> Tuft? {

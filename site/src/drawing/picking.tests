@@ -11,9 +11,10 @@ test "a press or a drag near the middle of a tuft in view finds it, and one on t
   shearing = blank.after(rolls) else panic("there's patience for a whole turn")
   for tuft in shearing.reachable() {
     pixel = stage.pixel(tuft) + Point(5.0, 5.0)
-    expect pressed(stage, shearing, pixel) == tuft and dragged_over(stage, pixel) == tuft
+    expect pressed(stage, shearing, pixel) == tuft
+    expect dragged_over(stage, shearing, pixel) == tuft
   }
 
   sky = Point(1.0, 1.0)
-  expect pressed(stage, shearing, sky) is none and dragged_over(stage, sky) is none
+  expect pressed(stage, shearing, sky) is none and dragged_over(stage, shearing, sky) is none
 }
