@@ -1,15 +1,16 @@
 // The game in progress.
 import router
 import storage
-import ./advice { Hint }
+import ./advice
 import ./card
 import ./coat { Stroke }
 import ./drawing/point { Point }
 import ./flock
 import ./grid { Tuft }
-import ./price { Price }
+import ./price
 import ./prospect { Prospect }
-import ./saves { Progress, Saves, higher }
+import ./saves { Progress, Saves }
+import ./session { Session }
 import ./shearing { Direction, Move }
 import ./sheep { Sheep }
 import ./sound
@@ -22,19 +23,12 @@ import ./words
 live saves =
   storage.slot("saves", Saves {}, from_text: Saves.from_text, on.outside_change: follow_other_tab())
 
-pub var sheep = Sheep(wanted_sheep())
-pub var shearing = @sheep.unshorn
+var session = Session(Sheep(wanted_sheep()))
 pub var trace = Trace()
 pub var fresh_scraps: List<Tuft> = []
-pub var hints_taken: Size = 0
-pub var is_spread = false
-pub var best_price: Size? = none
 
 // Replaying the moves, which are what's saved, always gives the game on the screen.
-tested claim @sheep.unshorn.after(@shearing.moves) == @shearing
-
-// A hint stands until the next move, and asking for it again is free.
-pub var hint: Hint? = none
+tested claim @session.sheep.unshorn.after(@session.shearing.moves) == @session.shearing
 
 // The word that's being typed, which may have no route through the wool in view. If the player
 // picked out its first tufts, then those stay put, and the page only finds a route for the rest.
@@ -48,6 +42,12 @@ var news: Text? = none
 // Only part of the save could be replayed. The player is told so until the next trace or move.
 var has_lost_moves = false
 
+pub live sheep = @session.sheep
+pub live shearing = @session.shearing
+pub live hint = @session.hint
+pub live hints_taken = @session.hints_taken
+pub live is_spread = @session.is_spread
+pub live best_price = @session.best_price
 pub live kept_sheep = @saves.value.recent
 pub live grid = @shearing.coat.grid
 pub live edge = @grid.tufts().filter(tuft => @shearing.coat.is_on_edge(tuft))
@@ -58,7 +58,7 @@ pub live can_undo = @shearing.allows(:undo)
 pub live is_final = @is_spread and not @can_cut_more
 pub live next_entry = card.next(@shearing)
 pub live is_hint_free = advice.is_hint_free(@sheep, @shearing)
-pub live bill = Price(@sheep.tag.breed, @shearing, @hints_taken)
+pub live bill = @session.price()
 pub live par = price.par(@sheep.tag.breed)
 
 live nudge = if @hint is some(hint) {
@@ -137,11 +137,10 @@ pub fn release() {
 }
 
 fn play(move: Move) -> Bool {
-  if not @shearing.play(move) { return false }
+  if not @shearing.allows(move) { return false }
   clear()
-  @hint = none
   @has_lost_moves = false
-  save()
+  change(it => it.play(move))
   true
 }
 
@@ -167,25 +166,18 @@ pub fn undo() {
   sound.bleat(@shearing.temper())
 }
 
+// Asking for a standing hint again only shows it.
 pub fn take_hint() {
   clear()
-  if @hint is not none { return }
-  @hint = advice.hint(@sheep, @shearing)
-  if @hint is not none and not @is_hint_free { @hints_taken += 1 }
-  save()
+  if @hint is none { change(it => it.take_hint()) }
 }
 
 pub fn spread_fleece() {
   clear()
-  @is_spread = true
-  @best_price = higher(@best_price, @bill.coins())
-  save()
+  change(it => it.spread())
 }
 
-pub fn keep_shearing() {
-  @is_spread = false
-  save()
-}
+pub fn keep_shearing() { change(it => it.keep_shearing()) }
 
 // With scraps, the player may want to take a stroke back and do better.
 live is_done = @shearing.coat.count(:uncut) == 0 and (@shearing.is_whole_fleece() or not @can_undo)
@@ -200,62 +192,43 @@ task spread_when_bare {
 }
 
 pub fn start_over() {
-  resume(Progress { tag: @sheep.tag, hints_taken: @hints_taken })
-  save()
+  clear()
+  @has_lost_moves = false
+  change(it => it.start_over())
 }
 
-fn progress() -> Progress {
-  Progress {
-    tag: @sheep.tag,
-    moves: @shearing.moves,
-    hints_taken: @hints_taken,
-    has_hint: @hint is not none,
-    is_spread: @is_spread,
-    best_price: @best_price,
-  }
-}
-
-fn save() {
-  latest = progress()
+// Changes the game, and saves it.
+fn change(make_change: fn(edit Session)) {
+  make_change(edit @session)
+  latest = @session.progress()
   @saves.change(it => it.record(latest))
-  count_what_is_saved()
-}
-
-// Another tab's hints and best price count here too, even when its moves aren't followed.
-fn count_what_is_saved() {
-  saved = @saves.value.of(@sheep.tag)
-  @hints_taken = max(@hints_taken, saved.hints_taken)
-  @best_price = higher(@best_price, saved.best())
+  @session.count(@saves.value.of(latest.tag))
 }
 
 fn resume(saved: Progress) {
+  @session.resume(saved)
   clear()
-  @shearing = @sheep.unshorn.as_far_as_allowed(saved.moves)
-  @has_lost_moves = @shearing.moves != saved.moves
-  @is_spread = saved.is_spread and not @has_lost_moves
-  @hints_taken = saved.hints_taken
-  @hint = if saved.has_hint and not @has_lost_moves { advice.hint(@sheep, @shearing) } else { none }
+  @has_lost_moves = @session.shearing.moves != saved.moves
 }
 
-// If the save has been dropped or can't be played in full, the game on the screen is kept.
+// Resuming drops the word in hand, so it isn't done for a best price alone. The game on the screen
+// is also kept if the save has been dropped, or can't be played in full.
 fn follow_other_tab() {
-  saved = @saves.value.find(@sheep.tag) else return
-  has_changed = Progress { ..saved, best_price: @best_price, is_priced: false } != progress()
-  if has_changed and @sheep.unshorn.after(saved.moves) is not none { resume(saved) }
-  count_what_is_saved()
+  saved = @saves.value.find(@session.sheep.tag) else return
+  is_other_game = not saved.is_same_game(@session.progress())
+  if is_other_game and @session.sheep.unshorn.after(saved.moves) is not none {
+    resume(saved)
+  } else {
+    @session.count(saved)
+  }
 }
 
 task follow_address {
   restart on flock.requested
 
   tag = wanted_sheep()
-  if tag != @sheep.tag {
-    @sheep = Sheep(tag)
-    @best_price = none
-  }
-
+  if tag != @session.sheep.tag { @session = Session(Sheep(tag)) }
   resume(@saves.value.of(tag))
-  count_what_is_saved()
   if flock.requested is none { router.replace(flock.address_of(tag)) }
 }
 

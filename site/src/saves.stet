@@ -34,6 +34,11 @@ pub fn Progress.best(self) -> Size? {
   higher(@best_price, Price(@tag.breed, shorn, @hints_taken).coins())
 }
 
+// Whether two saves hold the same game, whatever each says that the sheep has fetched at best.
+pub fn Progress.is_same_game(self, other: Progress) -> Bool {
+  Progress { ..self, best_price: other.best_price, is_priced: other.is_priced } == other
+}
+
 pub fn higher(one: Size?, other: Size?) -> Size? {
   claim result == one or result == other
   claim is_at_least(result, one) and is_at_least(result, other)
