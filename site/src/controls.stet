@@ -1,6 +1,8 @@
 // The bar under the sheep.
 import icons { Icon }
 import ./game
+import ./hand
+import ./message
 import ./price
 import ./wording
 
@@ -9,7 +11,7 @@ pub view Controls() {
     <Rolling/>
     <div class="reading" role="status">
       if not game.word.is_empty() { <strong>{game.word.upper_ascii()}</strong> }
-      <p>{game.message()}</p>
+      <p>{message.text()}</p>
     </div>
     <Shears/>
   </div>
@@ -27,7 +29,7 @@ view Shears() {
       <Icon name={icons.lightbulb}/>
       <span>"Hint"<small id="hint-cost">{@hint_cost}</small></span>
     </button>
-    <button disabled={game.word.is_empty()} on.click={game.clear()}>"Clear"</button>
+    <button disabled={game.word.is_empty()} on.click={hand.clear()}>"Clear"</button>
     <button class="primary" disabled={not game.prospect.can_cut()} on.click={game.cut()}>
       <Icon name={icons.scissors}/>"Cut"
     </button>

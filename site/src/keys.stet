@@ -2,6 +2,7 @@
 // it was meant to press a button.
 import widgets/shortcuts { Command, Listener }
 import ./game
+import ./hand
 
 pub type Action = roll_up | roll_down | undo | next_route | erase | clear
 
@@ -21,7 +22,7 @@ pub fn press(event: KeyEvent) {
   if is_letter(event) {
     event.prevent_default()
     Window.focus("sheep")
-    return game.spell(game.word + event.key.lower_ascii())
+    return hand.spell(game.word + event.key.lower_ascii(), game.shearing)
   }
 
   // A held key rolls or undoes just once, or it would use up all the sheep's patience in a moment.
@@ -29,9 +30,9 @@ pub fn press(event: KeyEvent) {
     some(:roll_up) if not event.repeat => game.roll(:up)
     some(:roll_down) if not event.repeat => game.roll(:down)
     some(:undo) if not event.repeat => game.undo()
-    some(:next_route) => game.pick_next_route()
-    some(:erase) => game.spell(game.word.first_bytes(max(game.word.size - 1, 0)))
-    some(:clear) => game.clear()
+    some(:next_route) => hand.pick_next_route(game.shearing)
+    some(:erase) => hand.spell(game.word.first_bytes(max(game.word.size - 1, 0)), game.shearing)
+    some(:clear) => hand.clear()
     else => return
   }
 }

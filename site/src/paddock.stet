@@ -8,6 +8,7 @@ import ./drawing/stage { Stage }
 import ./drawing/surface
 import ./game
 import ./grid { rows_in_view }
+import ./hand
 import ./wording
 
 // The id of the pointer that's tracing. Any other finger is ignored until it lifts.
@@ -18,7 +19,7 @@ live scene = Scene {
   breed: game.sheep.tag.breed,
   shearing: game.shearing,
   edge: game.edge,
-  traced: game.trace.tufts,
+  traced: game.traced,
   prospect: game.prospect,
   hinted: if game.hint is some(:look_for(stroke)) { stroke.first() } else { none },
   fresh_scraps: game.fresh_scraps,
@@ -32,19 +33,22 @@ fn press(event: PointerEvent) {
   if event.button != 0 or (@pointer is some(id) and id != event.id) { return }
   @pointer = event.id
   (position, stage) = (Point(event.x, event.y), stage_of(Point(event.width, event.height)))
-  game.press(picking.pressed(stage, game.shearing, position), position)
+  hand.press(picking.pressed(stage, game.shearing, position), position, game.shearing)
 }
 
 fn move(event: PointerEvent) {
   if @pointer != event.id { return }
   (position, stage) = (Point(event.x, event.y), stage_of(Point(event.width, event.height)))
-  game.move_to(position, pixel => picking.dragged_over(stage, game.shearing, pixel))
+  hand.move_to(game.grid, position, pixel => picking.dragged_over(stage, game.shearing, pixel))
 }
 
 fn lift(event: PointerEvent, is_interrupted: Bool) {
   if @pointer != event.id { return }
   @pointer = none
-  if is_interrupted { game.clear() } else { game.release() }
+  if is_interrupted { return hand.clear() }
+
+  // A tap never cuts, since it may be on the way to a longer word.
+  if hand.release() { game.finish_drag() }
 }
 
 fn animate(canvas: HTMLCanvasElement) {

@@ -5,6 +5,9 @@ import ./price
 import ./prospect { Prospect }
 import ./shearing { Refusal, Shearing }
 
+pub const no_route = "Those letters don't join up on this side of the sheep."
+pub const lost_moves = "Some saved moves couldn't be replayed."
+
 pub fn before_cut(prospect: Prospect, name: Str, is_dragging: Bool = false) -> Text {
   if prospect.refusal == :away_from_edge and prospect.is_on_card {
     return "That's on the card, but the edge hasn't reached it yet."
@@ -37,6 +40,11 @@ pub fn after_cut(prospect: Prospect, name: Str) -> Text {
   soothing = if prospect.soothes { " {name} is soothed." } else { "" }
   if prospect.stranded.is_empty() { return "{word} came away cleanly.{soothing}" }
   "{word} left {prospect.stranded.size.with_noun("scrap", "scraps")}.{soothing}"
+}
+
+pub fn after_undo(word: Str, name: Str, patience: Int) -> Text {
+  protest = if patience == 0 { " {out_of_patience(name)}" } else { "" }
+  "{word.upper_ascii()} is back on the sheep.{protest}"
 }
 
 pub fn out_of_patience(name: Str) -> Text { "{name} has had enough of rolling." }
