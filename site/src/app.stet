@@ -4,6 +4,7 @@ import ./controls { Controls }
 import ./flock { Chooser }
 import ./game
 import ./help { Help }
+import ./keeping
 import ./keys
 import ./paddock { Paddock }
 import ./sidebar { Card, Tally }
@@ -59,7 +60,7 @@ view Page() {
         </section>
       }
     </aside>
-    <Chooser kept={game.kept_sheep}/>
+    <Chooser kept={keeping.kept_sheep}/>
     <dialog.ConfirmDialog/>
   </main>
 }

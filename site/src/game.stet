@@ -1,37 +1,25 @@
-// The game in progress.
-import router
-import storage
+// What the player can do, and what the views show of the game in progress.
 import ./advice
 import ./card
-import ./flock
 import ./grid { Tuft }
 import ./hand
+import ./keeping
 import ./price
 import ./prospect { Prospect }
-import ./saves { Progress, Saves }
-import ./session { Session }
 import ./shearing { Direction, Move }
-import ./sheep { Sheep }
 import ./sound
-import ./tag { Tag }
 import ./wording
 
-live saves =
-  storage.slot("saves", Saves {}, from_text: Saves.from_text, on.outside_change: follow_other_tab())
-
-var session = Session(Sheep(wanted_sheep()))
+// The scraps from the latest cut, which are seen to fall.
 pub var fresh_scraps: List<Tuft> = []
 
-// Replaying the moves, which are what's saved, always gives the game on the screen.
-tested claim @session.sheep.unshorn.after(@session.shearing.moves) == @session.shearing
+pub live sheep = keeping.session.sheep
+pub live shearing = keeping.session.shearing
+pub live hint = keeping.session.hint
+pub live hints_taken = keeping.session.hints_taken
+pub live is_spread = keeping.session.is_spread
+pub live best_price = keeping.session.best_price
 
-pub live sheep = @session.sheep
-pub live shearing = @session.shearing
-pub live hint = @session.hint
-pub live hints_taken = @session.hints_taken
-pub live is_spread = @session.is_spread
-pub live best_price = @session.best_price
-pub live kept_sheep = @saves.value.recent
 pub live grid = @shearing.coat.grid
 pub live edge = @grid.tufts().filter(tuft => @shearing.coat.is_on_edge(tuft))
 pub live traced = hand.trace.tufts
@@ -42,7 +30,7 @@ pub live can_undo = @shearing.allows(:undo)
 pub live is_final = @is_spread and not @can_cut_more
 pub live next_entry = card.next(@shearing)
 pub live is_hint_free = advice.is_hint_free(@sheep, @shearing)
-pub live bill = @session.price()
+pub live bill = keeping.session.price()
 pub live par = price.par(@sheep.tag.breed)
 
 // A sure stroke is cut at once, and any other word waits for the Cut button. A drag that can't be
@@ -57,7 +45,7 @@ pub fn finish_drag() {
 
 fn play(move: Move) -> Bool {
   if not @shearing.allows(move) { return false }
-  change(it => it.play(move))
+  keeping.change(it => it.play(move))
   hand.start_afresh()
   true
 }
@@ -86,15 +74,15 @@ pub fn undo() {
 // Asking for a standing hint again only shows it.
 pub fn take_hint() {
   hand.clear()
-  if @hint is none { change(it => it.take_hint()) }
+  if @hint is none { keeping.change(it => it.take_hint()) }
 }
 
 pub fn spread_fleece() {
   hand.clear()
-  change(it => it.spread())
+  keeping.change(it => it.spread())
 }
 
-pub fn keep_shearing() { change(it => it.keep_shearing()) }
+pub fn keep_shearing() { keeping.change(it => it.keep_shearing()) }
 
 // With scraps, the player may want to take a stroke back and do better.
 live is_done = @shearing.coat.count(:uncut) == 0 and (@shearing.is_whole_fleece() or not @can_undo)
@@ -110,43 +98,5 @@ task spread_when_bare {
 
 pub fn start_over() {
   hand.start_afresh()
-  change(it => it.start_over())
-}
-
-// Changes the game, and saves it.
-fn change(make_change: fn(edit Session)) {
-  make_change(edit @session)
-  latest = @session.progress()
-  @saves.change(it => it.record(latest))
-  @session.count(@saves.value.of(latest.tag))
-}
-
-fn resume(saved: Progress) {
-  @session.resume(saved)
-  hand.start_afresh(has_lost_moves: @session.shearing.moves != saved.moves)
-}
-
-// Resuming drops the word in hand, so it isn't done for a best price alone. The game on the screen
-// is also kept if the save has been dropped, or can't be played in full.
-fn follow_other_tab() {
-  saved = @saves.value.find(@session.sheep.tag) else return
-  is_other_game = not saved.is_same_game(@session.progress())
-  if is_other_game and @session.sheep.unshorn.after(saved.moves) is not none {
-    resume(saved)
-  } else {
-    @session.count(saved)
-  }
-}
-
-task follow_address {
-  restart on flock.requested
-
-  tag = wanted_sheep()
-  if tag != @session.sheep.tag { @session = Session(Sheep(tag)) }
-  resume(@saves.value.of(tag))
-  if flock.requested is none { router.replace(flock.address_of(tag)) }
-}
-
-fn wanted_sheep() -> Tag {
-  flock.requested else @saves.value.opening_sheep(flock.todays(:lamb))
+  keeping.change(it => it.start_over())
 }
