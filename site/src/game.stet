@@ -22,8 +22,7 @@ pub live best_price = keeping.session.best_price
 
 pub live grid = @shearing.coat.grid
 pub live edge = @grid.tufts().filter(tuft => @shearing.coat.is_on_edge(tuft))
-pub live traced = hand.trace.tufts
-pub live prospect = Prospect(@shearing, @traced)
+pub live prospect = Prospect(@shearing, hand.tufts)
 pub live word = hand.word(@shearing)
 pub live can_cut_more = advice.can_cut_more(@shearing)
 pub live can_undo = @shearing.allows(:undo)
@@ -52,7 +51,7 @@ fn play(move: Move) -> Bool {
 
 pub fn cut() {
   outcome = copy @prospect
-  if not play(:cut(@traced)) { return }
+  if not play(:cut(hand.tufts)) { return }
   hand.tell(wording.after_cut(outcome, @sheep.name()))
   sound.snip(outcome.word.size)
   @fresh_scraps = outcome.stranded
@@ -71,10 +70,11 @@ pub fn undo() {
   sound.bleat(@shearing.temper())
 }
 
-// Asking for a standing hint again only shows it.
+// A hint costs what its button said, and asking for a standing one again only shows it.
 pub fn take_hint() {
   hand.clear()
-  if @hint is none { keeping.change(it => it.take_hint()) }
+  is_free = @is_hint_free
+  if @hint is none { keeping.change(it => it.take_hint(is_free)) }
 }
 
 pub fn spread_fleece() {

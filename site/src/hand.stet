@@ -13,7 +13,7 @@ import ./words
 // picked out its first tufts, then those stay put, and the page only finds a route for the rest.
 data Typed { word: Text, picked: Stroke }
 
-pub var trace = Trace()
+var trace = Trace()
 var typed: Typed? = none
 
 // What just happened.
@@ -22,7 +22,11 @@ pub var news: Text? = none
 // Only part of the save could be replayed. Clearing the word doesn't clear this.
 pub var has_lost_moves = false
 
-pub fn word(shearing: Shearing) -> Text { @typed?.word else shearing.spelling(@trace.tufts) }
+// The trace changes at every move of the pointer, and these change only when the picture has to.
+pub live tufts = @trace.tufts
+pub live is_dragging = @trace.is_dragging()
+
+pub fn word(shearing: Shearing) -> Text { @typed?.word else shearing.spelling(@tufts) }
 
 pub fn clear() {
   @trace = Trace()

@@ -11,9 +11,8 @@ live nudge: Text? = if game.hint is some(hint) {
 }
 
 pub fn text() -> Text {
-  if not game.traced.is_empty() {
-    is_dragging = hand.trace.is_dragging()
-    return wording.before_cut(game.prospect, game.sheep.name(), is_dragging: is_dragging)
+  if not hand.tufts.is_empty() {
+    return wording.before_cut(game.prospect, game.sheep.name(), is_dragging: hand.is_dragging)
   }
 
   if not game.word.is_empty() { return wording.no_route }

@@ -19,7 +19,7 @@ live scene = Scene {
   breed: game.sheep.tag.breed,
   shearing: game.shearing,
   edge: game.edge,
-  traced: game.traced,
+  traced: hand.tufts,
   prospect: game.prospect,
   hinted: if game.hint is some(:look_for(stroke)) { stroke.first() } else { none },
   fresh_scraps: game.fresh_scraps,

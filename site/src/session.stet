@@ -53,11 +53,11 @@ pub fn Session.play(edit self, move: Move) {
   if @shearing.play(move) { @hint = none }
 }
 
-pub fn Session.take_hint(edit self) {
+pub fn Session.take_hint(edit self, is_free: Bool) {
   require @hint is none
 
   @hint = advice.hint(@sheep, @shearing)
-  if @hint is not none and not advice.is_hint_free(@sheep, @shearing) { @hints_taken += 1 }
+  if @hint is not none and not is_free { @hints_taken += 1 }
 }
 
 pub fn Session.price(self) -> Price { Price(@sheep.tag.breed, @shearing, @hints_taken) }

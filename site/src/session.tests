@@ -4,7 +4,7 @@ import ./playing { had, lamb, thread }
 fn spread_with_a_hint() -> Session {
   var session = Session(Sheep(lamb(1)))
   session.play(:cut(thread))
-  session.take_hint()
+  session.take_hint(false)
   session.spread()
   session
 }
