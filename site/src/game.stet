@@ -1,6 +1,7 @@
 // What the player can do, and what the views show of the game in progress.
 import ./advice
 import ./card
+import ./drawing/fleece { Fleece }
 import ./grid { Tuft }
 import ./hand
 import ./keeping
@@ -21,16 +22,21 @@ pub live is_spread = keeping.session.is_spread
 pub live best_price = keeping.session.best_price
 
 pub live grid = @shearing.coat.grid
-pub live edge = @grid.tufts().filter(tuft => @shearing.coat.is_on_edge(tuft))
 pub live prospect = Prospect(@shearing, hand.tufts)
 pub live word = hand.word(@shearing)
 pub live can_cut_more = advice.can_cut_more(@shearing)
 pub live can_undo = @shearing.allows(:undo)
 pub live is_final = @is_spread and not @can_cut_more
-pub live next_entry = card.next(@shearing)
 pub live is_hint_free = advice.is_hint_free(@sheep, @shearing)
 pub live bill = keeping.session.price()
 pub live par = price.par(@sheep.tag.breed)
+
+// A var is followed field by field, and a live value only as a whole. So these read the var, or a
+// roll would work them out again.
+pub live edge = @grid.tufts().filter(tuft => keeping.session.shearing.coat.is_on_edge(tuft))
+pub live entries = card.entries(keeping.session.shearing)
+pub live next_entry = card.next(keeping.session.shearing)
+pub live fleece = Fleece(keeping.session.shearing)
 
 // A sure stroke is cut at once, and any other word waits for the Cut button. A drag that can't be
 // cut is dropped, so that the next drag doesn't join on to it.

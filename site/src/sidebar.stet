@@ -4,19 +4,17 @@ import ./coat { Wool }
 import ./game
 
 pub view Card() {
-  live entries = card.entries(game.shearing)
-
   <section class="panel word-card">
     <hgroup><p>"The shearer's card"</p><h2>{game.sheep.theme}</h2></hgroup>
     <p class="muted">
-      if @entries.any(entry => entry.status == :spoiled) {
+      if game.entries.any(entry => entry.status == :spoiled) {
         "The struck-out words are spoiled."
       } else {
         "Cut these in order for one whole fleece."
       }
     </p>
     <ol>
-      for entry in @entries { <Line entry={entry}/> }
+      for entry in game.entries { <Line entry={entry}/> }
     </ol>
   </section>
 }

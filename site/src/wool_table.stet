@@ -1,11 +1,10 @@
 // The canvases that show the fleece.
 import browser
-import ./drawing/fleece { Fleece, draw_table }
+import ./drawing/fleece { draw_table }
 import ./drawing/judging
 import ./drawing/surface
 import ./game
 
-live fleece = Fleece(game.shearing)
 live words_cut = game.shearing.coat.strokes.map(stroke => game.shearing.spelling(stroke))
 
 live description = if @words_cut.is_empty() {
@@ -25,7 +24,7 @@ fn follow_fleece(canvas: HTMLCanvasElement) {
     size = surface.size_of(canvas)
     pen = surface.fresh_pen(canvas) else return
     draw_table(pen, size)
-    @fleece.draw(pen, size / 2.0, size)
+    game.fleece.draw(pen, size / 2.0, size)
     await until_outdated(canvas)
   }
 }
@@ -48,7 +47,7 @@ fn animate_judging(canvas: HTMLCanvasElement) {
   loop {
     if surface.prefers_stillness() { seconds = judging.duration }
     pen = surface.fresh_pen(canvas) else return
-    judging.draw(pen, surface.size_of(canvas), @fleece, game.shearing.coat, seconds)
+    judging.draw(pen, surface.size_of(canvas), game.fleece, game.shearing.coat, seconds)
     if seconds >= judging.duration { await until_outdated(canvas) }
     seconds = (await Window.next_frame() - start) / 1000.0
   }
