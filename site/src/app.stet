@@ -7,13 +7,14 @@ import ./help { Help }
 import ./keeping
 import ./keys
 import ./paddock { Paddock }
+import ./session { Session }
 import ./sidebar { Card, Tally }
 import ./sound { SoundSwitch }
 import ./verdict { GradeScale, Verdict }
 import ./wool_table { GrowingFleece, JudgedFleece }
 
 // Starting over can't be undone, so a game is only thrown away once the player has agreed to that.
-claim before game.start_over() { dialog.confirm returned true }
+claim before Session.start_over(_) { dialog.confirm returned true }
 
 // On a phone, the button that spreads the fleece is a long way below the picture.
 task show_new_picture {
