@@ -25,6 +25,25 @@ test "following the card gives one whole fleece, and a gold rosette" {
   expect counts(tab) is Counts { fleece: 0, scraps: 0, uncut: 40, patience: 12, .. }
 }
 
+test "the first sheep in README.md can be shorn just as it says" {
+  set_time_limit(120s)
+  tab = open_lamb()
+  enter(tab, "thread")
+  expect reading(tab) == ["THREAD came away cleanly."]
+  enter(tab, "shawl")
+  expect reading(tab) == ["SHAWL came away cleanly. Roll up for the next word on the card."]
+
+  tab.press("up")
+  play(tab, [:enter("plaid"), :enter("thimble")])
+  for _ in 0..3 { tab.press("up") }
+  play(tab, [:enter("button"), :enter("blanket")])
+  for _ in 0..2 { tab.press("up") }
+  enter(tab, "yarn")
+  wait(2s)
+  expect tab.texts(css(".verdict h2")) == ["One whole fleece!"]
+  expect summary(tab).ends_with("It fetched 56 coins. Par is 56.")
+}
+
 const words_on_ewe_1 =
   "DAISY POLLEN RHUBARB POND ORCHID FERN SHEARS ROSE POPPY PUMPKIN JASMINE SOIL HEDGE"
 
