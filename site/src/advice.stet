@@ -26,6 +26,7 @@ pub fn unasked(sheep: Sheep, shearing: Shearing) -> Advice {
 pub fn hint(sheep: Sheep, shearing: Shearing) -> Hint? {
   // It never contradicts the page.
   claim if guided_way(sheep, shearing) returns some(way) { result == :roll(way) }
+  claim if unasked(sheep, shearing) returns :roll_to_card(way) { result == :roll(way) }
 
   if card.next(shearing) is some(entry) {
     if entry.is_in_view(shearing) { return :look_for(entry.stroke) }
