@@ -23,7 +23,7 @@ pub fn change(make_change: fn(edit Session)) {
   make_change(edit @session)
   latest = @session.progress()
   @saves.change(it => it.record(latest))
-  @session.count(@saves.value.of(latest.tag))
+  @session.count_saved(@saves.value.of(latest.tag))
 }
 
 fn resume(saved: Progress) {
@@ -39,7 +39,7 @@ fn follow_other_tab() {
   if is_other_game and @session.sheep.unshorn.after(saved.moves) is not none {
     resume(saved)
   } else {
-    @session.count(saved)
+    @session.count_saved(saved)
   }
 }
 

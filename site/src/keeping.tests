@@ -1,7 +1,7 @@
 import test_tabs { BrowserTab, css, wait }
 import ./playing {
-  Counts, Step, best_of, counts, drag, enter, lamb, open_lamb, save_elsewhere, shawl, shorn,
-  summary, tells_of_lost_moves, thread, verdict_figures,
+  Counts, Step, best_of, counts, drag, enter, lamb, open_lamb, play, reading, save_elsewhere, shawl,
+  shorn, spell, summary, tells_of_lost_moves, thread, verdict_figures,
 }
 
 with test_tabs
@@ -39,7 +39,7 @@ test "after every step, a second tab shows the same page, and so does a reload" 
   set_time_limit(120s)
   (tab, other) = (open_lamb(), open_lamb())
   for step in long_game {
-    playing.play(tab, [step])
+    play(tab, [step])
 
     // This drops the news of the last move, which isn't meant to be kept.
     tab.press("escape")
@@ -135,7 +135,7 @@ test "the game on the screen gives way only to a playable save of the same sheep
 test "two tabs follow each other's undos, and share a best price" {
   set_time_limit(120s)
   (first, second) = (open_lamb(), open_lamb())
-  playing.play(first, [:enter("thread"), :enter("shawl")])
+  play(first, [:enter("thread"), :enter("shawl")])
   first.click("Spread the fleece")
   expect summary(first).contains("It fetched 11 coins.")
   first.click("Keep shearing")
@@ -150,10 +150,19 @@ test "two tabs follow each other's undos, and share a best price" {
 test "an open tab saves its best price again if the save has lost it" {
   tab = open_lamb()
   enter(tab, "thread")
-  playing.play(tab, [:click("Spread the fleece"), :click("Keep shearing")])
+  play(tab, [:click("Spread the fleece"), :click("Keep shearing")])
   save_elsewhere(tab, [Progress { tag: lamb(each(1, 2)), moves: [:roll(:up)] }])
   tab.click("Hint")
   tab.reload()
   tab.click("Spread the fleece")
   expect best_of(tab) == 6
+}
+
+test "a best price from another tab is counted without dropping the word in hand" {
+  tab = open_lamb()
+  spell(tab, "thr")
+  save_elsewhere(tab, [Progress { tag: lamb(1), best_price: 40, is_priced: true }])
+  expect reading(tab)[0] == "THR"
+  tab.click("Spread the fleece")
+  expect best_of(tab) == 40
 }

@@ -38,13 +38,12 @@ pub fn Session.resume(edit self, saved: Progress) {
   @hints_taken = saved.hints_taken
   @is_spread = saved.is_spread and is_complete
 
-  // A best price belongs to the sheep and not to one game, so it stays even if the save has lost
-  // it.
+  // A best price is the sheep's and not one game's, so it stays even if the save has lost it.
   @best_price = higher(@best_price, saved.best())
 }
 
 // Keeps this game, but counts the hints and the best price that another tab has saved.
-pub fn Session.count(edit self, saved: Progress) {
+pub fn Session.count_saved(edit self, saved: Progress) {
   @hints_taken = max(@hints_taken, saved.hints_taken)
   @best_price = higher(@best_price, saved.best())
 }
